@@ -1,0 +1,105 @@
+// One relative's life: when they arrive, where they move, and when they are gone.
+import json { Json }
+
+pub const earliest_year = 1850
+pub const latest_year = 2100
+pub const max_homes = 24
+pub const max_name_length = 24
+
+pub type Year = Int where earliest_year <= it <= latest_year, "Enter a year from 1850 to 2100."
+pub type HomeId = Int where 0 <= it < max_homes
+pub type Name = Text where not it.is_blank() and it.char_count() <= max_name_length
+
+// Someone who marries in only starts to pull in the year that they join.
+pub type Arrival is Json = born | joined
+
+// A stay lasts until the next one begins, so there can be no gap or overlap between two.
+pub data Stay is Json { from: Year, home: HomeId }
+
+pub type Person {
+  pub readonly name: Name,
+  pub readonly arrival: Arrival,
+  pub readonly stays: List<Stay>,
+  pub readonly last_year: Year?,
+}
+  claim @stays.size > 0
+  // allow(slow-guard): There are only 251 years, so a longer list is soon found out.
+  claim every later in 0..@stays.size {
+    every earlier in 0..later { @stays[earlier].from < @stays[later].from }
+  }
+  claim every stay in @stays { stay.from <= (@last_year else latest_year) }
+
+pub Person is Json
+
+pub type LifeError = move_before_arrival | two_moves_in(Year) | after_last_year(Year)
+
+// The moves may come in any order.
+pub fn Person.new(
+  name: Name,
+  first: Stay,
+  moves: [Stay] = [],
+  last_year: Year? = none,
+  arrival: Arrival = :born,
+) -> Person {
+  if first.from > (last_year else latest_year) { fail LifeError.after_last_year(first.from) }
+  var person = Person { name, arrival, stays: [first], last_year }
+  for move in moves {
+    if move.from <= first.from { fail LifeError.move_before_arrival }
+    if not person.is_present(move.from) { fail LifeError.after_last_year(move.from) }
+    if person.stays.any(stay => stay.from == move.from) { fail LifeError.two_moves_in(move.from) }
+    person.begin_stay(move)
+  }
+
+  person
+}
+
+pub fn Person.first_year(self) -> Year { @stays[0].from }
+
+pub fn Person.is_present(self, year: Year) -> Bool {
+  @first_year() <= year <= (@last_year else latest_year)
+}
+
+spec fn Person.is_staying(self, index: Int, year: Year) -> Bool {
+  require 0 <= index < @stays.size
+
+  end = if index + 1 < @stays.size {
+    @stays[index + 1].from
+  } else {
+    (@last_year else latest_year) + 1
+  }
+
+  @stays[index].from <= year < end
+}
+
+// A move counts from the year in which it's made.
+pub fn Person.home_in(self, year: Year) -> HomeId? {
+  claim (result is not none) == @is_present(year)
+  claim if result is some(home) {
+    any index in 0..@stays.size { @is_staying(index, year) and @stays[index].home == home }
+  }
+
+  // No other stay has a hold on that year.
+  claim every index in 0..@stays.size {
+    if @is_staying(index, year) { result == @stays[index].home }
+  }
+
+  if not @is_present(year) { return none }
+  index = try @stays.find_last_where(stay => stay.from <= year)
+  @stays[index].home
+}
+
+// This replaces a stay that begins in the same year.
+pub fn Person.begin_stay(edit self, stay: Stay) {
+  require @is_present(stay.from)
+  claim @stays.has(stay)
+  claim every kept in @stays { kept == stay or (old @stays).has(kept) }
+  claim every other in old @stays { other.from == stay.from or @stays.has(other) }
+  claim @first_year() == old @first_year() and @last_year == old @last_year
+
+  index = @stays.find_where(other => other.from >= stay.from) else @stays.size
+  if index < @stays.size and @stays[index].from == stay.from {
+    @stays[index] = stay
+  } else {
+    @stays.insert(index, stay)
+  }
+}
