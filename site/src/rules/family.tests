@@ -1,0 +1,59 @@
+// Ada lives in the west from 1950. Ben is born there in 1970, moves east in 1990 and is gone after
+// 2000.
+fn small_family() -> Family {
+  var family = Family()
+  west = family.add_home(Home { name: "West", spot: spot.at_km(100, 300) })
+  east = family.add_home(Home { name: "East", spot: spot.at_km(900, 300) })
+  _ = family.add_person(Person("Ada", Stay { from: 1950, home: west }))
+  moves = [Stay { from: 1990, home: east }]
+  _ = family.add_person(
+    Person("Ben", Stay { from: 1970, home: west }, moves: moves, last_year: 2000)
+  )
+  family
+}
+
+fn homes_in(family: Family, year: Year) -> List<Int> {
+  family.residents(year).map(resident => Int(resident.home))
+}
+
+test "the residents follow births, moves and last years" {
+  family = small_family()
+  expect homes_in(family, 1949).is_empty()
+  expect homes_in(family, 1969) == [0]
+  expect homes_in(family, 1970) == [0, 0]
+  expect homes_in(family, 1990) == [0, 1]
+  expect homes_in(family, 2001) == [0]
+}
+
+test "a move lasts until the next one, and only someone who is present can make it" {
+  var family = small_family()
+  family.move_person(0, 1980, 1)
+  family.move_person(0, 1960, 0)
+  expect family.people[0].stays.size == 2
+  expect homes_in(family, 1979) == [0, 0] and homes_in(family, 1980) == [1, 0]
+  expect family.move_person(1, 2001, 0) fails Refusal.not_present
+  expect family.move_person(1, 1995, 7) fails Refusal.unknown_home
+}
+
+test "a home can only be removed if nobody ever lives in it" {
+  var family = small_family()
+  expect family.remove_home(1) fails Refusal.home_is_lived_in
+  family.remove_person(1)
+  family.remove_home(1)
+  expect family.homes.keys() == [0]
+}
+
+test "a full family takes no more homes or people" {
+  var family = small_family()
+  (home, relative) = (copy family.homes[0], copy family.people[0])
+  for _ in 2..max_homes { _ = family.add_home(home) }
+  for _ in 2..max_people { _ = family.add_person(relative) }
+  expect family.add_home(home) fails Refusal.too_many_homes
+  expect family.add_person(relative) fails Refusal.too_many_people
+}
+
+test "a saved family reads back, unless someone's home is missing" {
+  text = json.encode(small_family())
+  expect json.try_decode<Family>(text) == small_family()
+  expect json.try_decode<Family>(text.replace(`"home":1`, `"home":9`)) is none
+}
