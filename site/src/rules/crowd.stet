@@ -20,6 +20,10 @@ spec fn is_in_order(households: [Household]) -> Bool {
   }
 }
 
+pub spec fn has_address(households: [Household], address: Spot) -> Bool {
+  any household in households { household.spot == address }
+}
+
 pub spec fn people_at(households: [Household], address: Spot) -> Int {
   households.sum(household => if household.spot == address { Int(household.size) } else { 0 })
 }
@@ -47,6 +51,10 @@ pub fn Crowd.new(households: [Household]) -> Crowd {
       travel_to(crowd.households, place) == travel_to(households[..done], place)
     }
 
+    invariant every address: Spot {
+      has_address(crowd.households, address) == has_address(households[..done], address)
+    }
+
     crowd.add(household)
   }
 
@@ -54,6 +62,11 @@ pub fn Crowd.new(households: [Household]) -> Crowd {
 }
 
 fn Crowd.add(edit self, newcomer: Household) {
+  claim every address: Spot {
+    has_address(@households, address)
+      == (has_address(old @households, address) or address == newcomer.spot)
+  }
+
   claim every address: Spot {
     people_at(@households, address)
       == people_at(old @households, address)

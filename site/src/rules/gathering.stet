@@ -1,0 +1,78 @@
+// One year's reunion: who comes, where the pots are and who should host.
+import ./crowd { Crowd, Household, has_address, travel_to }
+import ./family { Family, PersonId, Resident }
+import ./hosts { Venue }
+import ./person { Year }
+import ./pots { Pot }
+import ./spot { Spot, distance }
+
+pub data Gathering {
+  guests: List<Resident>,
+  crowd: Crowd,
+  gold: Spot,
+  silver: Spot,
+  copper: Spot,
+  host: Venue,
+}
+
+// Everyone who is present in that year comes, unless they have been lifted away.
+pub fn guests_in(family: Family, year: Year, lifted: PersonId?) -> List<Resident> {
+  family.residents(year).filter(resident => lifted != resident.person)
+}
+
+pub fn crowd_of(guests: [Resident]) -> Crowd {
+  claim every place: Spot {
+    travel_to(result.households, place) == trips_to(guests, place)
+  }
+
+  claim every guest in guests { has_address(result.households, guest.spot) }
+  claim every household in result.households {
+    any guest in guests { guest.spot == household.spot }
+  }
+
+  Crowd(guests.map(guest => Household { spot: guest.spot, size: 1 }))
+}
+
+spec fn trips_to(guests: [Resident], place: Spot) -> Int {
+  guests.sum(guest => distance(guest.spot, place))
+}
+
+// It's none if nobody comes.
+pub fn gather(guests: [Resident]) -> Gathering? {
+  claim (result is none) == guests.is_empty()
+
+  // The host is a guest's home, its total is the guests' real one, and no other home has a lower.
+  claim if result is some(found) {
+    (any guest in guests { guest.spot == found.host.spot })
+      and found.host.total_travel == trips_to(guests, found.host.spot)
+      and every guest in guests { found.host.total_travel <= trips_to(guests, guest.spot) }
+  }
+
+  crowd = crowd_of(guests)
+  Gathering {
+    guests,
+    crowd,
+    gold: try Pot.gold.place(crowd),
+    silver: try Pot.silver.place(crowd),
+    copper: try Pot.copper.place(crowd),
+    host: try hosts.ranking(crowd).first(),
+  }
+}
+
+pub fn Gathering.place_of(self, pot: Pot) -> Spot {
+  match pot {
+    :gold => @gold
+    :silver => @silver
+    :copper => @copper
+  }
+}
+
+pub fn Gathering.pull_of(self, pot: Pot, guest: Resident) -> F64 {
+  pot.pull(@crowd, @place_of(pot), guest.spot)
+}
+
+// How far a pot would move without one guest, in meters. It's none if they are the only one.
+pub fn Gathering.sway_of(self, pot: Pot, person: PersonId) -> Int? {
+  others = @guests.filter(guest => guest.person != person)
+  distance(@place_of(pot), try pot.place(crowd_of(others)))
+}

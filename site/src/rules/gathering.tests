@@ -1,0 +1,48 @@
+import ./family { Home }
+import ./person { Person, Stay }
+import ./spot { at_km }
+
+// Ada and Ben live at 100 km, Cy at 400 km, and Di and Ed at 900 km. Ed is born in 2000. The home
+// at 300 km is empty.
+fn road_family() -> Family {
+  var family = Family()
+  for x in [100, 400, 900, 300] {
+    _ = family.add_home(Home { name: "Km {x}", spot: at_km(x, 300) })
+  }
+
+  for (name, from, home) in [
+    ("Ada", 1950, 0), ("Ben", 1950, 0), ("Cy", 1950, 1), ("Di", 1950, 2), ("Ed", 2000, 2),
+  ] {
+    _ = family.add_person(Person(name, Stay { from, home }))
+  }
+
+  family
+}
+
+fn gathering_in(year: Year, lifted: PersonId? = none) -> Gathering {
+  gather(guests_in(road_family(), year, lifted)) else panic("somebody is present")
+}
+
+test "the host has the lowest total" {
+  expect gathering_in(2000).host
+    == Venue { spot: at_km(400, 300), total_travel: 1_600_000, longest_trip: 500_000 }
+  expect gather(guests_in(road_family(), 1949, none)) is none
+}
+
+test "a tie goes to the shorter longest trip, and an empty home doesn't host" {
+  ranking = hosts.ranking(gathering_in(1999).crowd)
+  expect ranking.map(venue => (venue.spot.x, venue.total_travel))
+    == [(400_000, 1_100_000), (100_000, 1_100_000), (900_000, 2_100_000)]
+}
+
+test "someone who is lifted away neither pulls nor hosts" {
+  without_cy = gathering_in(1999, lifted: 2)
+  expect without_cy.guests.map(guest => Int(guest.person)) == [0, 1, 3]
+  expect without_cy.host.spot == at_km(100, 300)
+}
+
+test "a person's sway is how far a pot moves without them" {
+  gathering = gathering_in(2000)
+  expect Pot.all.map(pot => gathering.sway_of(pot, 0) else -1) == [250_000, 95_000, 0]
+  expect Pot.all.map(pot => gathering.sway_of(pot, 2) else -1) == [100_000, 20_000, 0]
+}
