@@ -1,0 +1,76 @@
+// The family through the years: what happens when, and how the pots wander.
+import ./family { Family, PersonId }
+import ./gathering { Gathering, gather, guests_in }
+import ./person { HomeId, Person, Year, earliest_year, latest_year }
+
+const shortest_span = 10
+
+pub type Happening = born(HomeId) | joined(HomeId) | moved(HomeId) | gone
+
+pub data Event { year: Year, person: PersonId, happening: Happening }
+
+pub data Span { first: Year, last: Year }
+
+// A run of years in which nothing happens. It lasts until the next one.
+pub data Era { from: Year, gathering: Gathering? }
+
+// Each event is dated to the first year in which it makes a difference.
+pub fn events(family: Family) -> List<Event> {
+  var found = List<Event>()
+  for id, relative in family.people { found.append(events_of(id, relative)) }
+  found.sorted_by(event => event.year)
+}
+
+fn events_of(person: PersonId, relative: Person) -> List<Event> {
+  var found = List<Event>()
+  for index, stay in relative.stays {
+    happening: Happening = match relative.arrival {
+      _ if index > 0 => :moved(stay.home)
+      :born => :born(stay.home)
+      :joined => :joined(stay.home)
+    }
+
+    found.push(Event { year: stay.from, person, happening })
+  }
+
+  if relative.last_year is some(last) and last < latest_year {
+    found.push(Event { year: last + 1, person, happening: :gone })
+  }
+
+  found
+}
+
+pub fn Event.describe(self, family: Family) -> Text {
+  name = family.people[@person].name
+  match @happening {
+    :born(home) => "{name} is born at {family.homes[home].name}."
+    :joined(home) => "{name} joins the family at {family.homes[home].name}."
+    :moved(home) => "{name} moves to {family.homes[home].name}."
+    :gone => "The first year without {name}."
+  }
+}
+
+// The years to show, which take in every event and the present.
+pub fn span(events: [Event], this_year: Year) -> Span {
+  claim result.first < result.last and result.first <= this_year <= result.last
+  claim every event in events { result.first <= event.year <= result.last }
+
+  var first = max(earliest_year, this_year - shortest_span)
+  var last = max(this_year, earliest_year + 1)
+  for event in events {
+    first = min(first, event.year)
+    last = max(last, event.year)
+  }
+
+  Span { first, last }
+}
+
+pub fn eras(family: Family, lifted: PersonId?) -> List<Era> {
+  var found = List<Era>()
+  for event in events(family) {
+    if found.last()?.from == event.year { continue }
+    found.push(Era { from: event.year, gathering: gather(guests_in(family, event.year, lifted)) })
+  }
+
+  found
+}

@@ -1,0 +1,27 @@
+import ./sample { sample_family }
+
+fn news_of(year: Year) -> List<Text> {
+  family = sample_family()
+  events(family).filter(event => event.year == year).map(event => event.describe(family))
+}
+
+test "each kind of event is told in its year" {
+  expect news_of(1960) == ["Rosa is born at Applegarth."]
+  expect news_of(1986) == ["Rosa moves to Lark Rise.", "Amir joins the family at Lark Rise."]
+  expect news_of(2004).is_empty() and news_of(2005) == ["The first year without Tom."]
+}
+
+test "the years run from the first event to the present, and are never too few" {
+  expect span(events(sample_family()), 2027) == Span { first: 1958, last: 2027 }
+  expect span(events(sample_family()), 2000) == Span { first: 1958, last: 2024 }
+  expect span([], 2027) == Span { first: 2017, last: 2027 }
+}
+
+test "an era's gathering is that of every year in it" {
+  family = sample_family()
+  all_eras = eras(family, 4)
+  for year in 1950..2030 {
+    era = all_eras.last_where(era => era.from <= year)
+    expect era?.gathering == gather(guests_in(family, year, 4))
+  }
+}
