@@ -1,0 +1,76 @@
+// Works out where everything stands on the sheet, without drawing any of it.
+import ../rules/family { Family, PersonId }
+import ../rules/gathering { Gathering }
+import ../rules/person { HomeId, Person, Year }
+import ./sheet { Point, point_of }
+
+pub const house_width = 50.0
+pub const figure_width = 44.0
+pub const figure_height = 36.0
+const row_height = 56.0
+const people_per_row = 6
+const grown_up_age = 16.0
+
+// What a scene is made from.
+pub data Setting { family: Family, year: Year, reunion: Gathering?, scale: F64 = 1.0 }
+
+// Homes at one address stand side by side, and the first has the sign for them all.
+pub data House { id: HomeId, door: Point, sign: Text, is_lived_in: Bool, is_host: Bool }
+
+// Someone who isn't present has a size of 0, so that they can grow and fade.
+pub data Figure { person: PersonId, name: Text, feet: Point, size: F64 }
+
+pub data Scene { scale: F64, houses: List<House>, figures: List<Figure> }
+
+pub fn Scene.new(setting: Setting) -> Scene {
+  Scene {
+    scale: setting.scale,
+    houses: setting.family.homes.keys().map(id => setting.house(id)),
+    figures: setting.family.people.map((id, relative) => setting.figure(id, relative)),
+  }
+}
+
+fn Setting.house(self, id: HomeId) -> House {
+  address = @family.homes[id].spot
+  terrace = @family.homes.keys().filter(other => @family.homes[other].spot == address)
+  position = terrace.find(id) else panic("a home is at its own address")
+  is_lived_in = @family.residents(@year).any(resident => resident.home == id)
+  names = terrace.map(other => @family.homes[other].name)
+  House {
+    id,
+    door: point_of(address).shifted(F64(position) * house_width * @scale, 0.0),
+    sign: if position == 0 { names.join(" & ") } else { "" },
+    is_lived_in,
+    is_host: is_lived_in and @reunion?.host.spot == address,
+  }
+}
+
+fn Setting.figure(self, id: PersonId, relative: Person) -> Figure {
+  home = relative.home_in(@year) else nearest_home(relative, @year)
+  address = @family.homes[home].spot
+  neighbors = @family.residents(@year).filter(resident => resident.spot == address)
+  position = neighbors.find_where(resident => resident.person == id)
+    else return Figure { person: id, name: relative.name, feet: point_of(address), size: 0.0 }
+
+  feet = @place_in_yard(point_of(address), position, neighbors.size)
+  Figure { person: id, name: relative.name, feet, size: stature(relative, @year) }
+}
+
+fn nearest_home(relative: Person, year: Year) -> HomeId {
+  relative.stays[if year < relative.first_year() { 0 } else { relative.stays.size - 1 }].home
+}
+
+fn stature(relative: Person, year: Year) -> F64 {
+  if relative.arrival == :joined { return 1.0 }
+  0.6 + 0.4 * min(F64(year - relative.first_year()) / grown_up_age, 1.0)
+}
+
+// People stand in rows before their door, moved in where the sheet's edge would cut them off.
+fn Setting.place_in_yard(self, door: Point, position: Int, count: Int) -> Point {
+  (row, column) = (position / people_per_row, position % people_per_row)
+  (step, drop) = (figure_width * @scale, row_height * @scale)
+  row_width = F64(min(count - row * people_per_row, people_per_row)) * step
+  left = (door.x - row_width / 2.0).clamp(0.0, sheet.width - row_width)
+  top = min(door.y, sheet.height - (F64(count.ceil_div(people_per_row)) + 0.4) * drop)
+  Point { x: left + (F64(column) + 0.5) * step, y: top + (F64(row) + 0.9) * drop }
+}

@@ -1,0 +1,27 @@
+// The sheet that the map is drawn on. Its unit is a kilometer, and it has a margin for the sea.
+import ../rules/spot { Spot, meters_per_km }
+
+pub const width = 1160.0
+pub const height = 800.0
+const left_margin = 80.0
+const top_margin = 110.0
+
+pub data Point { x: F64, y: F64 }
+
+pub fn point_of(place: Spot) -> Point {
+  Point {
+    x: left_margin + F64(place.x) / F64(meters_per_km),
+    y: top_margin + F64(place.y) / F64(meters_per_km),
+  }
+}
+
+pub fn Point.shifted(self, dx: F64, dy: F64) -> Point { Point { x: @x + dx, y: @y + dy } }
+
+pub fn Point.distance_to(self, other: Point) -> F64 { (other.x - @x).hypot(other.y - @y) }
+
+pub fn Point.toward(self, other: Point, fraction: F64) -> Point {
+  @shifted((other.x - @x) * fraction, (other.y - @y) * fraction)
+}
+
+// Houses, people and words are drawn larger on a small screen, so that they can still be read.
+pub fn sprite_scale(screen_width: F64) -> F64 { (760.0 / max(screen_width, 1.0)).clamp(1.0, 1.6) }
