@@ -1,4 +1,5 @@
 import ./rules/family { PersonId }
+import ./rules/pots { Pot }
 
 // The first eight relatives make a rainbow. Later ones get deeper and paler shades.
 const shades: List<Literal> = [
@@ -8,6 +9,12 @@ const shades: List<Literal> = [
 ]
 
 pub fn of_person(id: PersonId) -> Literal { shades[id] }
+
+pub table of_pot(pot: Pot) -> Literal {
+  :gold   => "#f0b21c"
+  :silver => "#aab4c2"
+  :copper => "#c9703c"
+}
 
 pub const ink = "#3d3226"
 pub const paper = "#fbf5e3"

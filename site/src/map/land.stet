@@ -2,7 +2,7 @@
 import browser
 import math { tau }
 import random
-import ./pen { Pen, fill, oval, path, polygon, stamp, stroke, write }
+import ./strokes { Pen, fill, oval, path, polygon, stamp, stroke, write }
 import ./sheet { Point }
 
 // The style sheet gives the map's frame this color too.

@@ -1,15 +1,87 @@
 // Paints a scene, from the back to the front.
 import browser
 import ../colors
-import ./pen { Pen, stamp, write }
-import ./scene { Figure, House, Scene }
+import ./strokes { Pen, fill, fill_and_ink, oval, path, stamp, stroke, stroke_dashed, write }
+import ./scene { Figure, House, Marker, Scene }
 import ./sprites
 
 const longest_tag = 6
 
 pub fn paint(pen: Pen, scene: Scene) {
+  paint_trail(pen, scene)
+  if scene.markers.first_where(marker => marker.pot == scene.followed) is some(followed) {
+    paint_hints(pen, followed, scene)
+    stamp(pen, followed.base, 1.15 * scene.scale, () => sprites.glow(pen))
+    paint_bands(pen, followed, scene)
+  }
+
+  for marker in scene.markers { paint_tether(pen, marker) }
   for house in scene.houses { paint_house(pen, house, scene.scale) }
+  for marker in reverse scene.markers { paint_pot(pen, marker, scene) }
   for figure in scene.figures { paint_figure(pen, figure, scene.scale) }
+}
+
+// The way that the pot has come is dotted, and the way ahead is faint.
+fn paint_trail(pen: Pen, scene: Scene) {
+  path(pen, scene.trail.map(stop => stop.at))
+  stroke_dashed(pen, "rgb(120 95 50 / 0.18)", 2.0, 0.1, 7.0)
+  passed = scene.trail.filter(stop => stop.year <= scene.year)
+  path(pen, passed.map(stop => stop.at))
+  stroke_dashed(pen, "#94794a", 2.6, 0.1, 7.0)
+
+  var taken = scene.markers.map(marker => marker.base)
+    + scene.houses.map(house => house.door.shifted(0.0, -30.0))
+  for stop in passed {
+    oval(pen, stop.at.x, stop.at.y, 4.0, 4.0)
+    fill(pen, colors.of_pot(scene.followed))
+    stroke(pen, "#94794a", 1.2)
+    if taken.any(other => other.distance_to(stop.at) < 48.0 * scene.scale) { continue }
+    taken.push(stop.at)
+    write(
+      pen,
+      "{stop.year}",
+      stop.at.shifted(0.0, 19.0 * scene.scale),
+      14.0 * scene.scale,
+      color: "#7d6538",
+    )
+  }
+}
+
+// Gold shows the stretch where it ties, and copper the circle that holds everyone.
+fn paint_hints(pen: Pen, followed: Marker, scene: Scene) {
+  path(pen, scene.tied_stretch)
+  stroke(pen, "rgb(240 178 28 / 0.3)", 14.0)
+  if followed.pot != :copper { return }
+
+  radius = scene.bands.map(band => band.from.distance_to(followed.at)).max() else return
+  oval(pen, followed.at.x, followed.at.y, radius, radius)
+  fill(pen, "rgb(201 112 60 / 0.07)")
+  stroke_dashed(pen, colors.of_pot(:copper), 2.0, 9.0, 9.0)
+}
+
+fn paint_bands(pen: Pen, followed: Marker, scene: Scene) {
+  pen.global_alpha = 0.8
+  for band in scene.bands {
+    path(pen, band.outline(followed.base, scene.scale))
+    fill(pen, colors.of_person(band.person))
+  }
+
+  pen.global_alpha = 1
+}
+
+// A pot that has been set aside is tied to the point where it belongs.
+fn paint_tether(pen: Pen, marker: Marker) {
+  if marker.base == marker.at { return }
+  pin = marker.at.shifted(0.0, 4.0)
+  path(pen, [marker.base, marker.base.shifted(0.0, 4.0), pin])
+  stroke(pen, colors.ink, 1.2)
+  oval(pen, pin.x, pin.y, 3.0, 3.0)
+  fill_and_ink(pen, colors.of_pot(marker.pot))
+}
+
+fn paint_pot(pen: Pen, marker: Marker, scene: Scene) {
+  size = if marker.pot == scene.followed { 1.15 } else { 0.85 }
+  stamp(pen, marker.base, size * scene.scale, () => sprites.pot(pen, colors.of_pot(marker.pot)))
 }
 
 fn paint_house(pen: Pen, house: House, scale: F64) {

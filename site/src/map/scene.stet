@@ -2,17 +2,29 @@
 import ../rules/family { Family, PersonId }
 import ../rules/gathering { Gathering }
 import ../rules/person { HomeId, Person, Year }
+import ../rules/median
+import ../rules/pots { Pot }
+import ../rules/story { Era }
+import ./rainbow { Band }
 import ./sheet { Point, point_of }
 
 pub const house_width = 50.0
 pub const figure_width = 44.0
 pub const figure_height = 36.0
+pub const pot_width = 40.0
 const row_height = 56.0
 const people_per_row = 6
 const grown_up_age = 16.0
 
 // What a scene is made from.
-pub data Setting { family: Family, year: Year, reunion: Gathering?, scale: F64 = 1.0 }
+pub data Setting {
+  family: Family,
+  year: Year,
+  reunion: Gathering?,
+  eras: List<Era>,
+  followed: Pot = :gold,
+  scale: F64 = 1.0,
+}
 
 // Homes at one address stand side by side, and the first has the sign for them all.
 pub data House { id: HomeId, door: Point, sign: Text, is_lived_in: Bool, is_host: Bool }
@@ -20,13 +32,35 @@ pub data House { id: HomeId, door: Point, sign: Text, is_lived_in: Bool, is_host
 // Someone who isn't present has a size of 0, so that they can grow and fade.
 pub data Figure { person: PersonId, name: Text, feet: Point, size: F64 }
 
-pub data Scene { scale: F64, houses: List<House>, figures: List<Figure> }
+// A pot belongs `at` one point, but its `base` is set aside if a house or a pot is in the way.
+pub data Marker { pot: Pot, at: Point, base: Point }
+
+// A place that the followed pot reaches in some year.
+pub data Stop { year: Year, at: Point }
+
+pub data Scene {
+  scale: F64,
+  year: Year,
+  followed: Pot,
+  houses: List<House>,
+  figures: List<Figure>,
+  markers: List<Marker>,
+  bands: List<Band>,
+  trail: List<Stop>,
+  tied_stretch: List<Point>,
+}
 
 pub fn Scene.new(setting: Setting) -> Scene {
   Scene {
     scale: setting.scale,
+    year: setting.year,
+    followed: setting.followed,
     houses: setting.family.homes.keys().map(id => setting.house(id)),
     figures: setting.family.people.map((id, relative) => setting.figure(id, relative)),
+    markers: setting.markers(),
+    bands: setting.reunion.map(reunion => rainbow.bands(reunion, setting.followed)) else [],
+    trail: setting.trail(),
+    tied_stretch: setting.tied_stretch(),
   }
 }
 
@@ -73,4 +107,44 @@ fn Setting.place_in_yard(self, door: Point, position: Int, count: Int) -> Point 
   left = (door.x - row_width / 2.0).clamp(0.0, sheet.width - row_width)
   top = min(door.y, sheet.height - (F64(count.ceil_div(people_per_row)) + 0.4) * drop)
   Point { x: left + (F64(column) + 0.5) * step, y: top + (F64(row) + 0.9) * drop }
+}
+
+fn Setting.markers(self) -> List<Marker> {
+  reunion = @reunion else return []
+  var placed = List<Marker>(), taken = @family.homes.map((id, _) => @house(id).door)
+  for pot in Pot.all {
+    at = point_of(reunion.place_of(pot))
+    base = @clear_ground(at, taken)
+    taken.push(base)
+    placed.push(Marker { pot, at, base })
+  }
+
+  placed
+}
+
+fn Setting.clear_ground(self, wanted: Point, taken: [Point]) -> Point {
+  room = pot_width * @scale
+  for steps in [0.0, 1.5, -1.3, -2.3, 2.6, -3.3] {
+    base = wanted.shifted(steps * room, 0.0)
+    is_on_sheet = room / 2.0 <= base.x <= sheet.width - room / 2.0
+    if is_on_sheet and taken.all(other => other.distance_to(base) > 0.7 * room) { return base }
+  }
+
+  wanted
+}
+
+fn Setting.trail(self) -> List<Stop> {
+  var stops = List<Stop>()
+  for era in @eras {
+    at = point_of((era.gathering else continue).place_of(@followed))
+    if stops.last()?.at != at { stops.push(Stop { year: era.from, at }) }
+  }
+
+  stops
+}
+
+fn Setting.tied_stretch(self) -> List<Point> {
+  if @followed != :gold { return [] }
+  (from, to) = median.tied_stretch((@reunion else return []).crowd) else return []
+  [point_of(from), point_of(to)]
 }

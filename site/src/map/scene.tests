@@ -2,9 +2,15 @@ import ../rules/family { Home }
 import ../rules/gathering { gather, guests_in }
 import ../rules/sample { sample_family }
 import ../rules/spot { at_km }
+import ../rules/story
 
 pub fn setting_in(year: Year, family: Family = sample_family()) -> Setting {
-  Setting { family, year, reunion: gather(guests_in(family, year, none)) }
+  Setting {
+    family,
+    year,
+    reunion: gather(guests_in(family, year, none)),
+    eras: story.eras(family, none),
+  }
 }
 
 test "only the people who are present stand on the map, before their own door" {
@@ -19,4 +25,18 @@ test "homes at one address stand side by side under one sign" {
   houses = Scene(setting_in(2027, family: family)).houses[..2]
   expect houses.map(house => (house.sign, house.door.x))
     == [("Applegarth & Saltby", 230.0), ("", 280.0)]
+}
+
+test "pots that belong at a home are set beside it" {
+  markers = Scene(setting_in(1960)).markers
+  expect markers.map(marker => (marker.at.x, marker.base.x))
+    == [(230.0, 290.0), (230.0, 178.0), (230.0, 138.0)]
+}
+
+test "the trail has a stop for each year in which the followed pot moves" {
+  trail = Scene(Setting { ..setting_in(2027), followed: :silver }).trail
+  expect trail[..2] == [
+    Stop { year: 1958, at: Point { x: 230.0, y: 540.0 } },
+    Stop { year: 1979, at: Point { x: 296.0, y: 472.0 } },
+  ]
 }

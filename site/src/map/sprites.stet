@@ -1,7 +1,8 @@
 // The small drawings. Each stands on its own origin.
 import browser
 import ../colors
-import ./pen { Pen, fill, fill_and_ink, oval, polygon, stroke }
+import ./strokes { Pen, fill, fill_and_ink, oval, polygon, stamp, stroke }
+import ./sheet { Point }
 
 pub fn house(pen: Pen, is_lived_in: Bool) {
   if not is_lived_in { pen.global_alpha = 0.4 }
@@ -32,6 +33,42 @@ pub fn figure(pen: Pen, color: Str) {
   fill_and_ink(pen, color)
   oval(pen, 0.0, -28.0, 7.5, 7.5)
   fill_and_ink(pen, color)
+}
+
+pub fn pot(pen: Pen, metal: Str) {
+  shadow(pen, 20.0)
+  for (x, y) in [(-8.0, -26.0), (8.0, -26.0), (0.0, -29.0)] {
+    oval(pen, x, y, 6.0, 5.0)
+    fill(pen, metal)
+    stroke(pen, colors.ink, 1.2)
+  }
+
+  oval(pen, 0.0, -12.0, 18.0, 13.0)
+  fill_and_ink(pen, metal)
+  oval(pen, -10.0, -13.0, 2.5, 4.5)
+  fill(pen, "rgb(255 255 255 / 0.6)")
+  polygon(pen, [(-16.0, -21.0), (-17.0, -25.0), (17.0, -25.0), (16.0, -21.0)])
+  fill_and_ink(pen, metal)
+}
+
+pub fn glow(pen: Pen) {
+  light = pen.create_radial_gradient(0, -16, 6, 0, -16, 56)
+  light.add_color_stop(0, "rgb(255 253 225)")
+  light.add_color_stop(1, "rgb(255 240 160 / 0)")
+  oval(pen, 0.0, -16.0, 56.0, 56.0)
+  pen.fill_style = light
+  pen.fill()
+  for (x, y, size) in [(-29.0, -30.0, 7.0), (27.0, -40.0, 8.5), (32.0, -12.0, 5.0)] {
+    stamp(pen, Point { x, y }, size, () => sparkle(pen))
+  }
+}
+
+fn sparkle(pen: Pen) {
+  pen.begin_path()
+  pen.move_to(0, -1)
+  for (x, y) in [(1, 0), (0, 1), (-1, 0), (0, -1)] { pen.quadratic_curve_to(0, 0, x, y) }
+  fill(pen, "#fff")
+  stroke(pen, "#c98f10", 0.14)
 }
 
 fn shadow(pen: Pen, reach: F64) {

@@ -10,7 +10,7 @@ const serif = `"Iowan Old Style", "Palatino Linotype", Palatino, Georgia, serif`
 
 // Wipes the canvas, fits it to the screen's pixels, and gives a pen that draws in the sheet's
 // units.
-pub fn fresh(canvas: HTMLCanvasElement) -> Pen? {
+pub fn fresh_pen(canvas: HTMLCanvasElement) -> Pen? {
   pixels = max(F64(canvas.client_width), 1.0) * window.device_pixel_ratio
   canvas.width = pixels.to_int_clamped(1, 8192)
   canvas.height = (pixels * sheet.height / sheet.width).to_int_clamped(1, 8192)
@@ -57,6 +57,12 @@ pub fn stroke(pen: Pen, color: Str, width: F64) {
   pen.stroke_style = color
   pen.line_width = width
   pen.stroke()
+}
+
+pub fn stroke_dashed(pen: Pen, color: Str, width: F64, dash: F64, gap: F64) {
+  pen.set_line_dash([dash, gap])
+  stroke(pen, color, width)
+  pen.set_line_dash([])
 }
 
 pub fn fill_and_ink(pen: Pen, color: Str) {

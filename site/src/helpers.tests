@@ -1,0 +1,25 @@
+// What the page tests share.
+import test_tabs { BrowserTab, css, open_tab, wait }
+
+// Nothing glides in this tab, so what it shows can be read back at once.
+pub fn open_page() -> BrowserTab {
+  tab = open_tab("/")
+  tab.set_reduced_motion(true)
+  tab.resize(1400, 900)
+  wait(50ms)
+  tab
+}
+
+// Turns kilometers on the map into pixels on its canvas.
+fn pixel_of(tab: BrowserTab, x: Int, y: Int) -> (F64, F64) {
+  pixels_per_km = tab.bounding_box(css("#map")).width / 1160.0
+  (F64(x + 80) * pixels_per_km, F64(y + 110) * pixels_per_km)
+}
+
+// What's painted over the land there, such as "#e5484d", or "" if nothing is.
+pub fn paint_at(tab: BrowserTab, x: Int, y: Int) -> Text {
+  wait(50ms)
+  (across, down) = pixel_of(tab, x, y)
+  color = tab.color_at(css("#map"), across, down)
+  if color.a == 0 { "" } else { "#{color.r.hex(2)}{color.g.hex(2)}{color.b.hex(2)}" }
+}
