@@ -7,6 +7,8 @@
   --font-size: 14px;
   --radius: 10px;
   --paper: #fbf7ec;
+  --card-paper: #fffefa;
+  --line: #e5dcc5;
   --sea: #c9e2e0;
 }
 
@@ -28,6 +30,8 @@ h1 { font-size: 1.6rem; line-height: 1.15 }
 main { display: grid; grid-template-columns: minmax(0, 1fr) 25rem; align-items: start; gap: 20px }
 
 .stage { position: sticky; top: 12px; display: grid; gap: 10px }
+
+aside { display: grid; grid-template-columns: minmax(0, 1fr); gap: 10px }
 
 .sea { position: relative; overflow: hidden; border-radius: 14px; background: var(--sea) }
 

@@ -1,5 +1,7 @@
 import ./state/viewing
+import ./views/host_card { HostCard }
 import ./views/map_view { MapView }
+import ./views/pot_cards { PotCards }
 
 view Page() {
   <div class="app light">
@@ -21,6 +23,12 @@ view Page() {
           on.input={viewing.go_to(value)}
         />
       </div>
+      <aside>
+        if viewing.reunion is some(reunion) {
+          <HostCard reunion={reunion}/>
+          <PotCards reunion={reunion}/>
+        }
+      </aside>
     </main>
   </div>
 }

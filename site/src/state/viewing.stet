@@ -19,3 +19,5 @@ pub live eras = story.eras(album.family, none)
 pub live reunion = gather(guests_in(album.family, @year, none))
 
 pub fn go_to(wanted: Int) { @chosen_year = wanted.clamp(earliest_year, latest_year) }
+
+pub fn follow(pot: Pot) { @followed = pot }

@@ -1,0 +1,35 @@
+// The recommended host, and how it compares with the gold.
+import icons { Icon }
+import ../rules/gathering { Gathering }
+import ../rules/hosts
+import ../state/album
+import ../state/viewing
+import ../words
+
+pub view HostCard(reunion: Gathering) {
+  // The totals are rounded first, so that the figures on the page add up.
+  detour = words.whole_km(reunion.host.total_travel)
+    - words.whole_km(reunion.crowd.total_travel(reunion.gold))
+  ties = hosts.ranking(reunion.crowd)[1..]
+    .filter(venue => venue.total_travel == reunion.host.total_travel)
+
+  <section class="host" aria-label="Host">
+    <Icon name={icons.flag}/>
+    <div>
+      <h2>
+        "{words.homes_at(album.family, reunion.guests, reunion.host.spot)} should host in {viewing.year}"
+      </h2>
+      <p>
+        "{words.km(reunion.host.total_travel)} of travel in all, "
+        if detour > 0 {
+          "{detour.with_commas()} km more than at the gold."
+        } else {
+          "as little as at the gold."
+        }
+        if not ties.is_empty() {
+          " It ties with {words.listed(ties.map(venue => words.homes_at(album.family, reunion.guests, venue.spot)))}."
+        }
+      </p>
+    </div>
+  </section>
+}

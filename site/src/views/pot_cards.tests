@@ -1,0 +1,23 @@
+import test_tabs { css }
+import ../helpers { open_page }
+
+with test_tabs
+
+// In 1980 four people live at Applegarth, and Rosa is 473.8 km away at Highfell.
+test "the cards give each pot's place, total and longest trip" {
+  tab = open_page()
+  tab.type("Year", "1980")
+  expect tab.texts(css(".where"))
+    == ["at Applegarth", "95 km north-east of Applegarth", "237 km north-east of Applegarth"]
+  expect tab.texts(css(".total b")) == ["474 km", "758 km", "1,185 km"]
+  expect tab.texts(css(".longest b")) == ["474 km", "379 km", "237 km"]
+}
+
+test "a card names who pulls its pot, and choosing it follows that pot" {
+  tab = open_page()
+  tab.type("Year", "1990")
+  expect tab.attribute(css(".pot-copper .pulls"), "aria-label") == "Pulled by Felix and June"
+  tab.click(css(".pot-copper"))
+  expect tab.count(css(".pot-copper[aria-pressed=true]")) == 1
+  expect tab.is_visible("Only those who live farthest away pull at all.")
+}

@@ -1,0 +1,51 @@
+// How figures and places are put into words.
+import ./rules/family { Family, Resident }
+import ./rules/pots { Pot }
+import ./rules/spot { Spot, distance, meters_per_km }
+
+const compass = [
+  "east", "south-east", "south", "south-west", "west", "north-west", "north", "north-east",
+]
+
+pub fn whole_km(meters: Int) -> Int { (meters + meters_per_km / 2) / meters_per_km }
+
+pub fn km(meters: Int) -> Text { "{whole_km(meters).with_commas()} km" }
+
+pub table title(pot: Pot) -> Str {
+  :gold   => "Gold"
+  :silver => "Silver"
+  :copper => "Copper"
+}
+
+pub table aim(pot: Pot) -> Str {
+  :gold   => "the least travel in all"
+  :silver => "the average position"
+  :copper => "spares the farthest"
+}
+
+pub table who_pulls(pot: Pot) -> Str {
+  :gold   => "Everyone pulls equally hard, however far away they live."
+  :silver => "The farther away someone lives, the harder they pull."
+  :copper => "Only those who live farthest away pull at all."
+}
+
+pub fn listed(names: [Text]) -> Text {
+  if names.size < 2 { return names.join("") }
+  "{names[..names.size - 1].join(", ")} and {names[names.size - 1]}"
+}
+
+// The homes at an address that these guests live in.
+pub fn homes_at(family: Family, guests: [Resident], address: Spot) -> Text {
+  lived_in = family.homes.keys()
+    .filter(id => guests.any(guest => guest.home == id and guest.spot == address))
+  lived_in.map(id => family.homes[id].name).join(" & ")
+}
+
+// Gives a place by the nearest home, as in "40 km north of Saltby".
+pub fn whereabouts(family: Family, place: Spot) -> Text {
+  home = family.homes.values().min_by(home => distance(home.spot, place)) else return ""
+  away = distance(home.spot, place)
+  if whole_km(away) == 0 { return "at {home.name}" }
+  degrees = F64(place.y - home.spot.y).atan2(F64(place.x - home.spot.x)).to_degrees()
+  "{km(away)} {compass[(degrees / 45.0).round().to_int_clamped().floor_mod(8)]} of {home.name}"
+}

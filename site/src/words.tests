@@ -1,0 +1,13 @@
+import ./rules/sample { sample_family }
+import ./rules/spot { at_km }
+
+expect [km(499), km(500), km(1_234_567)] == ["0 km", "1 km", "1,235 km"]
+expect listed(["Ada"]) == "Ada" and listed(["Ada", "Ben", "Cy"]) == "Ada, Ben and Cy"
+
+test "a place is told from the nearest home" {
+  family = sample_family()
+  expect whereabouts(family, at_km(100, 150)) == "at Saltby"
+  expect whereabouts(family, at_km(100, 110)) == "40 km north of Saltby"
+  expect whereabouts(family, at_km(70, 190)) == "50 km south-west of Saltby"
+  expect whereabouts(family, at_km(60, 149)) == "40 km west of Saltby"
+}
