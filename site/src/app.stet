@@ -2,6 +2,7 @@ import ./state/viewing
 import ./views/host_card { HostCard }
 import ./views/map_view { MapView }
 import ./views/pot_cards { PotCards }
+import ./views/timeline { Timeline }
 
 view Page() {
   <div class="app light">
@@ -14,14 +15,7 @@ view Page() {
     <main>
       <div class="stage">
         <div class="sea"><MapView/></div>
-        <input
-          type="range"
-          aria-label="Year"
-          min={viewing.span.first}
-          max={viewing.span.last}
-          value={viewing.year}
-          on.input={viewing.go_to(value)}
-        />
+        <Timeline/>
       </div>
       <aside>
         if viewing.reunion is some(reunion) {

@@ -6,8 +6,12 @@ import ../rules/pots { Pot }
 import ../rules/story
 import ./album
 
+const quiet_year_time = 200ms
+const eventful_year_time = 1200ms
+
 pub var this_year: Year = Year.of(locale.local_date(Clock.now())?.year else 0) else latest_year
 var chosen_year: Year = @this_year
+pub var is_playing = false
 
 // The pot whose arcs and trail are shown.
 pub var followed = Pot.gold
@@ -15,9 +19,32 @@ pub var followed = Pot.gold
 pub live events = story.events(album.family)
 pub live span = story.span(@events, @this_year)
 pub live year: Year = @chosen_year.clamp(@span.first, @span.last)
+pub live previous_event = @events.last_where(event => event.year < @year)?.year
+pub live next_event = @events.first_where(event => event.year > @year)?.year
 pub live eras = story.eras(album.family, none)
 pub live reunion = gather(guests_in(album.family, @year, none))
 
-pub fn go_to(wanted: Int) { @chosen_year = wanted.clamp(earliest_year, latest_year) }
+pub fn go_to(wanted: Int) {
+  @is_playing = false
+  @chosen_year = wanted.clamp(earliest_year, latest_year)
+}
+
+pub fn toggle_playing() {
+  if not @is_playing and @year == @span.last { @chosen_year = @span.first }
+  @is_playing = not @is_playing
+}
+
+// It lingers on a year with news, to give time to read it and to watch the pots move.
+task play {
+  run while @is_playing
+
+  while @year < @span.last {
+    has_news = @events.any(event => event.year == @year)
+    await sleep(if has_news { eventful_year_time } else { quiet_year_time })
+    @chosen_year = min(@year + 1, @span.last)
+  }
+
+  @is_playing = false
+}
 
 pub fn follow(pot: Pot) { @followed = pot }

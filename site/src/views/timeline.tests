@@ -1,0 +1,52 @@
+import test_tabs { BrowserTab, css, wait }
+import ../helpers { open_page }
+
+with test_tabs
+
+fn year_and_news(tab: BrowserTab) -> List<Text> { tab.texts(css("#year, #news")) }
+
+test "the arrows go from one event to the next, and stop at the ends" {
+  tab = open_page()
+  expect year_and_news(tab) == ["2027", "2024: Kit moves to Far Skerry."]
+  expect tab.is_disabled("Next event")
+  tab.click("Previous event")
+  tab.click("Previous event")
+  expect year_and_news(tab) == ["2022", "Wren is born at Highfell."]
+  tab.type("Year", "1958")
+  expect tab.is_disabled("Previous event")
+  tab.click("Next event")
+  expect year_and_news(tab) == ["1960", "Rosa is born at Applegarth."]
+}
+
+test "Play starts over from the last year, and stops there again" {
+  tab = open_page()
+  tab.set_frame_rate(2)
+  tab.click("Play")
+  expect tab.value("Year") == "1958"
+  wait(1m)
+  expect tab.value("Year") == "2027" and tab.is_visible("Play")
+}
+
+test "pausing, or taking hold of the slider, stops the years" {
+  tab = open_page()
+  tab.set_frame_rate(2)
+  tab.type("Year", "1970")
+  tab.click("Play")
+  wait(500ms)
+  tab.click("Pause")
+  wait(3s)
+  expect tab.value("Year") == "1972"
+  tab.click("Play")
+  tab.type("Year", "2000")
+  wait(3s)
+  expect tab.value("Year") == "2000"
+}
+
+test "a stripe covers its person's years, with a dot for each move" {
+  tab = open_page()
+  lives = tab.bounding_box(css(".lives"))
+  tom = tab.bounding_boxes(css(".stripe"))[1]
+  expect (1958.0 + 69.0 * tom.width / lives.width).round() == 2005.0
+  first_move = tab.bounding_boxes(css(".move"))[0]
+  expect (1958.0 + 69.0 * (first_move.x + 4.5 - lives.x) / lives.width).round() == 2009.0
+}
