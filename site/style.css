@@ -25,6 +25,8 @@ body { background: var(--paper) }
   margin-bottom: 12px;
 }
 
+h1, h2, p { margin: 0 }
+
 h1 { font-size: 1.6rem; line-height: 1.15 }
 
 main { display: grid; grid-template-columns: minmax(0, 1fr) 25rem; align-items: start; gap: 20px }
@@ -34,6 +36,21 @@ main { display: grid; grid-template-columns: minmax(0, 1fr) 25rem; align-items: 
 aside { display: grid; grid-template-columns: minmax(0, 1fr); gap: 10px }
 
 .sea { position: relative; overflow: hidden; border-radius: 14px; background: var(--sea) }
+
+/* The tables are dense, so that a whole family fits beside the map. */
+#people, #homes { margin-inline: 0 }
+
+aside table { width: 100%; min-width: 0; font-size: 0.93rem }
+
+aside :is(td, th) { height: 29px; padding-block: 0 }
+
+aside .name { display: inline-flex; align-items: center; gap: 7px; font-weight: 600 }
+
+aside .name i { flex: none; width: 11px; height: 11px; border-radius: 50% }
+
+aside .actions { display: flex; justify-content: end }
+
+.footnote { color: var(--muted-foreground); font-size: 0.9rem }
 
 @media (width < 62rem) {
   .app { padding-inline: 10px }

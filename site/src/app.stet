@@ -1,6 +1,9 @@
+import widgets/tooltips
 import ./state/viewing
 import ./views/host_card { HostCard }
+import ./views/lift_report { LiftReport }
 import ./views/map_view { MapView }
+import ./views/people_table { PeopleTable }
 import ./views/pot_cards { PotCards }
 import ./views/timeline { Timeline }
 
@@ -14,7 +17,7 @@ view Page() {
     </header>
     <main>
       <div class="stage">
-        <div class="sea"><MapView/></div>
+        <div class="sea"><MapView/><LiftReport/></div>
         <Timeline/>
       </div>
       <aside>
@@ -22,7 +25,9 @@ view Page() {
           <HostCard reunion={reunion}/>
           <PotCards reunion={reunion}/>
         }
+        <PeopleTable/>
       </aside>
     </main>
+    <tooltips.Tooltips/>
   </div>
 }

@@ -15,6 +15,7 @@ pub fn paint(pen: Pen, scene: Scene) {
     paint_bands(pen, followed, scene)
   }
 
+  for ghost in scene.ghosts { paint_ghost(pen, ghost, scene) }
   for marker in scene.markers { paint_tether(pen, marker) }
   for house in scene.houses { paint_house(pen, house, scene.scale) }
   for marker in reverse scene.markers { paint_pot(pen, marker, scene) }
@@ -79,6 +80,18 @@ fn paint_tether(pen: Pen, marker: Marker) {
   fill_and_ink(pen, colors.of_pot(marker.pot))
 }
 
+fn paint_ghost(pen: Pen, ghost: Marker, scene: Scene) {
+  if scene.markers.first_where(marker => marker.pot == ghost.pot) is some(marker) {
+    path(pen, [ghost.at, marker.at])
+    stroke_dashed(pen, colors.ink, 2.0, 6.0, 6.0)
+  }
+
+  stamp(pen, ghost.base, 0.85 * scene.scale, () => {
+    pen.global_alpha = 0.35
+    sprites.pot(pen, colors.of_pot(ghost.pot))
+  })
+}
+
 fn paint_pot(pen: Pen, marker: Marker, scene: Scene) {
   size = if marker.pot == scene.followed { 1.15 } else { 0.85 }
   stamp(pen, marker.base, size * scene.scale, () => sprites.pot(pen, colors.of_pot(marker.pot)))
@@ -104,12 +117,12 @@ fn paint_house(pen: Pen, house: House, scale: F64) {
 
 fn paint_figure(pen: Pen, figure: Figure, scale: F64) {
   if figure.size < 0.02 { return }
-  stamp(
-    pen,
-    figure.feet,
-    scale * figure.size,
-    () => sprites.figure(pen, colors.of_person(figure.person)),
-  )
+  color = colors.of_person(figure.person)
+  if figure.is_lifted {
+    stamp(pen, figure.feet, scale, () => sprites.balloon(pen, color))
+  }
+
+  stamp(pen, figure.feet, scale * figure.size, () => sprites.figure(pen, color))
   if figure.size > 0.4 {
     write(pen, tag(figure.name), figure.feet.shifted(0.0, 17.0 * scale), 15.0 * scale)
   }

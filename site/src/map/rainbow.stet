@@ -37,7 +37,7 @@ pub fn Band.outline(self, pot: Point, scale: F64) -> List<Point> {
   (start, end) = (@from.shifted(0.0, -20.0 * scale), pot.shifted(0.0, -18.0 * scale))
   length = start.distance_to(end)
   lean = (end.y - start.y) * @bow * 0.22
-  rise = max((end.x - start.x).abs() * 0.2 + length * 0.2, 44.0 * scale)
+  rise = max((end.x - start.x).abs() * 0.2 + length * 0.2, 56.0 * scale)
 
   // A short arc has no room for broad bands.
   spread = @bow * min(length / 170.0, scale)

@@ -23,6 +23,8 @@ pub data Setting {
   reunion: Gathering?,
   eras: List<Era>,
   followed: Pot = :gold,
+  lifted: PersonId? = none,
+  whole_reunion: Gathering? = none,
   scale: F64 = 1.0,
 }
 
@@ -30,7 +32,7 @@ pub data Setting {
 pub data House { id: HomeId, door: Point, sign: Text, is_lived_in: Bool, is_host: Bool }
 
 // Someone who isn't present has a size of 0, so that they can grow and fade.
-pub data Figure { person: PersonId, name: Text, feet: Point, size: F64 }
+pub data Figure { person: PersonId, name: Text, feet: Point, size: F64, is_lifted: Bool = false }
 
 // A pot belongs `at` one point, but its `base` is set aside if a house or a pot is in the way.
 pub data Marker { pot: Pot, at: Point, base: Point }
@@ -45,6 +47,8 @@ pub data Scene {
   houses: List<House>,
   figures: List<Figure>,
   markers: List<Marker>,
+  // These are where the pots would be if nobody had been lifted away.
+  ghosts: List<Marker>,
   bands: List<Band>,
   trail: List<Stop>,
   tied_stretch: List<Point>,
@@ -58,6 +62,7 @@ pub fn Scene.new(setting: Setting) -> Scene {
     houses: setting.family.homes.keys().map(id => setting.house(id)),
     figures: setting.family.people.map((id, relative) => setting.figure(id, relative)),
     markers: setting.markers(),
+    ghosts: setting.ghosts(),
     bands: setting.reunion.map(reunion => rainbow.bands(reunion, setting.followed)) else [],
     trail: setting.trail(),
     tied_stretch: setting.tied_stretch(),
@@ -86,8 +91,19 @@ fn Setting.figure(self, id: PersonId, relative: Person) -> Figure {
   position = neighbors.find_where(resident => resident.person == id)
     else return Figure { person: id, name: relative.name, feet: point_of(address), size: 0.0 }
 
-  feet = @place_in_yard(point_of(address), position, neighbors.size)
-  Figure { person: id, name: relative.name, feet, size: stature(relative, @year) }
+  (door, is_lifted) = (point_of(address), @lifted == id)
+  feet = if is_lifted {
+    @place_in_air(door)
+  } else {
+    @place_in_yard(door, position, neighbors.size)
+  }
+
+  Figure { person: id, name: relative.name, feet, size: stature(relative, @year), is_lifted }
+}
+
+fn Setting.place_in_air(self, door: Point) -> Point {
+  side = if door.x < 160.0 * @scale { 1.0 } else { -1.0 }
+  Point { x: door.x + side * 76.0 * @scale, y: max(door.y - 44.0 * @scale, 160.0) }
 }
 
 fn nearest_home(relative: Person, year: Year) -> HomeId {
@@ -124,13 +140,23 @@ fn Setting.markers(self) -> List<Marker> {
 
 fn Setting.clear_ground(self, wanted: Point, taken: [Point]) -> Point {
   room = pot_width * @scale
-  for steps in [0.0, 1.5, -1.3, -2.3, 2.6, -3.3] {
+  for steps in [0.0, 0.5, -0.5, 1.5, -1.3, -2.3, 2.6, -3.3] {
     base = wanted.shifted(steps * room, 0.0)
     is_on_sheet = room / 2.0 <= base.x <= sheet.width - room / 2.0
     if is_on_sheet and taken.all(other => other.distance_to(base) > 0.7 * room) { return base }
   }
 
   wanted
+}
+
+fn Setting.ghosts(self) -> List<Marker> {
+  whole = @whole_reunion else return []
+  moved = Pot.all.filter(pot => @reunion?.place_of(pot) != whole.place_of(pot))
+  moved.map(pot => Marker {
+    pot,
+    at: point_of(whole.place_of(pot)),
+    base: point_of(whole.place_of(pot)),
+  })
 }
 
 fn Setting.trail(self) -> List<Stop> {

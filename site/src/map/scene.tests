@@ -40,3 +40,11 @@ test "the trail has a stop for each year in which the followed pot moves" {
     Stop { year: 1979, at: Point { x: 296.0, y: 472.0 } },
   ]
 }
+
+test "a lifted person has no band, and each pot that they moved leaves a ghost" {
+  whole = setting_in(1980)
+  reunion = gather(guests_in(whole.family, 1980, 2))
+  scene = Scene(Setting { ..whole, lifted: 2, reunion, whole_reunion: whole.reunion })
+  expect scene.bands.map(band => Int(band.person)) == [0, 1, 3, 4]
+  expect scene.ghosts.map(ghost => (ghost.pot, ghost.at.x)) == [(:silver, 296.0), (:copper, 395.0)]
+}

@@ -19,9 +19,9 @@ pub fn house(pen: Pen, is_lived_in: Bool) {
 
 // It flies from the host's roof.
 pub fn flag(pen: Pen) {
-  polygon(pen, [(16.0, -32.0), (16.0, -58.0)])
+  polygon(pen, [(-16.0, -32.0), (-16.0, -58.0)])
   stroke(pen, colors.ink, 2.0)
-  polygon(pen, [(16.0, -58.0), (42.0, -50.0), (16.0, -42.0)])
+  polygon(pen, [(-16.0, -58.0), (-42.0, -50.0), (-16.0, -42.0)])
   fill_and_ink(pen, "#2f9e63")
 }
 
@@ -33,6 +33,18 @@ pub fn figure(pen: Pen, color: Str) {
   fill_and_ink(pen, color)
   oval(pen, 0.0, -28.0, 7.5, 7.5)
   fill_and_ink(pen, color)
+}
+
+// It holds up a figure that has the same origin.
+pub fn balloon(pen: Pen, color: Str) {
+  polygon(pen, [(0.0, -14.0), (0.0, -54.0)])
+  stroke(pen, colors.ink, 1.4)
+  polygon(pen, [(-4.0, -50.0), (0.0, -57.0), (4.0, -50.0)])
+  fill_and_ink(pen, color)
+  oval(pen, 0.0, -76.0, 18.0, 22.0)
+  fill_and_ink(pen, color)
+  oval(pen, -7.0, -83.0, 3.5, 6.0)
+  fill(pen, "rgb(255 255 255 / 0.55)")
 }
 
 pub fn pot(pen: Pen, metal: Str) {

@@ -1,5 +1,6 @@
 // How the family is being looked at, and what follows from that.
 import locale
+import ../rules/family { PersonId }
 import ../rules/gathering { gather, guests_in }
 import ../rules/person { Year, earliest_year, latest_year }
 import ../rules/pots { Pot }
@@ -16,13 +17,17 @@ pub var is_playing = false
 // The pot whose arcs and trail are shown.
 pub var followed = Pot.gold
 
+// Lifting someone only asks "what if?", so it's no part of the family.
+pub var lifted: PersonId? = none
+
 pub live events = story.events(album.family)
 pub live span = story.span(@events, @this_year)
 pub live year: Year = @chosen_year.clamp(@span.first, @span.last)
 pub live previous_event = @events.last_where(event => event.year < @year)?.year
 pub live next_event = @events.first_where(event => event.year > @year)?.year
-pub live eras = story.eras(album.family, none)
-pub live reunion = gather(guests_in(album.family, @year, none))
+pub live eras = story.eras(album.family, @lifted)
+pub live reunion = gather(guests_in(album.family, @year, @lifted))
+pub live whole_reunion = gather(guests_in(album.family, @year, none))
 
 pub fn go_to(wanted: Int) {
   @is_playing = false
@@ -48,3 +53,9 @@ task play {
 }
 
 pub fn follow(pot: Pot) { @followed = pot }
+
+pub fn toggle_lifted(id: PersonId) {
+  @lifted = if @lifted == id { none } else { id }
+}
+
+pub fn put_back() { @lifted = none }

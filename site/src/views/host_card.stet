@@ -20,7 +20,7 @@ pub view HostCard(reunion: Gathering) {
         "{words.homes_at(album.family, reunion.guests, reunion.host.spot)} should host in {viewing.year}"
       </h2>
       <p>
-        "{words.km(reunion.host.total_travel)} of travel in all, "
+        "{words.km(reunion.host.total_travel)} in all, "
         if detour > 0 {
           "{detour.with_commas()} km more than at the gold."
         } else {

@@ -20,6 +20,8 @@ live target = Scene(Setting {
   reunion: viewing.reunion,
   eras: viewing.eras,
   followed: viewing.followed,
+  lifted: viewing.lifted,
+  whole_reunion: viewing.whole_reunion,
   scale: sheet.sprite_scale(@screen_width),
 })
 

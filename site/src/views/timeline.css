@@ -21,7 +21,7 @@
 
 .move { position: absolute; z-index: 1; top: 50%; width: 9px; height: 9px; margin: -5px 0 0 -4.5px; border: 2px solid; border-radius: 50%; background: white }
 
-input { position: absolute; z-index: 2; inset: 0; width: 100%; height: 100%; margin: 0; padding: 0; appearance: none; background: none; cursor: ew-resize }
+input { position: absolute; z-index: 2; inset: 0; width: 100%; height: 100%; margin: 0; padding: 0; appearance: none; background: none; cursor: ew-resize; clip-path: none; overflow: visible; border-radius: 0 }
 
 input::-webkit-slider-runnable-track { height: 100%; background: none; box-shadow: none }
 

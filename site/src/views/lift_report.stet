@@ -1,0 +1,46 @@
+// Says what difference it makes that someone has been lifted away.
+import ../colors
+import ../rules/gathering { Gathering }
+import ../rules/pots { Pot }
+import ../rules/spot { distance }
+import ../state/album
+import ../state/viewing
+import ../words
+
+pub view LiftReport() {
+  id = viewing.lifted else return
+  relative = album.family.people.get(id) else return
+
+  <div class="report" style.border-color={colors.of_person(id)}>
+    <p role="status">
+      <strong>"Without {relative.name}, "</strong>
+      if not relative.is_present(viewing.year) {
+        "nothing changes in {viewing.year}, when they aren’t present anyway."
+      } else if viewing.whole_reunion is some(before) and viewing.reunion is some(after) {
+        "{shifts(before, after)} {hosting(before, after)}"
+      } else {
+        "there is nobody left to meet."
+      }
+    </p>
+    <button class="small" on.click={viewing.put_back()}>"Put back"</button>
+  </div>
+}
+
+fn shifts(before: Gathering, after: Gathering) -> Text {
+  phrases = Pot.all.map(pot => {
+    meters = distance(before.place_of(pot), after.place_of(pot))
+    if words.whole_km(meters) == 0 {
+      "{pot.name} stays put"
+    } else {
+      "{pot.name} moves {words.km(meters)}"
+    }
+  })
+
+  "{words.listed(phrases)}."
+}
+
+fn hosting(before: Gathering, after: Gathering) -> Text {
+  host = words.homes_at(album.family, after.guests, after.host.spot)
+  if after.host.spot == before.host.spot { return "{host} still hosts." }
+  "{host} hosts instead of {words.homes_at(album.family, before.guests, before.host.spot)}."
+}

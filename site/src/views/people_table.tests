@@ -1,0 +1,44 @@
+import test_tabs { BrowserTab, css }
+import ../colors
+import ../helpers { open_page, paint_at }
+
+with test_tabs
+
+fn column(tab: BrowserTab, number: Int) -> List<Text> {
+  tab.texts(css("#people tbody tr > :nth-child({number})"))[..6]
+}
+
+// In 1980 four people live at Applegarth, and Rosa is 473.8 km away at Highfell.
+test "the table gives each person's home, and their sway on the followed pot" {
+  tab = open_page()
+  tab.type("Year", "1980")
+  expect column(tab, 1) == ["Nell", "Tom", "Rosa", "Felix", "June", "Amir"]
+  expect column(tab, 2)
+    == ["Applegarth", "Applegarth", "Highfell", "Applegarth", "Applegarth", "from 1986"]
+  expect column(tab, 3) == ["0 km", "0 km", "0 km", "0 km", "0 km", ""]
+  tab.click(css(".pot-silver"))
+  expect column(tab, 3) == ["24 km", "24 km", "95 km", "24 km", "24 km", ""]
+}
+
+test "lifting someone shows how much they mattered, until they are put back" {
+  tab = open_page()
+  tab.type("Year", "1980")
+  tab.click("Lift Rosa away")
+  expect tab.texts(css(".report p")) == [
+    "Without Rosa, gold stays put, silver moves 95 km and copper moves 237 km. Applegarth still hosts.",
+  ]
+  expect tab.texts(css(".total b")) == ["0 km", "0 km", "0 km"]
+  expect paint_at(tab, 480, 132) == ""
+  tab.click("Put back")
+  expect tab.count(css(".report")) == 0
+  expect paint_at(tab, 480, 132) == colors.of_person(2)
+}
+
+test "a lift can change the host, and lasts through years that the person isn't in" {
+  tab = open_page()
+  tab.click("Lift Mei away")
+  expect tab.has_text(css(".report p"), "Highfell hosts instead of Millbrook.")
+  tab.type("Year", "1980")
+  expect tab.texts(css(".report p"))
+    == ["Without Mei, nothing changes in 1980, when they aren’t present anyway."]
+}
