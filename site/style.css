@@ -50,7 +50,25 @@ aside .name i { flex: none; width: 11px; height: 11px; border-radius: 50% }
 
 aside .actions { display: flex; justify-content: end }
 
-.footnote { color: var(--muted-foreground); font-size: 0.9rem }
+.toolbar, .roster-bar { display: flex; align-items: center; gap: 6px }
+
+.roster-bar [role="tablist"] { flex: 1 }
+
+[role="tabpanel"] { margin: 0; padding: 0 }
+
+dialog h2 { font: 700 1.4rem var(--font-heading) }
+
+dialog .pair { display: grid; grid-template-columns: 1fr 1fr; align-items: start; gap: 12px }
+
+dialog .problem { color: var(--destructive) }
+
+dialog .problem:empty { display: none }
+
+dialog footer { justify-content: end }
+
+dialog .remove { margin-right: auto }
+
+.footnote { margin-top: 8px; color: var(--muted-foreground); font-size: 0.9rem }
 
 @media (width < 62rem) {
   .app { padding-inline: 10px }

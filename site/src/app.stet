@@ -3,9 +3,10 @@ import ./state/viewing
 import ./views/host_card { HostCard }
 import ./views/lift_report { LiftReport }
 import ./views/map_view { MapView }
-import ./views/people_table { PeopleTable }
 import ./views/pot_cards { PotCards }
+import ./views/roster { OpenForm, Roster }
 import ./views/timeline { Timeline }
+import ./views/toolbar { Toolbar }
 
 view Page() {
   <div class="app light">
@@ -14,6 +15,7 @@ view Page() {
         <h1>"The Family’s Moving Middle"</h1>
         <p>"Where would it be fairest to meet? Follow the rainbow’s end through the years."</p>
       </hgroup>
+      <Toolbar/>
     </header>
     <main>
       <div class="stage">
@@ -25,9 +27,10 @@ view Page() {
           <HostCard reunion={reunion}/>
           <PotCards reunion={reunion}/>
         }
-        <PeopleTable/>
+        <Roster/>
       </aside>
     </main>
+    <OpenForm/>
     <tooltips.Tooltips/>
   </div>
 }

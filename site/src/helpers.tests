@@ -23,3 +23,8 @@ pub fn paint_at(tab: BrowserTab, x: Int, y: Int) -> Text {
   color = tab.color_at(css("#map"), across, down)
   if color.a == 0 { "" } else { "#{color.r.hex(2)}{color.g.hex(2)}{color.b.hex(2)}" }
 }
+
+// A column of whichever table is showing, counted from 1.
+pub fn column(tab: BrowserTab, number: Int) -> List<Text> {
+  tab.texts(css("tbody tr > :nth-child({number})"))
+}

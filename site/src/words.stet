@@ -1,5 +1,7 @@
 // How figures and places are put into words.
-import ./rules/family { Family, Resident }
+import unicode
+import ./rules/family { Family, Refusal, Resident, max_people }
+import ./rules/person { Name, max_homes }
 import ./rules/pots { Pot }
 import ./rules/spot { Spot, distance, meters_per_km }
 
@@ -49,3 +51,17 @@ pub fn whereabouts(family: Family, place: Spot) -> Text {
   degrees = F64(place.y - home.spot.y).atan2(F64(place.x - home.spot.x)).to_degrees()
   "{km(away)} {compass[(degrees / 45.0).round().to_int_clamped().floor_mod(8)]} of {home.name}"
 }
+
+pub const changed_elsewhere = "This was just changed in another tab. Cancel, and open it again."
+
+pub fn explain(refusal: Refusal) -> Text {
+  match refusal {
+    :too_many_homes => "The map has room for {max_homes} homes."
+    :too_many_people => "The map has room for {max_people} people."
+    :unknown_home => "One of those homes is no longer on the map."
+    :home_is_lived_in => "Someone lives here in some year. Change their moves first."
+    :not_present => "They aren’t present in that year."
+  }
+}
+
+pub fn tidy_name(typed: Str) -> Name? { Name.of(unicode.trim(typed)) }

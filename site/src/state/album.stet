@@ -1,4 +1,37 @@
-// The family that's on the page.
+// The family that's on the page. It's kept in this browser, and each change can be undone.
+import storage
+import extra/undo
+import ../rules/family { Family, Refusal }
 import ../rules/sample { sample_family }
 
-pub var family = sample_family()
+var history = undo.History<Family>.new(max_steps: 200)
+
+// Undo would erase another tab's work, so a change from there ends the history.
+live saved = storage.slot("moving-middle", sample_family(), on.outside_change: @history.clear())
+
+pub live family = @saved.value
+pub live can_undo = @history.can_undo()
+pub live can_redo = @history.can_redo()
+
+// A change that's refused, or that changes nothing, leaves no step to undo.
+pub fn change(make_change: fn(edit Family) fails Refusal) {
+  var changed = copy @saved.value
+  make_change(edit changed)
+  replace_with(changed)
+}
+
+pub fn replace_with(changed: Family) {
+  if changed == @saved.value { return }
+  @history.record(@saved.value)
+  @saved.set(changed)
+}
+
+pub fn step_back() {
+  var earlier = copy @saved.value
+  if @history.undo(edit earlier) { @saved.set(earlier) }
+}
+
+pub fn step_forward() {
+  var later = copy @saved.value
+  if @history.redo(edit later) { @saved.set(later) }
+}

@@ -34,6 +34,8 @@ pub fn go_to(wanted: Int) {
   @chosen_year = wanted.clamp(earliest_year, latest_year)
 }
 
+pub fn pause() { @is_playing = false }
+
 pub fn toggle_playing() {
   if not @is_playing and @year == @span.last { @chosen_year = @span.first }
   @is_playing = not @is_playing

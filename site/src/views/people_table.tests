@@ -1,23 +1,19 @@
-import test_tabs { BrowserTab, css }
+import test_tabs { css }
 import ../colors
-import ../helpers { open_page, paint_at }
+import ../helpers { column, open_page, paint_at }
 
 with test_tabs
-
-fn column(tab: BrowserTab, number: Int) -> List<Text> {
-  tab.texts(css("#people tbody tr > :nth-child({number})"))[..6]
-}
 
 // In 1980 four people live at Applegarth, and Rosa is 473.8 km away at Highfell.
 test "the table gives each person's home, and their sway on the followed pot" {
   tab = open_page()
   tab.type("Year", "1980")
-  expect column(tab, 1) == ["Nell", "Tom", "Rosa", "Felix", "June", "Amir"]
-  expect column(tab, 2)
+  expect column(tab, 1)[..6] == ["Nell", "Tom", "Rosa", "Felix", "June", "Amir"]
+  expect column(tab, 2)[..6]
     == ["Applegarth", "Applegarth", "Highfell", "Applegarth", "Applegarth", "from 1986"]
-  expect column(tab, 3) == ["0 km", "0 km", "0 km", "0 km", "0 km", ""]
+  expect column(tab, 3)[..6] == ["0 km", "0 km", "0 km", "0 km", "0 km", ""]
   tab.click(css(".pot-silver"))
-  expect column(tab, 3) == ["24 km", "24 km", "95 km", "24 km", "24 km", ""]
+  expect column(tab, 3)[..6] == ["24 km", "24 km", "95 km", "24 km", "24 km", ""]
 }
 
 test "lifting someone shows how much they mattered, until they are put back" {

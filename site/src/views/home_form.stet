@@ -1,0 +1,96 @@
+// Adds a home, or renames, moves or removes one.
+import widgets/dialog
+import ../rules/family { Home, Refusal }
+import ../rules/person { HomeId, Name, max_name_length }
+import ../rules/spot { Spot, map_height_km, map_width_km }
+import ../state/album
+import ../state/editing
+import ../words
+
+type KmEast = Int where 0 <= it <= map_width_km, "Enter a whole number from 0 to 1000."
+type KmSouth = Int where 0 <= it <= map_height_km, "Enter a whole number from 0 to 600."
+
+// A new home has no id yet, and starts at `place`.
+pub view HomeForm(id: HomeId? = none, place: Spot = spot.at_km(0, 0)) {
+  var original: Home? = if id is some(known) { album.family.homes.get(known) } else { none }
+  var name: Text = @original?.name else ""
+  var east: KmEast? = KmEast.of(words.whole_km((@original?.spot else place).x))
+  var south: KmSouth? = KmSouth.of(words.whole_km((@original?.spot else place).y))
+  var problem = ""
+  live is_stale = id is some(known) and album.family.homes.get(known) != @original
+
+  fn save() {
+    title = words.tidy_name(@name) else {
+      @problem = "Give the home a name."
+      return
+    }
+
+    (some(x), some(y)) = (@east, @south) else {
+      @problem = "Say where the home is."
+      return
+    }
+
+    if is_name_taken(title, id) {
+      @problem = "Another home is called {title}."
+      return
+    }
+
+    home = Home { name: title, spot: spot.at_km(x, y) }
+    album.change(it => if id is some(known) {
+      it.replace_home(known, home)
+    } else {
+      _ = it.add_home(home)
+    }) catch refusal {
+      @problem = words.explain(refusal)
+      return
+    }
+
+    editing.close()
+  }
+
+  fn remove(known: HomeId) {
+    album.change(it => it.remove_home(known)) catch refusal {
+      @problem = words.explain(refusal)
+      return
+    }
+
+    editing.close()
+  }
+
+  <dialog.Dialog aria-labelledby="form-title" on.close={editing.close()}>
+    <form on.submit={save()}>
+      <h2 id="form-title">
+        if id is none { "A new home" } else { "Edit this home" }
+      </h2>
+      <label>
+        "Name" <input autofocus autocomplete="off" maxlength={max_name_length} value={edit @name}/>
+      </label>
+      <div class="pair">
+        <label>"Km from the west" <input inputmode="numeric" value={edit @east}/></label>
+        <label>"Km from the north" <input inputmode="numeric" value={edit @south}/></label>
+      </div>
+      <p class="problem" role="alert">
+        if @is_stale { {words.changed_elsewhere} } else { {@problem} }
+      </p>
+      <footer>
+        if id is some(known) {
+          <button
+            type="button"
+            class="ghost danger remove"
+            disabled={@is_stale}
+            on.click={remove(known)}
+          >
+            "Remove"
+          </button>
+        }
+        <button type="button" on.click={editing.close()}>"Cancel"</button>
+        <button class="primary" disabled={@is_stale}>"Save"</button>
+      </footer>
+    </form>
+  </dialog.Dialog>
+}
+
+// People's homes are picked by name, so two with the same one couldn't be told apart.
+fn is_name_taken(name: Name, own_id: HomeId?) -> Bool {
+  album.family.homes.any((id, home) => own_id != id and home.name == name)
+}

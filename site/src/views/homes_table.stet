@@ -1,0 +1,68 @@
+// Every home, and what it would cost the family to meet there in this year.
+import fields
+import icons { Icon }
+import extra/data_table
+import ../rules/family { Home }
+import ../rules/hosts
+import ../rules/person { HomeId }
+import ../state/album
+import ../state/editing
+import ../state/viewing
+import ../words
+
+// A home that nobody lives in can't host, so it has no total. That's in meters.
+data HomeRow { id: HomeId, name: Text, people: Int, total: Int? }
+HomeRow is fields.Fields
+
+live ranking = viewing.reunion.map(reunion => hosts.ranking(reunion.crowd)) else []
+live rows = album.family.homes.map((id, home) => row_of(id, home)).sorted_by(row => rank(row))
+
+fn row_of(id: HomeId, home: Home) -> HomeRow {
+  people = viewing.reunion?.guests.count(guest => guest.home == id) else 0
+  venue = @ranking.first_where(venue => people > 0 and venue.spot == home.spot)
+  HomeRow { id, name: home.name, people, total: venue?.total_travel }
+}
+
+fn rank(row: HomeRow) -> Int {
+  address = album.family.homes[row.id].spot
+  @ranking.find_where(venue => row.people > 0 and venue.spot == address) else @ranking.size
+}
+
+pub view HomesTable() {
+  live columns = [
+    data_table.column("name", "Home"),
+    data_table.column("people", "People", width: 84, numeric: true),
+    data_table.column("total", "Travel", width: 100, numeric: true),
+    data_table.actions_column("Actions"),
+  ]
+  live table = data_table.table(@rows, row => "{row.id}", @columns, is_paged: false)
+
+  <data_table.Table
+    table={@table}
+    label="Homes"
+    empty="There are no homes yet."
+    cards={false}
+    id="homes"
+  >
+    view cell(row, field) {
+      match field {
+        "name" => <span class="name" class.muted={row.people == 0}>{row.name}</span>
+        "people" => "{row.people}"
+        "total" => if row.total is some(meters) { {words.km(meters)} }
+        else => <span class="actions">
+          <button
+            class="ghost icon small"
+            aria-label="Edit {row.name}"
+            data-tip="Edit"
+            on.click={editing.open(:home(row.id))}
+          >
+            <Icon name={icons.pencil}/>
+          </button>
+        </span>
+      }
+    }
+  </data_table.Table>
+  <p class="footnote">
+    "Travel is everyone’s one-way trip to that home, added up. An empty home can’t host."
+  </p>
+}

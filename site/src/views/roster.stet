@@ -1,0 +1,56 @@
+// The tables of people and homes, and the forms that they open.
+import icons { Icon }
+import widgets/tabs
+import ../rules/spot { Spot }
+import ../state/album
+import ../state/editing
+import ./home_form { HomeForm }
+import ./homes_table { HomesTable }
+import ./people_table { PeopleTable }
+
+table Section | title: Str {
+  people      | "People"
+  homes       | "Homes"
+}
+
+pub view Roster() {
+  var section = Section.people
+
+  <div class="roster-bar">
+    <tabs.Tabs
+      id="roster"
+      aria-label="Roster"
+      items={Section.all}
+      selected={@section}
+      on.select={@section = value}
+    >
+      view label(tab) { {tab.title} }
+    </tabs.Tabs>
+    <button class="small" aria-label="Add a home" on.click={editing.open(:new_home(open_land()))}>
+      <Icon name={icons.plus}/>"Home"
+    </button>
+  </div>
+  <tabs.Panel id="roster">
+    match @section {
+      :people => <PeopleTable/>
+      :homes => <HomesTable/>
+    }
+  </tabs.Panel>
+}
+
+pub view OpenForm() {
+  form = editing.form else return
+
+  match form {
+    :new_home(place) => <HomeForm place={place}/>
+    :home(id) => <HomeForm id={id}/>
+  }
+}
+
+// A new home is first offered the place that has the most room around it.
+fn open_land() -> Spot {
+  homes = album.family.homes.values()
+  choices = List.filled_by(45, at => spot.at_km(100 + at % 9 * 100, 100 + at / 9 * 100))
+  choices.max_by(choice => homes.map(home => spot.distance(home.spot, choice)).min() else 0)
+    else panic("there are choices")
+}
