@@ -1,7 +1,7 @@
 // The family that's on the page. It's kept in this browser, and each change can be undone.
 import storage
 import extra/undo
-import ../rules/family { Family, Refusal }
+import ../rules/family { Family }
 import ../rules/sample { sample_family }
 
 var history = undo.History<Family>.new(max_steps: 200)
@@ -14,7 +14,7 @@ pub live can_undo = @history.can_undo()
 pub live can_redo = @history.can_redo()
 
 // A change that's refused, or that changes nothing, leaves no step to undo.
-pub fn change(make_change: fn(edit Family) fails Refusal) {
+pub fn change<E>(make_change: fn(edit Family) fails E) fails E {
   var changed = copy @saved.value
   make_change(edit changed)
   replace_with(changed)

@@ -1,9 +1,10 @@
 // Which form is open, if any.
+import ../rules/family { PersonId }
 import ../rules/person { HomeId }
 import ../rules/spot { Spot }
 import ./viewing
 
-pub type Form = new_home(Spot) | home(HomeId)
+pub type Form = new_home(Spot) | home(HomeId) | new_person | person(PersonId)
 
 pub var form: Form? = none
 

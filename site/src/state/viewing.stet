@@ -61,3 +61,10 @@ pub fn toggle_lifted(id: PersonId) {
 }
 
 pub fn put_back() { @lifted = none }
+
+// A removed person's id is used again, and whoever gets it mustn't start out lifted.
+task forget_removed_person {
+  run while @lifted is some(id) and not album.family.people.has(id)
+
+  @lifted = none
+}

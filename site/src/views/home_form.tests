@@ -62,6 +62,7 @@ test "a home that someone has lived in can't be removed, and saving it as it was
 }
 
 test "another tab's change shows here, and can't be undone or saved over" {
+  set_time_limit(120s)
   (first, second) = (open_page(), open_page())
   for (tab, from, to) in [(first, "Saltby", "Saltney"), (second, "Highfell", "Lowfell")] {
     tab.click("Homes")

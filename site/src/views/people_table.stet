@@ -6,6 +6,7 @@ import ../colors
 import ../rules/family { PersonId }
 import ../rules/person { Person }
 import ../state/album
+import ../state/editing
 import ../state/viewing
 import ../words
 
@@ -79,6 +80,14 @@ view Actions(row: PersonRow) {
       on.click={viewing.toggle_lifted(row.id)}
     >
       <Icon name={icons.balloon}/>
+    </button>
+    <button
+      class="ghost icon small"
+      aria-label="Edit {row.name}"
+      data-tip="Edit"
+      on.click={editing.open(:person(row.id))}
+    >
+      <Icon name={icons.pencil}/>
     </button>
   </span>
 }

@@ -7,6 +7,7 @@ import ../state/editing
 import ./home_form { HomeForm }
 import ./homes_table { HomesTable }
 import ./people_table { PeopleTable }
+import ./person_form { PersonForm }
 
 table Section | title: Str {
   people      | "People"
@@ -26,6 +27,14 @@ pub view Roster() {
     >
       view label(tab) { {tab.title} }
     </tabs.Tabs>
+    <button
+      class="small"
+      aria-label="Add a person"
+      disabled={album.family.homes.is_empty()}
+      on.click={editing.open(:new_person)}
+    >
+      <Icon name={icons.plus}/>"Person"
+    </button>
     <button class="small" aria-label="Add a home" on.click={editing.open(:new_home(open_land()))}>
       <Icon name={icons.plus}/>"Home"
     </button>
@@ -44,6 +53,8 @@ pub view OpenForm() {
   match form {
     :new_home(place) => <HomeForm place={place}/>
     :home(id) => <HomeForm id={id}/>
+    :new_person => <PersonForm/>
+    :person(id) => <PersonForm id={id}/>
   }
 }
 

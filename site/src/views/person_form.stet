@@ -1,0 +1,138 @@
+// Adds a person, or changes their birth, their moves and their last year.
+import icons { Icon }
+import widgets/dialog
+import ../rules/family { PersonId }
+import ../rules/person { HomeId, Person, max_name_length }
+import ../state/album
+import ../state/draft { Draft, DraftMove }
+import ../state/editing
+import ../state/viewing
+import ../words
+
+// A new person has no id yet.
+pub view PersonForm(id: PersonId? = none) {
+  var original: Person? = if id is some(known) { album.family.people.get(known) } else { none }
+  var entry: Draft = @original.map(relative => draft.of_person(relative)) else newcomer()
+  var problem = ""
+  live is_stale = id is some(known) and album.family.people.get(known) != @original
+
+  fn save() {
+    relative = @entry.finish() catch unfinished {
+      @problem = unfinished.advice
+      return
+    }
+
+    album.change(it => if id is some(known) {
+      it.set_person(known, relative)
+    } else {
+      _ = it.add_person(relative)
+    }) catch refusal {
+      @problem = words.explain(refusal)
+      return
+    }
+
+    // Someone who was added to other years would seem not to have been added at all.
+    if id is none and not relative.is_present(viewing.year) { viewing.go_to(relative.first_year()) }
+    editing.close()
+  }
+
+  <dialog.Dialog aria-labelledby="form-title" on.close={editing.close()}>
+    <form on.submit={save()}>
+      <h2 id="form-title">
+        if id is none { "A new relative" } else { "Edit this relative" }
+      </h2>
+      <label>
+        "Name"
+        <input autofocus autocomplete="off" maxlength={max_name_length} value={edit @entry.name}/>
+      </label>
+      <Life entry={edit @entry}/>
+      <label>
+        "Last year present"
+        <input
+          inputmode="numeric"
+          placeholder="Leave blank if they’re still here"
+          value={edit @entry.last_year}
+        />
+      </label>
+      <p class="problem" role="alert">
+        if @is_stale { {words.changed_elsewhere} } else { {@problem} }
+      </p>
+      <footer>
+        if id is some(known) {
+          <button
+            type="button"
+            class="ghost danger remove"
+            disabled={@is_stale}
+            on.click={remove(known)}
+          >
+            "Remove"
+          </button>
+        }
+        <button type="button" on.click={editing.close()}>"Cancel"</button>
+        <button class="primary" disabled={@is_stale}>"Save"</button>
+      </footer>
+    </form>
+  </dialog.Dialog>
+}
+
+fn newcomer() -> Draft {
+  Draft { first_year: viewing.year, first_home: album.family.homes.keys().first() else 0 }
+}
+
+fn remove(id: PersonId) {
+  album.change(it => it.remove_person(id))
+  editing.close()
+}
+
+view Life(edit entry: Draft) {
+  <div class="life" role="group" aria-label="Where they live" tabindex="-1">
+    <div class="step">
+      <select aria-label="How they arrive" value={edit @entry.arrival}>
+        <option value="born">"Born in"</option>
+        <option value="joined">"Joins in"</option>
+      </select>
+      <input
+        aria-label="First year"
+        inputmode="numeric"
+        placeholder="Year"
+        value={edit @entry.first_year}
+      />
+      "at"
+      <HomePicker label="First home" home={edit @entry.first_home}/>
+    </div>
+    for index, move in @entry.moves {
+      <div class="step">
+        <span>"Moves in"</span>
+        <input
+          aria-label="Year of move {index + 1}"
+          inputmode="numeric"
+          placeholder="Year"
+          value={edit @entry.moves[index].year}
+        />
+        "to"
+        <HomePicker label="Home of move {index + 1}" home={edit @entry.moves[index].home}/>
+        <button
+          type="button"
+          class="ghost icon small"
+          aria-label="Remove move {index + 1}"
+          on.click={@entry.moves.retain(other => other.number != move.number)}
+        >
+          <Icon name={icons.x}/>
+        </button>
+      </div>
+    }
+    <button
+      type="button"
+      class="small"
+      on.click={@entry.add_move(viewing.year, album.family.homes.keys())}
+    >
+      <Icon name={icons.plus}/>"Add a move"
+    </button>
+  </div>
+}
+
+view HomePicker(label: Str, edit home: HomeId) {
+  <select aria-label={label} value={edit @home}>
+    for id, choice in album.family.homes key id { <option value="{id}">{choice.name}</option> }
+  </select>
+}

@@ -1,0 +1,77 @@
+import test_tabs { BrowserTab, css, role }
+import ../helpers { column, open_page }
+
+with test_tabs
+
+fn home_of(tab: BrowserTab, name: Text, year: Int) -> Text {
+  tab.type("Year", "{year}")
+  column(tab, 2)[column(tab, 1).find(name) else return "nobody"]
+}
+
+fn complaint(tab: BrowserTab) -> Text {
+  tab.click("Save")
+  tab.texts(css(".problem")).join("")
+}
+
+test "a new relative lives where the form said, in each year" {
+  tab = open_page()
+  tab.click("Add a person")
+  tab.type("Name", "Gus")
+  tab.type("First year", "1940")
+  tab.type("First home", "Saltby")
+  tab.click("Add a move")
+  tab.type("Year of move 1", "1950")
+  tab.type("Home of move 1", "Lark Rise")
+  tab.type("Last year present", "1970")
+  tab.click("Save")
+  expect tab.texts(css("#year, #news")) == ["1940", "Gus is born at Saltby."]
+  expect [1949, 1950, 1970, 1971].map(year => home_of(tab, "Gus", year))
+    == ["Saltby", "Lark Rise", "Lark Rise", "until 1970"]
+}
+
+test "the form says what's wrong with a life, and Cancel leaves it as it was" {
+  tab = open_page()
+  tab.click("Edit Rosa")
+  tab.type("Year of move 2", "1979")
+  expect complaint(tab) == "There are two moves in 1979, and a person has one home in a year."
+  tab.type("Year of move 2", "1960")
+  expect complaint(tab) == "Each move has to come after 1960."
+  tab.type("Year of move 2", "")
+  expect complaint(tab) == "Give each move a year, or remove it."
+  tab.click("Remove move 2")
+  tab.type("Last year present", "2018")
+  expect complaint(tab) == "Their last year can’t be before 2019."
+  tab.type("Last year present", "soon")
+  tab.click("Save")
+  expect tab.count(role(:dialog)) == 1
+  tab.click("Cancel")
+  expect home_of(tab, "Rosa", 1990) == "Lark Rise" and tab.is_disabled("Undo")
+}
+
+test "removing a move from the middle keeps the others" {
+  tab = open_page()
+  tab.click("Edit Rosa")
+  tab.click("Remove move 2")
+  tab.click("Save")
+  expect [1990, 2019].map(year => home_of(tab, "Rosa", year)) == ["Highfell", "Applegarth"]
+}
+
+test "someone who is removed while lifted doesn't pass the balloon to the next newcomer" {
+  tab = open_page()
+  tab.click("Lift Wren away")
+  tab.click("Edit Wren")
+  tab.click("Remove")
+  expect home_of(tab, "Wren", 2027) == "nobody"
+  tab.click("Add a person")
+  tab.type("Name", "Pip")
+  tab.click("Save")
+  expect home_of(tab, "Pip", 2027) == "Applegarth" and tab.count(css(".report")) == 0
+}
+
+test "a form can't save over a person who was removed in another tab" {
+  set_time_limit(120s)
+  (first, second) = (open_page(), open_page())
+  for tab in [first, second] { tab.click("Edit Wren") }
+  second.click("Remove")
+  expect first.is_disabled("Save") and first.is_disabled("Remove")
+}
