@@ -1,4 +1,6 @@
+import widgets/toasts
 import widgets/tooltips
+import ./state/gestures
 import ./state/viewing
 import ./views/host_card { HostCard }
 import ./views/lift_report { LiftReport }
@@ -9,7 +11,7 @@ import ./views/timeline { Timeline }
 import ./views/toolbar { Toolbar }
 
 view Page() {
-  <div class="app light">
+  <div class="app light" on.keydown.escape={gestures.cancel()}>
     <header>
       <hgroup>
         <h1>"The Family’s Moving Middle"</h1>
@@ -31,6 +33,7 @@ view Page() {
       </aside>
     </main>
     <OpenForm/>
+    <toasts.ToastList/>
     <tooltips.Tooltips/>
   </div>
 }

@@ -11,7 +11,7 @@ pub fn open_page() -> BrowserTab {
 }
 
 // Turns kilometers on the map into pixels on its canvas.
-fn pixel_of(tab: BrowserTab, x: Int, y: Int) -> (F64, F64) {
+pub fn pixel_of(tab: BrowserTab, x: Int, y: Int) -> (F64, F64) {
   pixels_per_km = tab.bounding_box(css("#map")).width / 1160.0
   (F64(x + 80) * pixels_per_km, F64(y + 110) * pixels_per_km)
 }
@@ -27,4 +27,9 @@ pub fn paint_at(tab: BrowserTab, x: Int, y: Int) -> Text {
 // A column of whichever table is showing, counted from 1.
 pub fn column(tab: BrowserTab, number: Int) -> List<Text> {
   tab.texts(css("tbody tr > :nth-child({number})"))
+}
+
+pub fn point_at(tab: BrowserTab, x: Int, y: Int) {
+  (across, down) = pixel_of(tab, x, y)
+  tab.point_at(css("#map"), across, down)
 }

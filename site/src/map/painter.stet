@@ -2,6 +2,7 @@
 import browser
 import ../colors
 import ./strokes { Pen, fill, fill_and_ink, oval, path, stamp, stroke, stroke_dashed, write }
+import ./picking
 import ./scene { Figure, House, Marker, Scene }
 import ./sprites
 
@@ -20,6 +21,7 @@ pub fn paint(pen: Pen, scene: Scene) {
   for house in scene.houses { paint_house(pen, house, scene.scale) }
   for marker in reverse scene.markers { paint_pot(pen, marker, scene) }
   for figure in scene.figures { paint_figure(pen, figure, scene.scale) }
+  paint_welcome(pen, scene)
 }
 
 // The way that the pot has come is dotted, and the way ahead is faint.
@@ -95,6 +97,26 @@ fn paint_ghost(pen: Pen, ghost: Marker, scene: Scene) {
 fn paint_pot(pen: Pen, marker: Marker, scene: Scene) {
   size = if marker.pot == scene.followed { 1.15 } else { 0.85 }
   stamp(pen, marker.base, size * scene.scale, () => sprites.pot(pen, colors.of_pot(marker.pot)))
+}
+
+// A ring marks the house that the person who is being carried would move to.
+fn paint_welcome(pen: Pen, scene: Scene) {
+  id = picking.house_at(scene, scene.carried_to else return) else return
+  house = scene.houses.first_where(other => other.id == id) else return
+  stamp(pen, house.door, scene.scale, () => {
+    oval(pen, 0.0, -22.0, 46.0, 46.0)
+    fill(pen, "rgb(47 158 99 / 0.2)")
+    stroke(pen, "#2f9e63", 2.5)
+  })
+
+  write(
+    pen,
+    "Move here in {scene.year}",
+    house.door.shifted(0.0, 46.0 * scene.scale),
+    18.0 * scene.scale,
+    style: "600",
+    color: "#1d6b41",
+  )
 }
 
 fn paint_house(pen: Pen, house: House, scale: F64) {

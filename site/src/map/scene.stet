@@ -8,10 +8,9 @@ import ../rules/story { Era }
 import ./rainbow { Band }
 import ./sheet { Point, point_of }
 
-pub const house_width = 50.0
-pub const figure_width = 44.0
-pub const figure_height = 36.0
-pub const pot_width = 40.0
+const house_width = 50.0
+const figure_width = 44.0
+const pot_width = 40.0
 const row_height = 56.0
 const people_per_row = 6
 const grown_up_age = 16.0
@@ -24,6 +23,8 @@ pub data Setting {
   eras: List<Era>,
   followed: Pot = :gold,
   lifted: PersonId? = none,
+  // Where the pointer is, if it's carrying the person who is lifted.
+  carried_to: Point? = none,
   whole_reunion: Gathering? = none,
   scale: F64 = 1.0,
 }
@@ -52,6 +53,7 @@ pub data Scene {
   bands: List<Band>,
   trail: List<Stop>,
   tied_stretch: List<Point>,
+  carried_to: Point?,
 }
 
 pub fn Scene.new(setting: Setting) -> Scene {
@@ -66,6 +68,7 @@ pub fn Scene.new(setting: Setting) -> Scene {
     bands: setting.reunion.map(reunion => rainbow.bands(reunion, setting.followed)) else [],
     trail: setting.trail(),
     tied_stretch: setting.tied_stretch(),
+    carried_to: setting.carried_to,
   }
 }
 
@@ -102,6 +105,7 @@ fn Setting.figure(self, id: PersonId, relative: Person) -> Figure {
 }
 
 fn Setting.place_in_air(self, door: Point) -> Point {
+  if @carried_to is some(pointer) { return pointer.shifted(0.0, 14.0 * @scale) }
   side = if door.x < 160.0 * @scale { 1.0 } else { -1.0 }
   Point { x: door.x + side * 76.0 * @scale, y: max(door.y - 44.0 * @scale, 160.0) }
 }

@@ -1,10 +1,13 @@
 // The sheet that the map is drawn on. Its unit is a kilometer, and it has a margin for the sea.
-import ../rules/spot { Spot, meters_per_km }
+import ../rules/spot { Spot, map_height_km, map_width_km, meters_per_km }
 
 pub const width = 1160.0
 pub const height = 800.0
 const left_margin = 80.0
 const top_margin = 110.0
+
+// The land reaches about this far past the last address.
+const shore = 40.0
 
 pub data Point { x: F64, y: F64 }
 
@@ -14,6 +17,15 @@ pub fn point_of(place: Spot) -> Point {
     y: top_margin + F64(place.y) / F64(meters_per_km),
   }
 }
+
+// The nearest address, in whole kilometers.
+pub fn spot_of(point: Point) -> Spot {
+  x = (point.x - left_margin).round().to_int_clamped(0, map_width_km)
+  y = (point.y - top_margin).round().to_int_clamped(0, map_height_km)
+  spot.at_km(x, y)
+}
+
+pub fn is_on_map(point: Point) -> Bool { point_of(spot_of(point)).distance_to(point) < shore }
 
 pub fn Point.shifted(self, dx: F64, dy: F64) -> Point { Point { x: @x + dx, y: @y + dy } }
 

@@ -1,7 +1,8 @@
 // The family that's on the page. It's kept in this browser, and each change can be undone.
 import storage
 import extra/undo
-import ../rules/family { Family }
+import ../rules/family { Family, Home }
+import ../rules/person { HomeId }
 import ../rules/sample { sample_family }
 
 var history = undo.History<Family>.new(max_steps: 200)
@@ -9,7 +10,11 @@ var history = undo.History<Family>.new(max_steps: 200)
 // Undo would erase another tab's work, so a change from there ends the history.
 live saved = storage.slot("moving-middle", sample_family(), on.outside_change: @history.clear())
 
-pub live family = @saved.value
+// While a house is being dragged, the page shows it there without saving it.
+var trial: (HomeId, Home)? = none
+
+pub live saved_family = @saved.value
+pub live family = with_trial(@saved.value, @trial)
 pub live can_undo = @history.can_undo()
 pub live can_redo = @history.can_redo()
 
@@ -34,4 +39,19 @@ pub fn step_back() {
 pub fn step_forward() {
   var later = copy @saved.value
   if @history.redo(edit later) { @saved.set(later) }
+}
+
+pub fn try_out(id: HomeId, home: Home) { @trial = (id, home) }
+
+pub fn drop_trial() { @trial = none }
+
+pub fn keep_trial() { replace_with(with_trial(@saved.value, @trial.take())) }
+
+// Another tab may have removed the home since the drag began.
+fn with_trial(take settled: Family, tried: (HomeId, Home)?) -> Family {
+  if tried is some((id, home)) {
+    settled.replace_home(id, home) catch _ {}
+  }
+
+  settled
 }

@@ -60,6 +60,8 @@ pub fn toggle_lifted(id: PersonId) {
   @lifted = if @lifted == id { none } else { id }
 }
 
+pub fn lift(id: PersonId) { @lifted = id }
+
 pub fn put_back() { @lifted = none }
 
 // A removed person's id is used again, and whoever gets it mustn't start out lifted.

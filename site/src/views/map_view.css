@@ -6,4 +6,4 @@
   margin-inline: auto;
 }
 
-canvas { position: absolute; inset: 0; width: 100%; height: 100% }
+canvas { position: absolute; inset: 0; width: 100%; height: 100%; touch-action: none; user-select: none; -webkit-tap-highlight-color: transparent }

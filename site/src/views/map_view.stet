@@ -4,9 +4,11 @@ import ../map/land
 import ../map/motion
 import ../map/painter
 import ../map/strokes
+import ../map/picking { Target }
 import ../map/scene { Scene, Setting }
-import ../map/sheet
+import ../map/sheet { Point }
 import ../state/album
+import ../state/gestures
 import ../state/viewing
 
 // In this time, everything covers about two thirds of the way that it has left.
@@ -21,6 +23,7 @@ live target = Scene(Setting {
   eras: viewing.eras,
   followed: viewing.followed,
   lifted: viewing.lifted,
+  carried_to: gestures.carried_to,
   whole_reunion: viewing.whole_reunion,
   scale: sheet.sprite_scale(@screen_width),
 })
@@ -64,13 +67,37 @@ fn glide_fraction(elapsed_ms: F64) -> F64 {
   1.0 - (-elapsed_ms / glide_ms).exp()
 }
 
+fn point_under(event: PointerEvent) -> Point {
+  Point { x: event.x * sheet.width / event.width, y: event.y * sheet.height / event.height }
+}
+
+table cursor_over(thing: Target) -> Literal {
+  :person(_) or :house(_) => "grab"
+  :pot(_)                 => "pointer"
+  :land                   => "cell"
+  :sea                    => "default"
+}
+
 pub view MapView() {
+  var hovered = Target.sea
+
   <div class="map">
     <canvas aria-hidden="true" on.mount={await keep_land_painted(element)}></canvas>
     <canvas
       id="map"
       role="img"
       aria-label="The family’s map in {viewing.year}"
+      style.cursor={if gestures.is_dragging { "grabbing" } else { cursor_over(@hovered) }}
+      on.pointerdown={
+        if event.button == 0 { gestures.press(event.id, point_under(event), @target) }
+      }
+      on.pointermove={
+        @hovered = picking.target_at(@target, point_under(event))
+        gestures.drag(event.id, point_under(event), @target)
+      }
+      on.pointerup={gestures.release(event.id, @target)}
+      on.pointercancel={gestures.cancel()}
+      on.click={gestures.click()}
       on.mount={await animate(element)}
     ></canvas>
   </div>

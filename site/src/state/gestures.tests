@@ -1,0 +1,112 @@
+import test_tabs { BrowserTab, css, open_blank_tab, role, wait }
+import ../helpers { column, open_page, pixel_of, point_at }
+
+with test_tabs
+
+// In 2027, Otto stands before Saltby, which is at (100, 150). Lark Rise is at (720, 330).
+const otto = (100, 188)
+const otto_aloft = (24, 95)
+const saltby = (100, 128)
+const lark_rise = (720, 308)
+const open_land = (250, 300)
+
+fn carry(tab: BrowserTab, from: (Int, Int), to: (Int, Int)) {
+  point_at(tab, from.0, from.1)
+  tab.pointer_down()
+  point_at(tab, to.0, to.1)
+}
+
+fn click_at(tab: BrowserTab, place: (Int, Int)) {
+  carry(tab, place, place)
+  tab.pointer_up()
+}
+
+fn ottos_home(tab: BrowserTab) -> Text {
+  column(tab, 2)[column(tab, 1).find("Otto") else return ""]
+}
+
+test "dropping someone on a house moves them there from this year on" {
+  tab = open_page()
+  tab.type("Year", "2020")
+  carry(tab, otto, lark_rise)
+  expect tab.has_text(css(".report"), "Without Otto")
+  tab.pointer_up()
+  expect tab.texts(css("#news")) == ["Otto moves to Lark Rise."] and tab.count(css(".report")) == 0
+  tab.type("Year", "2019")
+  expect ottos_home(tab) == "Saltby"
+  tab.type("Year", "2027")
+  expect ottos_home(tab) == "Lark Rise"
+  tab.click("Undo")
+  expect ottos_home(tab) == "Saltby"
+}
+
+test "someone who is let go over open land stays lifted, and at their own house is put back" {
+  tab = open_page()
+  carry(tab, otto, open_land)
+  tab.pointer_up()
+  expect tab.has_text(css(".report"), "Without Otto") and tab.count(role(:dialog)) == 0
+  carry(tab, otto_aloft, saltby)
+  tab.pointer_up()
+  expect tab.count(css(".report")) == 0 and tab.is_disabled("Undo")
+}
+
+test "a click lifts a person, follows a pot, edits a house or builds one" {
+  tab = open_page()
+  click_at(tab, (450, 312))
+  expect tab.count(css(".pot-silver[aria-pressed=true]")) == 1
+  click_at(tab, otto)
+  expect tab.has_text(css(".report"), "Without Otto")
+  click_at(tab, saltby)
+  expect tab.value("Name") == "Saltby"
+  tab.click("Cancel")
+  click_at(tab, (-60, 300))
+  expect tab.count(role(:dialog)) == 0
+  click_at(tab, open_land)
+  expect [tab.value("Km from the west"), tab.value("Km from the north")] == ["250", "300"]
+}
+
+test "a house that's dragged near another shares its address, in one step" {
+  tab = open_page()
+  carry(tab, saltby, open_land)
+  point_at(tab, 488, 75)
+  expect tab.is_visible("Saltby & Highfell should host in 2027") and tab.is_disabled("Undo")
+  tab.pointer_up()
+  expect tab.is_visible("Saltby & Highfell should host in 2027")
+  tab.click("Undo")
+  expect tab.is_visible("Millbrook should host in 2027") and tab.is_disabled("Undo")
+}
+
+test "Escape calls off a drag" {
+  tab = open_page()
+  before = tab.screen()
+  for from in [otto, saltby] {
+    carry(tab, from, lark_rise)
+    expect tab.screen() != before
+    tab.press("escape")
+    tab.pointer_up()
+    expect tab.screen() == before and tab.is_disabled("Undo")
+  }
+}
+
+test "a second finger is ignored, a canceled touch changes nothing, and a tap opens a form" {
+  tab = open_blank_tab()
+  tab.add_touch_screen()
+  tab.resize(1400, 900)
+  tab.visit("/")
+  wait(50ms)
+  (from, to, other) = (
+    pixel_of(tab, otto.0, otto.1),
+    pixel_of(tab, lark_rise.0, lark_rise.1),
+    pixel_of(tab, saltby.0, saltby.1),
+  )
+  tab.finger_down(css("#map"), from.0, from.1)
+  tab.finger_move(css("#map"), to.0, to.1)
+  tab.finger_down(css("#map"), other.0, other.1, finger: 2)
+  tab.finger_up(finger: 2)
+  expect tab.has_text(css(".report"), "Without Otto") and tab.count(role(:dialog)) == 0
+  tab.cancel_touch()
+  expect tab.count(css(".report")) == 0 and ottos_home(tab) == "Saltby"
+  tab.finger_down(css("#map"), other.0, other.1)
+  tab.finger_up()
+  expect tab.value("Name") == "Saltby"
+}
