@@ -59,6 +59,16 @@ pub fn Person.is_present(self, year: Year) -> Bool {
   @first_year() <= year <= (@last_year else latest_year)
 }
 
+// A stay in the home that they already have is no move. An edit to another one can leave that.
+pub fn Person.moves(self) -> List<Stay> {
+  var found = List<Stay>()
+  for index in 1..@stays.size {
+    if @stays[index].home != @stays[index - 1].home { found.push(@stays[index]) }
+  }
+
+  found
+}
+
 spec fn Person.is_staying(self, index: Int, year: Year) -> Bool {
   require 0 <= index < @stays.size
 

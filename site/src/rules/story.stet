@@ -22,15 +22,11 @@ pub fn events(family: Family) -> List<Event> {
 }
 
 fn events_of(person: PersonId, relative: Person) -> List<Event> {
-  var found = List<Event>()
-  for index, stay in relative.stays {
-    happening: Happening = match relative.arrival {
-      _ if index > 0 => :moved(stay.home)
-      :born => :born(stay.home)
-      :joined => :joined(stay.home)
-    }
-
-    found.push(Event { year: stay.from, person, happening })
+  home = relative.stays[0].home
+  happening: Happening = if relative.arrival == :born { :born(home) } else { :joined(home) }
+  var found: List<Event> = [Event { year: relative.first_year(), person, happening }]
+  for move in relative.moves() {
+    found.push(Event { year: move.from, person, happening: :moved(move.home) })
   }
 
   if relative.last_year is some(last) and last < latest_year {

@@ -25,3 +25,9 @@ test "an era's gathering is that of every year in it" {
     expect era?.gathering == gather(guests_in(family, year, 4))
   }
 }
+
+test "a move that's been taken back is no longer news" {
+  var family = sample_family()
+  family.move_person(9, 2024, 5)  // Kit stays at Port Ember after all.
+  expect not events(family).any(event => event.year == 2024)
+}
