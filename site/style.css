@@ -56,7 +56,9 @@ aside .actions { display: flex; justify-content: end }
 
 [role="tabpanel"] { margin: 0; padding: 0 }
 
-dialog h2 { font: 700 1.4rem var(--font-heading) }
+aside .empty { border: 1px dashed #cdbf9d; border-radius: var(--radius) }
+
+aside .empty h2, dialog h2 { font: 700 1.4rem var(--font-heading) }
 
 dialog .pair { display: grid; grid-template-columns: 1fr 1fr; align-items: start; gap: 12px }
 

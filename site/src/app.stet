@@ -1,7 +1,9 @@
+import widgets/dialog
 import widgets/toasts
 import widgets/tooltips
 import ./state/gestures
 import ./state/viewing
+import ./views/empty_card { EmptyCard }
 import ./views/host_card { HostCard }
 import ./views/lift_report { LiftReport }
 import ./views/map_view { MapView }
@@ -28,11 +30,14 @@ view Page() {
         if viewing.reunion is some(reunion) {
           <HostCard reunion={reunion}/>
           <PotCards reunion={reunion}/>
+        } else {
+          <EmptyCard/>
         }
         <Roster/>
       </aside>
     </main>
     <OpenForm/>
+    <dialog.ConfirmDialog/>
     <toasts.ToastList/>
     <tooltips.Tooltips/>
   </div>

@@ -10,8 +10,8 @@ pub type PersonId = Int where 0 <= it < max_people
 pub data Home is Json { name: Name, spot: Spot }
 
 pub type Family {
-  pub readonly homes: Map<HomeId, Home> = Map(),
-  pub readonly people: Map<PersonId, Person> = Map(),
+  pub readonly homes: Map<HomeId, Home>,
+  pub readonly people: Map<PersonId, Person>,
 }
   // Nobody ever lives in a home that isn't on the map.
   // allow(slow-guard): The ids and the years limit both loops.
@@ -23,7 +23,7 @@ pub Family is Json
 
 pub type Refusal = too_many_homes | too_many_people | unknown_home | home_is_lived_in | not_present
 
-pub fn Family.new() -> Family { Family {} }
+pub fn Family.new() -> Family { Family { homes: Map(), people: Map() } }
 
 pub fn Family.add_home(edit self, home: Home) -> HomeId {
   claim if succeeds { not (old @homes).has(result) and @homes.get(result) == home }

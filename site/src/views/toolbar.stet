@@ -1,6 +1,11 @@
 // The buttons that act on the whole family.
 import icons { Icon }
+import uploads
+import widgets/menus
+import ../rules/family { Family }
+import ../rules/sample { sample_family }
 import ../state/album
+import ../state/files
 
 pub view Toolbar() {
   <div class="toolbar">
@@ -22,5 +27,30 @@ pub view Toolbar() {
     >
       <Icon name={icons.redo_2}/>
     </button>
+    <button
+      class="ghost icon"
+      aria-label="Save to a file"
+      data-tip="Save to a file"
+      on.click={files.download()}
+    >
+      <Icon name={icons.download}/>
+    </button>
+    <uploads.FileButton
+      class="ghost icon"
+      aria-label="Open a file"
+      data-tip="Open a file"
+      accept=".json"
+      multiple={false}
+      on.files={files.open(value.first() else return)}
+    >
+      <Icon name={icons.folder_open}/>
+    </uploads.FileButton>
+    <menus.Menu>
+      view label() { "New family" <Icon name={icons.chevron_down}/> }
+      <menus.MenuItem on.click={files.start_with(Family())}>"Start my own"</menus.MenuItem>
+      <menus.MenuItem on.click={files.start_with(sample_family())}>
+        "Show the sample"
+      </menus.MenuItem>
+    </menus.Menu>
   </div>
 }
