@@ -44,7 +44,7 @@ aside table { width: 100%; min-width: 0; font-size: 0.93rem }
 
 aside :is(td, th) { height: 29px; padding-block: 0 }
 
-aside .name { display: inline-flex; align-items: center; gap: 7px; font-weight: 600 }
+aside .name { display: flex; align-items: center; gap: 7px; font-weight: 600 }
 
 aside .name i { flex: none; width: 11px; height: 11px; border-radius: 50% }
 

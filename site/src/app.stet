@@ -1,19 +1,23 @@
 import widgets/dialog
 import widgets/toasts
 import widgets/tooltips
-import ./state/gestures
+import ./state/commands
+import ./state/editing
 import ./state/viewing
 import ./views/empty_card { EmptyCard }
+import ./views/help { Help }
+import ./views/home_form { HomeForm }
 import ./views/host_card { HostCard }
 import ./views/lift_report { LiftReport }
 import ./views/map_view { MapView }
+import ./views/person_form { PersonForm }
 import ./views/pot_cards { PotCards }
-import ./views/roster { OpenForm, Roster }
+import ./views/roster { Roster }
 import ./views/timeline { Timeline }
 import ./views/toolbar { Toolbar }
 
 view Page() {
-  <div class="app light" on.keydown.escape={gestures.cancel()}>
+  <div class="app light" on.keydown={commands.press(event)}>
     <header>
       <hgroup>
         <h1>"The Family’s Moving Middle"</h1>
@@ -36,9 +40,21 @@ view Page() {
         <Roster/>
       </aside>
     </main>
-    <OpenForm/>
+    <OpenDialog/>
     <dialog.ConfirmDialog/>
     <toasts.ToastList/>
     <tooltips.Tooltips/>
   </div>
+}
+
+view OpenDialog() {
+  form = editing.form else return
+
+  match form {
+    :new_home(place) => <HomeForm place={place}/>
+    :home(id) => <HomeForm id={id}/>
+    :new_person => <PersonForm/>
+    :person(id) => <PersonForm id={id}/>
+    :help => <Help/>
+  }
 }

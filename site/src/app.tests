@@ -1,6 +1,65 @@
-import test_tabs { open_tab }
+import test_tabs { css, open_tab, role, wait }
+import ./helpers { column, open_page, point_at }
 
-test "the page opens on the present year" with test_tabs {
+with test_tabs
+
+test "the page opens on the present year" {
   tab = open_tab("/")
   expect tab.value("Year") == "2027"
+}
+
+test "the keys step through the years, choose a pot and put someone back" {
+  tab = open_page()
+  for key in ["k", "j", "j", "2"] { tab.press(key) }
+  expect tab.value("Year") == "2025" and tab.count(css(".pot-silver[aria-pressed=true]")) == 1
+  tab.click("Lift Kit away")
+  tab.focus("Year")
+  tab.press("escape")
+  expect tab.count(css(".report")) == 0
+  tab.press("?")
+  expect tab.is_visible("Three ways to be fair")
+  tab.press("j")
+  tab.click("Close")
+  expect tab.value("Year") == "2025" and tab.count(role(:dialog)) == 0
+}
+
+test "undoing in the middle of a drag calls the drag off" {
+  tab = open_page()
+  tab.click("Edit Wren")
+  tab.click("Remove")
+  point_at(tab, 100, 128)
+  tab.pointer_down()
+  point_at(tab, 480, 68)
+  tab.press("ctrl+z")
+  tab.pointer_up()
+  expect tab.texts(css(".host p")) == ["3,151 km in all, 221 km more than at the gold."]
+  tab.press("ctrl+shift+z")
+  expect not column(tab, 1).has("Wren")
+}
+
+test "a saved family that can't be read is set aside, and the sample shows" {
+  tab = open_page()
+  tab.store(:local, "moving-middle", "\{broken")
+  tab.reload()
+  expect tab.is_visible("Millbrook should host in 2027")
+  tab.click("Edit Wren")
+  tab.click("Remove")
+  expect tab.stored(:local, "moving-middle.unread") == "\{broken"
+}
+
+test "the page fits a phone" {
+  tab = open_page()
+  tab.resize(360, 740)
+  tab.click("Lift Kit away")
+  expect not tab.overflows_horizontally(css("html"))
+  expect not tab.overflows_horizontally(css("#people"))
+  tab.click("Edit Rosa")
+  expect not tab.overflows_horizontally(role(:dialog))
+}
+
+test "random steps never break the page" {
+  set_time_limit(180s)
+  tab = open_page()
+  tab.set_frame_rate(4)
+  tab.run_random_steps(80)
 }

@@ -1,10 +1,10 @@
-// Which form is open, if any.
+// Which dialog is open, if any.
 import ../rules/family { PersonId }
 import ../rules/person { HomeId }
 import ../rules/spot { Spot }
 import ./viewing
 
-pub type Form = new_home(Spot) | home(HomeId) | new_person | person(PersonId)
+pub type Form = new_home(Spot) | home(HomeId) | new_person | person(PersonId) | help
 
 pub var form: Form? = none
 

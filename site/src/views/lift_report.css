@@ -15,9 +15,22 @@
   pointer-events: none;
 }
 
+.hint {
+  position: absolute;
+  inset: 6px 8px auto;
+  width: fit-content;
+  margin-inline: auto;
+  padding: 2px 12px;
+  border-radius: var(--radius);
+  background: rgb(255 254 250 / 0.88);
+  color: var(--muted-foreground);
+  font-size: 0.9rem;
+  pointer-events: none;
+}
+
 button { flex: none; pointer-events: auto }
 
 /* A phone's map is too small to cover. */
 @media (width < 48rem) {
-  .report { position: static; margin: 0 6px 6px }
+  .report, .hint { position: static; margin: 0 6px 6px }
 }

@@ -1,5 +1,6 @@
 // Says what difference it makes that someone has been lifted away.
 import ../colors
+import ../rules/family { PersonId }
 import ../rules/gathering { Gathering }
 import ../rules/pots { Pot }
 import ../rules/spot { distance }
@@ -8,7 +9,16 @@ import ../state/viewing
 import ../words
 
 pub view LiftReport() {
-  id = viewing.lifted else return
+  if viewing.lifted is some(id) {
+    <Report id={id}/>
+  } else if viewing.reunion is not none {
+    <p class="hint">
+      "Lift a person to see how much they matter, or drop them on a house to move them."
+    </p>
+  }
+}
+
+view Report(id: PersonId) {
   relative = album.family.people.get(id) else return
 
   <div class="report" style.border-color={colors.of_person(id)}>

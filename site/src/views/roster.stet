@@ -1,13 +1,11 @@
-// The tables of people and homes, and the forms that they open.
+// The tables of people and homes, and the buttons that add to them.
 import icons { Icon }
 import widgets/tabs
 import ../rules/spot { Spot }
 import ../state/album
 import ../state/editing
-import ./home_form { HomeForm }
 import ./homes_table { HomesTable }
 import ./people_table { PeopleTable }
-import ./person_form { PersonForm }
 
 table Section | title: Str {
   people      | "People"
@@ -45,17 +43,6 @@ pub view Roster() {
       :homes => <HomesTable/>
     }
   </tabs.Panel>
-}
-
-pub view OpenForm() {
-  form = editing.form else return
-
-  match form {
-    :new_home(place) => <HomeForm place={place}/>
-    :home(id) => <HomeForm id={id}/>
-    :new_person => <PersonForm/>
-    :person(id) => <PersonForm id={id}/>
-  }
 }
 
 // A new home is first offered the place that has the most room around it.

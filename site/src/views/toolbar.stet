@@ -5,6 +5,7 @@ import widgets/menus
 import ../rules/family { Family }
 import ../rules/sample { sample_family }
 import ../state/album
+import ../state/editing
 import ../state/files
 
 pub view Toolbar() {
@@ -45,6 +46,9 @@ pub view Toolbar() {
     >
       <Icon name={icons.folder_open}/>
     </uploads.FileButton>
+    <button class="ghost icon" aria-label="Help" data-tip="Help" on.click={editing.open(:help)}>
+      <Icon name={icons.circle_question_mark}/>
+    </button>
     <menus.Menu>
       view label() { "New family" <Icon name={icons.chevron_down}/> }
       <menus.MenuItem on.click={files.start_with(Family())}>"Start my own"</menus.MenuItem>
