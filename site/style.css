@@ -44,6 +44,10 @@ aside table { width: 100%; min-width: 0; font-size: 0.93rem }
 
 aside :is(td, th) { height: 29px; padding-block: 0 }
 
+aside td { line-height: 1.15; white-space: normal; overflow-wrap: anywhere }
+
+aside .actions [aria-pressed="true"] { background: #ffe9a8 }
+
 aside .name { display: flex; align-items: center; gap: 7px; font-weight: 600 }
 
 aside .name i { flex: none; width: 11px; height: 11px; border-radius: 50% }

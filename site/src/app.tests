@@ -1,5 +1,10 @@
+import json
+import random
 import test_tabs { css, open_tab, role, wait }
 import ./helpers { column, open_page, point_at }
+import ./rules/family { Family, Home }
+import ./rules/person { Person, Stay }
+import ./rules/spot
 
 with test_tabs
 
@@ -62,4 +67,42 @@ test "random steps never break the page" {
   tab = open_page()
   tab.set_frame_rate(4)
   tab.run_random_steps(80)
+}
+
+// It has every home and person that there's room for, long names, and a move in most years.
+fn fullest_family() -> Family {
+  var family = Family(), rng = random.new(7)
+  for number in 0..24 {
+    place = spot.at_km(rng.below(1001), rng.below(601))
+    _ = family.add_home(Home { name: "Nether Long Sutton No {number}", spot: place })
+  }
+
+  for number in 0..24 {
+    moves = List.filled_by(8, step => Stay { from: 1852 + 20 * step + number, home: rng.below(24) })
+    _ = family.add_person(
+      Person("Bartholomew the {number}th", Stay { from: 1850, home: 0 }, moves: moves)
+    )
+  }
+
+  family
+}
+
+test "the fullest family can be shown and lifted" {
+  set_time_limit(120s)
+  tab = open_page()
+  tab.store(:local, "moving-middle", json.encode(fullest_family()))
+  tab.click("Lift Bartholomew the 5th away")
+  expect tab.has_text(css(".report"), "Without Bartholomew the 5th")
+  tab.type("Year", "1850")
+  expect tab.texts(css(".total b")) == ["0 km", "0 km", "0 km"]
+  expect not tab.overflows_horizontally(css("html"))
+}
+
+test "when the browser's storage is full, the person is told and the change still shows" {
+  tab = open_page()
+  tab.set_storage_full(true)
+  tab.click("Edit Wren")
+  tab.click("Remove")
+  expect tab.has_text(css("body"), "saved")
+  expect not column(tab, 1).has("Wren")
 }

@@ -6,7 +6,7 @@ import ./picking
 import ./scene { Figure, House, Marker, Scene }
 import ./sprites
 
-const longest_tag = 6
+const longest_tag = 5
 
 pub fn paint(pen: Pen, scene: Scene) {
   paint_trail(pen, scene)
@@ -161,4 +161,4 @@ fn tag(name: Str) -> Text {
   "{short.trim()}…"
 }
 
-expect [tag("Hannah"), tag("Émilienne")] == ["Hannah", "Émili…"]
+expect [tag("Hanna"), tag("Émilienne")] == ["Hanna", "Émil…"]

@@ -35,5 +35,12 @@ pub fn Point.toward(self, other: Point, fraction: F64) -> Point {
   @shifted((other.x - @x) * fraction, (other.y - @y) * fraction)
 }
 
-// Houses, people and words are drawn larger on a small screen, so that they can still be read.
-pub fn sprite_scale(screen_width: F64) -> F64 { (760.0 / max(screen_width, 1.0)).clamp(1.0, 1.6) }
+// Houses, people and words are drawn larger on a small screen, so that they can still be read, and
+// smaller on a map with many homes, so that they don't pile up.
+pub fn sprite_scale(screen_width: F64, home_count: Int) -> F64 {
+  for_screen = (760.0 / max(screen_width, 1.0)).clamp(1.0, 1.6)
+  for_crowding = (10.0 / F64(max(home_count, 1))).sqrt().clamp(0.7, 1.0)
+  for_screen * for_crowding
+}
+
+expect [sprite_scale(900.0, 7), sprite_scale(900.0, 24), sprite_scale(360.0, 0)] == [1.0, 0.7, 1.6]

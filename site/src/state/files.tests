@@ -37,6 +37,7 @@ test "a family is built up from a blank map, and isn't replaced without asking" 
   expect tab.texts(css(".host h2, .host p"))
     == ["West should host in 2027", "600 km in all, as little as at the gold. It ties with East."]
   expect tab.texts(css(".longest b")) == ["300 km", "300 km", "300 km"]
+  expect tab.has_text(css("#who-pulls"), "anywhere on the shaded stretch is as good")
   tab.type("Year", "2026")
   expect tab.is_visible("Nobody to meet in 2026")
 

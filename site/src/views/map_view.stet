@@ -25,7 +25,7 @@ live target = Scene(Setting {
   lifted: viewing.lifted,
   carried_to: gestures.carried_to,
   whole_reunion: viewing.whole_reunion,
-  scale: sheet.sprite_scale(@screen_width),
+  scale: sheet.sprite_scale(@screen_width, album.family.homes.size),
 })
 
 // This changes with the layout, and when the window is zoomed or goes to another screen.

@@ -28,7 +28,7 @@ b { color: var(--foreground); font-weight: 600; font-variant-numeric: tabular-nu
 
 .total, .longest { text-align: end }
 
-.where { overflow: hidden; text-overflow: ellipsis; white-space: nowrap }
+.where { overflow-wrap: anywhere }
 
 .pulls { grid-column: 2 / -1; display: flex; gap: 1px; height: 6px; margin-top: 5px; overflow: hidden; border-radius: 3px }
 

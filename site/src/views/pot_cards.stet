@@ -1,6 +1,7 @@
 // A card for each pot, which says where it is, what meeting there costs and who pulls on it.
 import ../colors
 import ../rules/gathering { Gathering }
+import ../rules/median
 import ../rules/pots { Pot }
 import ../state/album
 import ../state/viewing
@@ -9,7 +10,12 @@ import ../words
 pub view PotCards(reunion: Gathering) {
   <section class="pots" aria-label="The three pots">
     for pot in Pot.all { <PotCard pot={pot} reunion={reunion}/> }
-    <p class="muted" id="who-pulls">{words.who_pulls(viewing.followed)}</p>
+    <p class="muted" id="who-pulls">
+      {words.who_pulls(viewing.followed)}
+      if viewing.followed == :gold and median.tied_stretch(reunion.crowd) is not none {
+        " It’s a tie, so anywhere on the shaded stretch is as good."
+      }
+    </p>
   </section>
 }
 
