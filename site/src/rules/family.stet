@@ -74,6 +74,15 @@ pub fn Family.remove_person(edit self, id: PersonId) { @people.retain((other, _)
 
 // The person lives there from that year until their next move.
 pub fn Family.move_person(edit self, id: PersonId, year: Year, home: HomeId) {
+  claim if succeeds { @people.get(id)?.home_in(year) == home }
+
+  // A move never rewrites the past, and never moves anyone else.
+  claim every earlier: Year {
+    earlier >= year or @people.get(id)?.home_in(earlier) == (old @people).get(id)?.home_in(earlier)
+  }
+
+  claim every other, someone in old @people { other == id or @people.get(other) == someone }
+
   var relative = copy @people.get(id) else fail Refusal.not_present
   current = relative.home_in(year) else fail Refusal.not_present
   if current == home { return }

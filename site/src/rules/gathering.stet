@@ -17,6 +17,16 @@ pub data Gathering {
 
 // Everyone who is present in that year comes, unless they have been lifted away.
 pub fn guests_in(family: Family, year: Year, lifted: PersonId?) -> List<Resident> {
+  claim every id, relative in family.people {
+    result.count(guest => guest.person == id)
+      == if relative.is_present(year) and lifted != id { 1 } else { 0 }
+  }
+
+  claim every guest in result {
+    family.people.get(guest.person)?.home_in(year) == guest.home
+      and family.homes.get(guest.home)?.spot == guest.spot
+  }
+
   family.residents(year).filter(resident => lifted != resident.person)
 }
 
