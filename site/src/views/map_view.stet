@@ -97,6 +97,7 @@ pub view MapView() {
       }
       on.pointerup={gestures.release(event.id, @target)}
       on.pointercancel={gestures.cancel()}
+      // allow(a11y): The cards and the tables do all that a click here does, by keyboard too.
       on.click={gestures.click()}
       on.mount={await animate(element)}
     ></canvas>
