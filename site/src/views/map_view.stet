@@ -83,6 +83,7 @@ pub view MapView() {
 
   <div class="map">
     <canvas aria-hidden="true" on.mount={await keep_land_painted(element)}></canvas>
+    // allow(a11y): The cards and the tables do all that a click here does, by keyboard too.
     <canvas
       id="map"
       role="img"
@@ -97,7 +98,6 @@ pub view MapView() {
       }
       on.pointerup={gestures.release(event.id, @target)}
       on.pointercancel={gestures.cancel()}
-      // allow(a11y): The cards and the tables do all that a click here does, by keyboard too.
       on.click={gestures.click()}
       on.mount={await animate(element)}
     ></canvas>

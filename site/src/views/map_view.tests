@@ -1,6 +1,6 @@
-import test_tabs
+import test_tabs { BrowserTab, css, wait }
 import ../colors
-import ../helpers { open_page, paint_at }
+import ../helpers { open_page, paint_at, pixel_of }
 
 with test_tabs
 
@@ -21,4 +21,39 @@ test "a person is painted at their home of that year" {
   expect paint_at(tab, 480, 132) == colors.of_person(2)
   tab.type("Year", "1978")
   expect paint_at(tab, 480, 132) == ""
+}
+
+// An arc is see-through, and the canvas rounds its color, so this finds the person with the
+// nearest.
+fn owner_of_arc(tab: BrowserTab, x: Int, y: Int) -> Int? {
+  wait(50ms)
+  (across, down) = pixel_of(tab, x, y)
+  found = tab.color_at(css("#map"), across, down)
+  if found.a < 200 { return none }
+  List.filled_by(24, id => id).min_by(id => {
+    rgb = colors.of_person(id)[1..].parse_digits(16) else panic("a color is in hex")
+    (rgb / 65536 - found.r).abs() + (rgb / 256 % 256 - found.g).abs() + (rgb % 256 - found.b).abs()
+  })
+}
+
+test "an arc has its person's color, and goes to the pot that's followed" {
+  tab = open_page()
+  tab.type("Year", "1980")
+  expect owner_of_arc(tab, 286, 153) == 2
+  tab.click(css(".pot-copper"))
+  expect owner_of_arc(tab, 286, 153) is none
+}
+
+test "the flag flies from the host's roof alone" {
+  tab = open_page()
+  tab.type("Year", "1980")
+  expect [paint_at(tab, 126, 380), paint_at(tab, 76, 100)] == ["#2f9e63", ""]
+}
+
+test "the trail marks where the pot has been, and leaves out someone who is lifted" {
+  tab = open_page()
+  tab.click(css(".pot-silver"))
+  expect paint_at(tab, 216, 362) == colors.of_pot(:silver)
+  tab.click("Lift Rosa away")
+  expect paint_at(tab, 216, 362) != colors.of_pot(:silver)
 }

@@ -14,6 +14,10 @@ test "the table gives each person's home, and their sway on the followed pot" {
   expect column(tab, 3)[..6] == ["0 km", "0 km", "0 km", "0 km", "0 km", ""]
   tab.click(css(".pot-silver"))
   expect column(tab, 3)[..6] == ["24 km", "24 km", "95 km", "24 km", "24 km", ""]
+
+  // Sway is measured on the whole family, so it can still be read for someone who is lifted.
+  tab.click("Lift Rosa away")
+  expect column(tab, 3)[..3] == ["24 km", "24 km", "95 km"]
 }
 
 test "lifting someone shows how much they mattered, until they are put back" {

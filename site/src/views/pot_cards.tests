@@ -21,3 +21,11 @@ test "a card names who pulls its pot, and choosing it follows that pot" {
   expect tab.count(css(".pot-copper[aria-pressed=true]")) == 1
   expect tab.is_visible("Only those who live farthest away pull at all.")
 }
+
+test "each person's share of a bar is their pull" {
+  tab = open_page()
+  tab.type("Year", "1980")
+  shares = tab.bounding_boxes(css(".pot-silver .pulls span"))
+  expect shares.map(share => (share.width / shares[0].width).round_to(1))
+    == [1.0, 1.0, 4.0, 1.0, 1.0]
+}
