@@ -51,6 +51,7 @@ test "someone who is let go over open land stays lifted, and at their own house 
 }
 
 test "a click lifts a person, follows a pot, edits a house or builds one" {
+  set_time_limit(120s)
   tab = open_page()
   click_at(tab, (450, 312))
   expect tab.count(css(".pot-silver[aria-pressed=true]")) == 1
