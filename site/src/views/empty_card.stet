@@ -6,7 +6,7 @@ pub view EmptyCard() {
   <section class="empty">
     if album.family.homes.is_empty() {
       <h2>"Mark your first home"</h2>
-      <p>"Click anywhere on the island. The map is 1,000 km across and 600 km down."</p>
+      <p>"Click the map where it stands. The map is 1,000 km across and 600 km down."</p>
     } else if album.family.people.is_empty() {
       <h2>"Who lives here?"</h2>
       <p>"Mark more homes, and add a person below. The pots appear with the first one."</p>
