@@ -100,6 +100,16 @@ pub proof fn only_headcounts_matter(a: [Household], b: [Household]) {
   same_headcounts_same_list(Crowd(a).households, Crowd(b).households)
 }
 
+pub proof fn same_headcounts_same_crowd(a: Crowd, b: Crowd) {
+  require every address: Spot {
+    people_at(a.households, address) == people_at(b.households, address)
+  }
+
+  claim identical(a, b)
+
+  same_headcounts_same_list(a.households, b.households)
+}
+
 // Both lists have to start with the same household, and the rest follows by induction.
 proof fn same_headcounts_same_list(a: [Household], b: [Household]) {
   require is_in_order(a) and is_in_order(b)

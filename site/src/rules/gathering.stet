@@ -1,5 +1,5 @@
 // One year's reunion: who comes, where the pots are and who should host.
-import ./crowd { Crowd, Household, has_address, travel_to }
+import ./crowd { Crowd, Household, has_address, people_at, travel_to }
 import ./family { Family, PersonId, Resident }
 import ./hosts { Venue }
 import ./person { Year }
@@ -31,6 +31,10 @@ pub fn guests_in(family: Family, year: Year, lifted: PersonId?) -> List<Resident
 }
 
 pub fn crowd_of(guests: [Resident]) -> Crowd {
+  claim every address: Spot {
+    people_at(result.households, address) == guests_at(guests, address)
+  }
+
   claim every place: Spot {
     travel_to(result.households, place) == trips_to(guests, place)
   }
@@ -41,6 +45,10 @@ pub fn crowd_of(guests: [Resident]) -> Crowd {
   }
 
   Crowd(guests.map(guest => Household { spot: guest.spot, size: 1 }))
+}
+
+spec fn guests_at(guests: [Resident], address: Spot) -> Int {
+  guests.count(guest => guest.spot == address)
 }
 
 spec fn trips_to(guests: [Resident], place: Spot) -> Int {
@@ -58,6 +66,14 @@ pub fn gather(guests: [Resident]) -> Gathering? {
       and every guest in guests { found.host.total_travel <= trips_to(guests, guest.spot) }
   }
 
+  // Each pot is its own kind, and they and the host come from the merged households alone.
+  claim if result is some(found) {
+    found.guests == guests
+      and found.crowd == crowd_of(guests)
+      and hosts.ranking(found.crowd).first() == found.host
+      and every pot: Pot { pot.place(found.crowd) == found.place_of(pot) }
+  }
+
   crowd = crowd_of(guests)
   Gathering {
     guests,
@@ -67,6 +83,20 @@ pub fn gather(guests: [Resident]) -> Gathering? {
     copper: try Pot.copper.place(crowd),
     host: try hosts.ranking(crowd).first(),
   }
+}
+
+// It makes no difference who the guests are, which homes they have at an address, or what order
+// they come in. Nothing but the list of guests tells the two gatherings apart.
+pub proof fn same_headcounts_same_gathering(a: [Resident], b: [Resident]) {
+  require every address: Spot { guests_at(a, address) == guests_at(b, address) }
+  claim (gather(a) is none) == (gather(b) is none)
+  claim if gather(a) is some(one) and gather(b) is some(other) {
+    one.crowd == other.crowd
+      and one.host == other.host
+      and every pot: Pot { one.place_of(pot) == other.place_of(pot) }
+  }
+
+  crowd.same_headcounts_same_crowd(crowd_of(a), crowd_of(b))
 }
 
 pub fn Gathering.place_of(self, pot: Pot) -> Spot {

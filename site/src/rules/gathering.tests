@@ -46,3 +46,13 @@ test "a person's sway is how far a pot moves without them" {
   expect Pot.all.map(pot => gathering.sway_of(pot, 0) else -1) == [250_000, 95_000, 0]
   expect Pot.all.map(pot => gathering.sway_of(pot, 2) else -1) == [100_000, 20_000, 0]
 }
+
+test "a household that splits into two homes at one address changes neither the pots nor the host" {
+  var family = road_family()
+  annex = family.add_home(Home { name: "Annex", spot: at_km(100, 300) })
+  family.move_person(0, 1950, annex)
+  split = gather(guests_in(family, 2000, none).reversed()) else panic("somebody is present")
+  whole = gathering_in(2000)
+  expect split.guests.map(guest => Int(guest.home)) == [2, 2, 1, 0, 4]
+  expect Gathering { ..split, guests: whole.guests } == whole
+}
