@@ -1,7 +1,7 @@
 // One year's reunion: who comes, where the pots are and who should host.
 import ./crowd { Crowd, Household, has_address, people_at, travel_to }
 import ./family { Family, PersonId, Resident }
-import ./hosts { Venue }
+import ./hosts { Venue, ranks_before, venue_at }
 import ./person { Year }
 import ./pots { Pot }
 import ./spot { Spot, distance }
@@ -55,6 +55,11 @@ spec fn trips_to(guests: [Resident], place: Spot) -> Int {
   guests.sum(guest => distance(guest.spot, place))
 }
 
+spec fn is_longest_trip(guests: [Resident], place: Spot, meters: Int) -> Bool {
+  (any guest in guests { distance(guest.spot, place) == meters })
+    and every guest in guests { distance(guest.spot, place) <= meters }
+}
+
 // It's none if nobody comes.
 pub fn gather(guests: [Resident]) -> Gathering? {
   claim (result is none) == guests.is_empty()
@@ -64,6 +69,13 @@ pub fn gather(guests: [Resident]) -> Gathering? {
     (any guest in guests { guest.spot == found.host.spot })
       and found.host.total_travel == trips_to(guests, found.host.spot)
       and every guest in guests { found.host.total_travel <= trips_to(guests, guest.spot) }
+  }
+
+  // Its longest trip is the guests' real one, and it wins any tie with another home.
+  claim if result is some(found) {
+    is_longest_trip(guests, found.host.spot, found.host.longest_trip) and every guest in guests {
+      guest.spot == found.host.spot or ranks_before(found.host, venue_at(found.crowd, guest.spot))
+    }
   }
 
   // Each pot is its own kind, and they and the host come from the merged households alone.

@@ -56,3 +56,10 @@ test "a household that splits into two homes at one address changes neither the 
   expect split.guests.map(guest => Int(guest.home)) == [2, 2, 1, 0, 4]
   expect Gathering { ..split, guests: whole.guests } == whole
 }
+
+test "hosts that tie on both counts go from west to east, and then from north to south" {
+  corners = [at_km(700, 400), at_km(700, 100), at_km(300, 400), at_km(300, 100)]
+  ranking = hosts.ranking(Crowd(corners.map(corner => Household { spot: corner, size: 1 })))
+  expect ranking.all(venue => (venue.total_travel, venue.longest_trip) == (1_200_000, 500_000))
+  expect ranking.map(venue => venue.spot) == corners.reversed()
+}
