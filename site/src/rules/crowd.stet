@@ -32,6 +32,19 @@ pub spec fn travel_to(households: [Household], place: Spot) -> Int {
   households.sum(household => household.size * distance(household.spot, place))
 }
 
+pub spec fn people_in(households: [Household]) -> Int {
+  households.sum(household => Int(household.size))
+}
+
+// These add up how far each person lives from the map's west edge, and from its north edge.
+pub spec fn total_east(households: [Household]) -> Int {
+  households.sum(household => household.size * household.spot.x)
+}
+
+pub spec fn total_south(households: [Household]) -> Int {
+  households.sum(household => household.size * household.spot.y)
+}
+
 pub fn Crowd.new(households: [Household]) -> Crowd {
   claim every address: Spot {
     people_at(result.households, address) == people_at(households, address)
@@ -40,6 +53,10 @@ pub fn Crowd.new(households: [Household]) -> Crowd {
   claim every place: Spot {
     travel_to(result.households, place) == travel_to(households, place)
   }
+
+  claim people_in(result.households) == people_in(households)
+  claim total_east(result.households) == total_east(households)
+  claim total_south(result.households) == total_south(households)
 
   var crowd = Crowd { households: [] }
   for household in households { crowd.add(household) }
@@ -63,6 +80,10 @@ fn Crowd.add(edit self, newcomer: Household) {
     travel_to(@households, place)
       == travel_to(old @households, place) + newcomer.size * distance(newcomer.spot, place)
   }
+
+  claim people_in(@households) == people_in(old @households) + newcomer.size
+  claim total_east(@households) == total_east(old @households) + newcomer.size * newcomer.spot.x
+  claim total_south(@households) == total_south(old @households) + newcomer.size * newcomer.spot.y
 
   index = @households.find_where(other => not comes_before(other.spot, newcomer.spot))
     else @households.size

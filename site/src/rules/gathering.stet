@@ -1,9 +1,11 @@
 // One year's reunion: who comes, where the pots are and who should host.
-import ./crowd { Crowd, Household, has_address, people_at, travel_to }
+import ./crowd {
+  Crowd, Household, has_address, people_at, people_in, total_east, total_south, travel_to,
+}
 import ./family { Family, PersonId, Resident }
 import ./hosts { Venue, ranks_before, venue_at }
 import ./person { Year }
-import ./pots { Pot }
+import ./pots { Pot, is_mean }
 import ./spot { Spot, distance }
 
 pub data Gathering {
@@ -44,6 +46,10 @@ pub fn crowd_of(guests: [Resident]) -> Crowd {
     any guest in guests { guest.spot == household.spot }
   }
 
+  claim people_in(result.households) == guests.size
+  claim total_east(result.households) == guests.sum(guest => Int(guest.spot.x))
+  claim total_south(result.households) == guests.sum(guest => Int(guest.spot.y))
+
   Crowd(guests.map(guest => Household { spot: guest.spot, size: 1 }))
 }
 
@@ -76,6 +82,12 @@ pub fn gather(guests: [Resident]) -> Gathering? {
     is_longest_trip(guests, found.host.spot, found.host.longest_trip) and every guest in guests {
       guest.spot == found.host.spot or ranks_before(found.host, venue_at(found.crowd, guest.spot))
     }
+  }
+
+  // Silver is the average of where the guests live, to the nearest meter.
+  claim if result is some(found) {
+    is_mean(found.silver.x, guests.sum(guest => Int(guest.spot.x)), guests.size)
+      and is_mean(found.silver.y, guests.sum(guest => Int(guest.spot.y)), guests.size)
   }
 
   // Each pot is its own kind, and they and the host come from the merged households alone.

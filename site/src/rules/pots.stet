@@ -1,6 +1,6 @@
 // The three ideas of a fair meeting place, and who pulls on each.
 import ./circle
-import ./crowd { Crowd }
+import ./crowd { Crowd, Household, people_in, total_east, total_south }
 import ./median
 import ./spot { Spot, distance }
 
@@ -13,6 +13,7 @@ pub type Pot = gold | silver | copper
 
 pub fn Pot.place(self, crowd: Crowd) -> Spot? {
   claim (result is none) == crowd.is_empty()
+  claim if self == :silver and result is some(place) { is_average_of(crowd.households, place) }
 
   if crowd.is_empty() { return none }
   match self {
@@ -22,13 +23,24 @@ pub fn Pot.place(self, crowd: Crowd) -> Spot? {
   }
 }
 
+// The total's share for each of that many people is within half a meter of `mean`.
+pub spec fn is_mean(mean: Int, total: Int, people: Int) -> Bool {
+  -people <= 2 * (mean * people - total) <= people
+}
+
+pub spec fn is_average_of(households: [Household], place: Spot) -> Bool {
+  is_mean(place.x, total_east(households), people_in(households))
+    and is_mean(place.y, total_south(households), people_in(households))
+}
+
+// It's rounded to the nearest meter in whole numbers, which a proof can follow.
 fn average(crowd: Crowd) -> Spot {
   require not crowd.is_empty()
 
-  people = F64(crowd.headcount())
+  people = crowd.headcount()
   east = crowd.households.sum(household => household.size * household.spot.x)
   south = crowd.households.sum(household => household.size * household.spot.y)
-  spot.nearest(F64(east) / people, F64(south) / people)
+  Spot { x: (2 * east + people) / (2 * people), y: (2 * south + people) / (2 * people) }
 }
 
 // How hard one person at `home` pulls on this pot when it's at `place`, from 0 to 1. Everyone tugs

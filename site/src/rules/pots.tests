@@ -19,6 +19,12 @@ test "a majority holds the gold, shifts the silver and doesn't move the copper" 
   expect found == [at_km(100, 300), at_km(300, 300), at_km(500, 300)]
 }
 
+test "silver is rounded to the nearest meter, and a half goes east or south" {
+  (corner, next) = (household(0, 0), Household { spot: Spot { x: 1, y: 2 }, size: 1 })
+  expect places([corner, next])[1] == Spot { x: 1, y: 1 }
+  expect places([corner, corner, next])[1] == Spot { x: 0, y: 1 }
+}
+
 test "gold sits where the diagonals of four homes cross" {
   homes = [household(0, 0), household(600, 600), household(0, 300), household(300, 0)]
   expect places(homes) == [at_km(150, 150), at_km(225, 225), at_km(300, 300)]
