@@ -33,6 +33,20 @@ pub Person is Json
 
 pub type LifeError = move_before_arrival | two_moves_in(Year) | after_last_year(Year)
 
+// Each move has a year of its own, which is after the arrival and not after the last year.
+pub spec fn is_possible_life(first: Stay, moves: [Stay], last_year: Year?) -> Bool {
+  end = last_year else latest_year
+  first.from <= end
+    and (every move in moves { first.from < move.from <= end })
+    and every later in 0..moves.size {
+      every earlier in 0..later { moves[earlier].from != moves[later].from }
+    }
+}
+
+spec fn is_latest(move: Stay, moves: [Stay], year: Year) -> Bool {
+  move.from <= year and every other in moves { other.from <= move.from or other.from > year }
+}
+
 // The moves may come in any order.
 pub fn Person.new(
   name: Name,
@@ -41,6 +55,35 @@ pub fn Person.new(
   last_year: Year? = none,
   arrival: Arrival = :born,
 ) -> Person {
+  claim succeeds == is_possible_life(first, moves, last_year)
+  claim if succeeds {
+    result.name == name and result.arrival == arrival and result.last_year == last_year
+  }
+
+  // The stays are the arrival and the moves, with none left out and none made up.
+  claim if succeeds {
+    result.stays[0] == first
+      and (every move in moves { result.stays.has(move) })
+      and every stay in result.stays { stay == first or moves.has(stay) }
+  }
+
+  // Nobody pulls in a year outside their life, or from any home but the latest that was entered.
+  claim if succeeds {
+    every year: Year {
+      (result.home_in(year) is not none) == (first.from <= year <= (last_year else latest_year))
+    }
+  }
+
+  claim if succeeds {
+    every year: Year {
+      if result.home_in(year) is some(home) {
+        (if moves.all(move => move.from > year) { home == first.home }) and every move in moves {
+          if is_latest(move, moves, year) { home == move.home }
+        }
+      }
+    }
+  }
+
   if first.from > (last_year else latest_year) { fail LifeError.after_last_year(first.from) }
   var person = Person { name, arrival, stays: [first], last_year }
   for move in moves {
@@ -105,6 +148,7 @@ pub fn Person.begin_stay(edit self, stay: Stay) {
   claim every kept in @stays { kept == stay or (old @stays).has(kept) }
   claim every other in old @stays { other.from == stay.from or @stays.has(other) }
   claim @first_year() == old @first_year() and @last_year == old @last_year
+  claim @name == old @name and @arrival == old @arrival
 
   index = @stays.find_where(other => other.from >= stay.from) else @stays.size
   if index < @stays.size and @stays[index].from == stay.from {

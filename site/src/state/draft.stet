@@ -42,7 +42,23 @@ pub fn Draft.add_move(edit self, year: Year, homes: [HomeId]) {
   })
 }
 
+spec fn DraftMove.says(self, stay: Stay) -> Bool { @year == stay.from and @home == stay.home }
+
 pub fn Draft.finish(self) -> Person {
+  // The person has the life that was typed in, with no move left out and none made up.
+  claim if succeeds {
+    @first_year == result.stays[0].from
+      and @first_home == result.stays[0].home
+      and @last_year == result.last_year
+      and @arrival == result.arrival
+      and (every move in @moves {
+        any stay in result.stays { move.says(stay) }
+      })
+      and every stay in result.stays {
+        stay == result.stays[0] or any move in @moves { move.says(stay) }
+      }
+  }
+
   name = words.tidy_name(@name) else fail Unfinished { advice: "Give them a name." }
   from = @first_year else fail Unfinished { advice: "Say which year they arrive in." }
   moves = @moves.map(move => Stay {
