@@ -25,8 +25,28 @@ pub type Refusal = too_many_homes | too_many_people | unknown_home | home_is_liv
 
 pub fn Family.new() -> Family { Family { homes: Map(), people: Map() } }
 
+// No other home was added, changed or removed, and nor was any person.
+spec fn only_home_changed(before: Family, after: Family, id: HomeId) -> Bool {
+  identical(after.people, before.people) and every other: HomeId {
+    other == id or after.homes.get(other) == before.homes.get(other)
+  }
+}
+
+// No other person was added, changed or removed, and nor was any home.
+spec fn only_person_changed(before: Family, after: Family, id: PersonId) -> Bool {
+  identical(after.homes, before.homes) and every other: PersonId {
+    other == id or after.people.get(other) == before.people.get(other)
+  }
+}
+
+spec fn Family.has_homes_of(self, relative: Person) -> Bool {
+  every stay in relative.stays { @homes.has(stay.home) }
+}
+
 pub fn Family.add_home(edit self, home: Home) -> HomeId {
+  claim succeeds == any id: HomeId { not (old @homes).has(id) }
   claim if succeeds { not (old @homes).has(result) and @homes.get(result) == home }
+  claim if fails { identical(self, old self) } else { only_home_changed(old self, self, result) }
 
   for id in 0..max_homes {
     if @homes.has(id) { continue }
@@ -38,6 +58,10 @@ pub fn Family.add_home(edit self, home: Home) -> HomeId {
 }
 
 pub fn Family.replace_home(edit self, id: HomeId, home: Home) {
+  claim succeeds == (old @homes).has(id)
+  claim if succeeds { @homes.get(id) == home }
+  claim if fails { identical(self, old self) } else { only_home_changed(old self, self, id) }
+
   if not @homes.has(id) { fail Refusal.unknown_home }
   @homes[id] = home
 }
@@ -47,14 +71,25 @@ pub fn Family.is_ever_lived_in(self, id: HomeId) -> Bool {
 }
 
 pub fn Family.remove_home(edit self, id: HomeId) {
+  claim succeeds == every _, relative in old @people {
+    every stay in relative.stays { stay.home != id }
+  }
+
+  claim if succeeds { not @homes.has(id) }
+  claim if fails { identical(self, old self) } else { only_home_changed(old self, self, id) }
+
   if @is_ever_lived_in(id) { fail Refusal.home_is_lived_in }
   @homes.retain((other, _) => other != id)
 }
 
 pub fn Family.add_person(edit self, relative: Person) -> PersonId {
+  spec has_room = any id: PersonId { not (old @people).has(id) }
+  claim succeeds == (has_room and old @has_homes_of(relative))
   claim if succeeds {
     not (old @people).has(result) and @people.get(result) == relative
   }
+
+  claim if fails { identical(self, old self) } else { only_person_changed(old self, self, result) }
 
   for id in 0..max_people {
     if @people.has(id) { continue }
@@ -66,11 +101,19 @@ pub fn Family.add_person(edit self, relative: Person) -> PersonId {
 }
 
 pub fn Family.set_person(edit self, id: PersonId, relative: Person) {
+  claim succeeds == old @has_homes_of(relative)
+  claim if succeeds { @people.get(id) == relative }
+  claim if fails { identical(self, old self) } else { only_person_changed(old self, self, id) }
+
   if relative.stays.any(stay => not @homes.has(stay.home)) { fail Refusal.unknown_home }
   @people[id] = relative
 }
 
-pub fn Family.remove_person(edit self, id: PersonId) { @people.retain((other, _) => other != id) }
+pub fn Family.remove_person(edit self, id: PersonId) {
+  claim not @people.has(id) and only_person_changed(old self, self, id)
+
+  @people.retain((other, _) => other != id)
+}
 
 // The person lives there from that year until their next move.
 pub fn Family.move_person(edit self, id: PersonId, year: Year, home: HomeId) {
