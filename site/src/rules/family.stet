@@ -117,6 +117,8 @@ pub fn Family.remove_person(edit self, id: PersonId) {
 
 // The person lives there from that year until their next move.
 pub fn Family.move_person(edit self, id: PersonId, year: Year, home: HomeId) {
+  spec mover = (old @people).get(id)
+  claim succeeds == (mover?.home_in(year) is not none and (old @homes).has(home))
   claim if succeeds { @people.get(id)?.home_in(year) == home }
 
   // A move never rewrites the past, and never moves anyone else.
@@ -125,11 +127,25 @@ pub fn Family.move_person(edit self, id: PersonId, year: Year, home: HomeId) {
   }
 
   claim every other, someone in old @people { other == id or @people.get(other) == someone }
+  claim if fails { identical(self, old self) } else { only_person_changed(old self, self, id) }
+
+  // It lasts for as long as they would have stayed put, and the years after that are as they were.
+  claim if succeeds and mover is some(before) and @people.get(id) is some(after) {
+    after.is_same_relative(before) and every later: Year {
+      if later >= year {
+        if before.stays_put(year, later) {
+          after.home_in(later) == home
+        } else {
+          after.home_in(later) == before.home_in(later)
+        }
+      }
+    }
+  }
 
   var relative = copy @people.get(id) else fail Refusal.not_present
   current = relative.home_in(year) else fail Refusal.not_present
   if current == home { return }
-  relative.begin_stay(Stay { from: year, home })
+  relative.move_to(home, year)
   @set_person(id, relative)
 }
 

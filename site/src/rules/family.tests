@@ -35,6 +35,23 @@ test "a move lasts until the next one, and only someone who is present can make 
   expect family.move_person(1, 1995, 7) fails Refusal.unknown_home
 }
 
+test "a move that's been taken back doesn't cut an earlier one short" {
+  var family = small_family()
+  family.move_person(1, 1990, 0)  // Ben stays in the west after all.
+  family.move_person(1, 1980, 1)
+  expect homes_in(family, 1980) == [0, 1] and homes_in(family, 2000) == [0, 1]
+}
+
+test "a drop ends at the next real move, past a stay that is none" {
+  var family = small_family()
+  north = family.add_home(Home { name: "North", spot: spot.at_km(500, 0) })
+  family.move_person(1, 1980, 1)  // Ben goes east early, so 1990 is no longer a move.
+  family.move_person(1, 1995, 0)
+  family.move_person(1, 1985, north)
+  expect family.people[1].stays.map(stay => (Int(stay.from), Int(stay.home)))
+    == [(1970, 0), (1980, 1), (1985, 2), (1995, 0)]
+}
+
 test "a home can only be removed if nobody ever lives in it" {
   var family = small_family()
   expect family.remove_home(1) fails Refusal.home_is_lived_in

@@ -104,6 +104,14 @@ pub fn Person.is_present(self, year: Year) -> Bool {
 
 // A stay in the home that they already have is no move. An edit to another one can leave that.
 pub fn Person.moves(self) -> List<Stay> {
+  // A move is a year in which they have another home than in the year before.
+  claim every move: Stay {
+    result.has(move)
+      == (move.from > @first_year()
+        and @home_in(move.from) == move.home
+        and @home_in(move.from - 1) != move.home)
+  }
+
   var found = List<Stay>()
   for index in 1..@stays.size {
     if @stays[index].home != @stays[index - 1].home { found.push(@stays[index]) }
@@ -156,4 +164,45 @@ pub fn Person.begin_stay(edit self, stay: Stay) {
   } else {
     @stays.insert(index, stay)
   }
+}
+
+// They are present, and have one and the same home, in all of those years.
+pub spec fn Person.stays_put(self, from: Year, through: Year) -> Bool {
+  @is_present(from) and every year: Year {
+    if from <= year <= through { @home_in(year) == @home_in(from) }
+  }
+}
+
+// Nothing but where they live tells the two apart.
+pub spec fn Person.is_same_relative(self, other: Person) -> Bool {
+  @name == other.name
+    and @arrival == other.arrival
+    and @first_year() == other.first_year()
+    and @last_year == other.last_year
+}
+
+// They live there until their next move. Any stay before that is in the home that they are leaving,
+// so it's no move, and it has to go or it would become one.
+pub fn Person.move_to(edit self, home: HomeId, year: Year) {
+  require @is_present(year)
+  claim @is_same_relative(old self)
+  claim every kept in @stays { kept.home == home or (old @stays).has(kept) }
+  claim every other: Year {
+    if other >= year and (old self).stays_put(year, other) {
+      @home_in(other) == home
+    } else {
+      @home_in(other) == (old self).home_in(other)
+    }
+  }
+
+  leaving = @home_in(year)
+  next_move = @stays.first_where(stay => stay.from > year and leaving != stay.home)?.from
+    else (latest_year + 1)
+  prove next_move > latest_year or @home_in(next_move) != leaving
+  prove every other: Year {
+    if @stays_put(year, other) { other < next_move }
+  }
+
+  @stays.retain(stay => stay.from <= year or stay.from >= next_move)
+  @begin_stay(Stay { from: year, home })
 }
