@@ -1,4 +1,5 @@
 import ./family { Home }
+import ./model { Model }
 import ./person { Person, Stay }
 import ./spot { at_km }
 
@@ -62,4 +63,29 @@ test "hosts that tie on both counts go from west to east, and then from north to
   ranking = hosts.ranking(Crowd(corners.map(corner => Household { spot: corner, size: 1 })))
   expect ranking.all(venue => (venue.total_travel, venue.longest_trip) == (1_200_000, 500_000))
   expect ranking.map(venue => venue.spot) == corners.reversed()
+}
+
+test "the guests and the host are a plain model's, in any family and year" (seed: u32) {
+  plain = Model(seed)
+  built = plain.family()
+  for year in model.first_year - 1..=model.last_year {
+    for lifted in plain.lifts() {
+      (guests, wanted) = (guests_in(built, year, lifted), plain.guests(year, lifted))
+      expect guests.map(guest => (Int(guest.person), Int(guest.home), guest.spot))
+        == wanted.map(guest => (guest.person, guest.home, guest.address))
+      expect hosts.ranking(crowd_of(guests)).first()?.spot == model.host_of(wanted)
+    }
+  }
+}
+
+test "a person's sway is how far a pot moves when they are lifted away" (seed: u32) {
+  built = Model(seed).family()
+  whole = gather(guests_in(built, model.last_year, none)) else return
+  for id in built.people.keys() {
+    rest = gather(guests_in(built, model.last_year, id))
+    for pot in Pot.all {
+      expect whole.sway_of(pot, id)
+        == rest.map(others => model.trip(whole.place_of(pot), others.place_of(pot)))
+    }
+  }
 }

@@ -1,0 +1,109 @@
+// Made-up families, and slow, plain answers about them that share no code with the rules.
+import random
+import ./family { Family, Home, PersonId }
+import ./person { Person, Stay, Year }
+import ./spot { Spot, at_km }
+
+// Everything happens in these years, so that events often share one.
+pub const first_year = 2010
+pub const last_year = 2019
+
+// It has the home for each of a person's years, and not their moves.
+pub data Life { homes: Map<Int, Int>, is_cut_short: Bool }
+
+pub data Model { addresses: List<Spot>, lives: List<Life> }
+
+pub data Guest { person: Int, home: Int, address: Spot }
+
+// Half of the maps have a coarse grid, which gives tied hosts. Any may have shared addresses.
+pub fn Model.new(seed: u32) -> Model {
+  var rng = random.new(seed), addresses = List<Spot>(), lives = List<Life>()
+  step = if rng.below(2) == 0 { 300 } else { 1 }
+  for home in 0..2 + rng.below(6) {
+    address = at_km(step * rng.below(1000 / step + 1), step * rng.below(600 / step + 1))
+    is_shared = home > 0 and rng.below(3) == 0
+    addresses.push(if is_shared { addresses[rng.below(home)] } else { address })
+  }
+
+  for _ in 0..1 + rng.below(8) {
+    from = first_year + rng.below(7)
+    is_cut_short = rng.below(3) == 0
+    until = if is_cut_short { from + rng.below(3) } else { last_year }
+    var homes = Map<Int, Int>(), home = rng.below(addresses.size)
+    for year in from..=until {
+      if rng.below(4) == 0 { home = rng.below(addresses.size) }
+      homes[year] = home
+    }
+
+    lives.push(Life { homes, is_cut_short })
+  }
+
+  Model { addresses, lives }
+}
+
+pub fn Model.family(self) -> Family {
+  var built = Family()
+  for home, address in @addresses {
+    _ = built.add_home(Home { name: "Home {home}", spot: address })
+  }
+
+  for number, life in @lives {
+    stays = life.homes
+      .map((year, home) => Stay { from: year, home })
+      .filter(stay => life.homes.get(stay.from - 1) != Int(stay.home))
+    until: Year? = if life.is_cut_short {
+      Year.of(stays[0].from + life.homes.size - 1)
+    } else {
+      none
+    }
+
+    _ = built.add_person(
+      Person("Person {number}", stays[0], moves: stays[1..].reversed(), last_year: until)
+    )
+  }
+
+  built
+}
+
+// Each of them in turn, and nobody.
+pub fn Model.lifts(self) -> List<PersonId?> {
+  List.filled_by(@lives.size, number => PersonId.of(number)) + [none]
+}
+
+pub fn Model.guests(self, year: Int, lifted: PersonId?) -> List<Guest> {
+  var found = List<Guest>()
+  for number, life in @lives {
+    home = life.homes.get(year) else continue
+    if lifted != PersonId.of(number) {
+      found.push(Guest { person: number, home, address: @addresses[home] })
+    }
+  }
+
+  found
+}
+
+// In meters, rounded down.
+pub fn trip(from: Spot, to: Spot) -> Int {
+  (across, down) = (F64(from.x - to.x), F64(from.y - to.y))
+  (across * across + down * down).sqrt().floor().to_int_clamped()
+}
+
+pub fn total_to(guests: [Guest], place: Spot) -> Int {
+  guests.sum(guest => trip(guest.address, place))
+}
+
+pub fn longest_to(guests: [Guest], place: Spot) -> Int {
+  guests.map(guest => trip(guest.address, place)).max() else 0
+}
+
+pub fn host_of(guests: [Guest]) -> Spot? {
+  guests
+    .map(guest => guest.address)
+    .min_by(place => (total_to(guests, place), longest_to(guests, place), place.x, place.y))
+}
+
+// The homes at the host's address that a guest lives in.
+pub fn hosting_homes(guests: [Guest]) -> List<Int> {
+  hosts = guests.filter(guest => host_of(guests) == guest.address)
+  Set.of(hosts.map(guest => guest.home)).keys().sorted()
+}
