@@ -1,5 +1,7 @@
 // What the page tests share.
+import json
 import test_tabs { BrowserTab, css, open_tab, wait }
+import ./rules/family { Family }
 
 // Nothing glides in this tab, so what it shows can be read back at once.
 pub fn open_page() -> BrowserTab {
@@ -32,4 +34,9 @@ pub fn column(tab: BrowserTab, number: Int) -> List<Text> {
 pub fn point_at(tab: BrowserTab, x: Int, y: Int) {
   (across, down) = pixel_of(tab, x, y)
   tab.point_at(css("#map"), across, down)
+}
+
+// The page takes this as a change from another tab.
+pub fn show_family(tab: BrowserTab, family: Family) {
+  tab.store(:local, "moving-middle", json.encode(family))
 }

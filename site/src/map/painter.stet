@@ -126,7 +126,7 @@ fn paint_house(pen: Pen, house: House, scale: F64) {
   })
 
   color = if house.is_lived_in { colors.ink } else { "#8d7f62" }
-  rise = if house.is_host { 65.0 } else { 54.0 }
+  rise = if house.is_sign_raised { 65.0 } else { 54.0 }
   write(
     pen,
     house.sign,

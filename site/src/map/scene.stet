@@ -29,8 +29,16 @@ pub data Setting {
   scale: F64 = 1.0,
 }
 
-// Homes at one address stand side by side, and the first has the sign for them all.
-pub data House { id: HomeId, door: Point, sign: Text, is_lived_in: Bool, is_host: Bool }
+// Homes at one address stand side by side, and the first has the sign for them all. That's raised
+// to clear a flag on any of them.
+pub data House {
+  id: HomeId,
+  door: Point,
+  sign: Text,
+  is_sign_raised: Bool,
+  is_lived_in: Bool,
+  is_host: Bool,
+}
 
 // Someone who isn't present has a size of 0, so that they can grow and fade.
 pub data Figure { person: PersonId, name: Text, feet: Point, size: F64, is_lifted: Bool = false }
@@ -82,8 +90,9 @@ fn Setting.house(self, id: HomeId) -> House {
     id,
     door: point_of(address).shifted(F64(position) * house_width * @scale, 0.0),
     sign: if position == 0 { names.join(" & ") } else { "" },
+    is_sign_raised: @reunion?.host.spot == address,
     is_lived_in,
-    is_host: is_lived_in and @reunion?.host.spot == address,
+    is_host: @reunion is some(reunion) and reunion.is_hosted_at(id),
   }
 }
 

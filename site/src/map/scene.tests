@@ -1,15 +1,21 @@
 import ../rules/family { Home }
 import ../rules/gathering { gather, guests_in }
+import ../rules/model { Model }
 import ../rules/sample { sample_family }
 import ../rules/spot { at_km }
 import ../rules/story
 
-pub fn setting_in(year: Year, family: Family = sample_family()) -> Setting {
+pub fn setting_in(
+  year: Year,
+  family: Family = sample_family(),
+  lifted: PersonId? = none,
+) -> Setting {
   Setting {
     family,
     year,
-    reunion: gather(guests_in(family, year, none)),
-    eras: story.eras(family, none),
+    reunion: gather(guests_in(family, year, lifted)),
+    eras: story.eras(family, lifted),
+    lifted,
   }
 }
 
@@ -47,4 +53,41 @@ test "a lifted person has no band, and each pot that they moved leaves a ghost" 
   scene = Scene(Setting { ..whole, lifted: 2, reunion, whole_reunion: whole.reunion })
   expect scene.bands.map(band => Int(band.person)) == [0, 1, 3, 4]
   expect scene.ghosts.map(ghost => (ghost.pot, ghost.at.x)) == [(:silver, 296.0), (:copper, 395.0)]
+}
+
+// In 2027, Otto lives alone at Saltby. Iris, Mei and Wren are next door at Highfell, which hosts
+// with or without him.
+pub fn family_with_neighbors() -> Family {
+  var family = sample_family()
+  family.replace_home(1, Home { name: "Saltby", spot: at_km(480, 90) })
+  family.move_person(7, 2027, 3)
+  family
+}
+
+fn flagged(setting: Setting) -> List<Int> {
+  Scene(setting).houses.filter(house => house.is_host).map(house => Int(house.id))
+}
+
+test "each lived-in home at the host's address has a flag, but not a lifted person's" {
+  var family = family_with_neighbors()
+  family.replace_home(4, Home { name: "Lark Rise", spot: at_km(480, 90) })  // It's empty.
+  expect flagged(setting_in(2027, family: family)) == [1, 3]
+  expect flagged(setting_in(2027, family: family, lifted: 8)) == [3]
+}
+
+test "in any family, the flags are on the homes that a plain model would have host" (seed: u32) {
+  plain = Model(seed)
+  (family, lifts) = (plain.family(), plain.lifts())
+  for year in model.first_year - 1..=model.last_year {
+    lifted = lifts[year % lifts.size]
+    setting = Setting {
+      family,
+      year,
+      reunion: gather(guests_in(family, year, lifted)),
+      eras: [],
+      lifted,
+    }
+
+    expect flagged(setting) == model.hosting_homes(plain.guests(year, lifted))
+  }
 }

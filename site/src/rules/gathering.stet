@@ -4,7 +4,7 @@ import ./crowd {
 }
 import ./family { Family, PersonId, Resident }
 import ./hosts { Venue, ranks_before, venue_at }
-import ./person { Year }
+import ./person { HomeId, Year }
 import ./pots { Pot, is_mean }
 import ./spot { Spot, distance }
 
@@ -129,6 +129,11 @@ pub fn Gathering.place_of(self, pot: Pot) -> Spot {
     :silver => @silver
     :copper => @copper
   }
+}
+
+// Every home at the host's address hosts, unless none of the guests lives in it.
+pub fn Gathering.is_hosted_at(self, home: HomeId) -> Bool {
+  @guests.any(guest => guest.home == home and guest.spot == @host.spot)
 }
 
 pub fn Gathering.pull_of(self, pot: Pot, guest: Resident) -> F64 {

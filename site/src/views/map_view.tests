@@ -1,6 +1,7 @@
 import test_tabs { BrowserTab, css, wait }
 import ../colors
-import ../helpers { open_page, paint_at, pixel_of }
+import ../helpers { open_page, paint_at, pixel_of, show_family }
+import ../map/scene { family_with_neighbors }
 
 with test_tabs
 
@@ -48,6 +49,16 @@ test "the flag flies from the host's roof alone" {
   tab = open_page()
   tab.type("Year", "1980")
   expect [paint_at(tab, 126, 380), paint_at(tab, 76, 100)] == ["#2f9e63", ""]
+}
+
+test "two homes at the host's address both fly a flag, until one has nobody left to host" {
+  tab = open_page()
+  show_family(tab, family_with_neighbors())
+  expect tab.is_visible("Saltby & Highfell should host in 2027")
+  expect [456, 506].map(x => paint_at(tab, x, 40)) == ["#2f9e63", "#2f9e63"]
+  tab.click("Lift Otto away")
+  expect tab.is_visible("Highfell should host in 2027")
+  expect [456, 506].map(x => paint_at(tab, x, 40) == "#2f9e63") == [false, true]
 }
 
 test "the trail marks where the pot has been, and leaves out someone who is lifted" {
