@@ -88,12 +88,21 @@ fn Setting.house(self, id: HomeId) -> House {
   names = terrace.map(other => @family.homes[other].name)
   House {
     id,
-    door: point_of(address).shifted(F64(position) * house_width * @scale, 0.0),
+    door: @place_in_terrace(point_of(address), position, terrace.size),
     sign: if position == 0 { names.join(" & ") } else { "" },
     is_sign_raised: @reunion?.host.spot == address,
     is_lived_in,
     is_host: @reunion is some(reunion) and reunion.is_hosted_at(id),
   }
+}
+
+// Houses run east from their address, moved in and closed up where the sheet's edge would cut them
+// off.
+fn Setting.place_in_terrace(self, address: Point, position: Int, count: Int) -> Point {
+  width = house_width * @scale
+  step = min(width, (sheet.width - 2.0 * width) / F64(count))
+  left = min(address.x, sheet.width - width / 2.0 - F64(count - 1) * step)
+  Point { x: left + F64(position) * step, y: address.y }
 }
 
 fn Setting.figure(self, id: PersonId, relative: Person) -> Figure {

@@ -91,3 +91,21 @@ test "in any family, the flags are on the homes that a plain model would have ho
     expect flagged(setting) == model.hosting_homes(plain.guests(year, lifted))
   }
 }
+
+// The eaves reach 24 to each side of a door, and a flag 42 to its left.
+test "however many homes share an address, each house and its flag are on the sheet" {
+  for east in [0, 500, 1000] {
+    var family = Family()
+    for count in 1..=24 {
+      _ = family.add_home(Home { name: "No {count}", spot: at_km(east, 300) })
+      for screen_width in [360.0, 1160.0] {
+        scale = sheet.sprite_scale(screen_width, count)
+        houses = Scene(Setting { ..setting_in(2027, family: family), scale }).houses
+        expect houses.all(house => 42.0 * scale <= house.door.x <= sheet.width - 24.0 * scale)
+        for at in 1..count {
+          expect houses[at].door.x - houses[at - 1].door.x > 30.0 * scale
+        }
+      }
+    }
+  }
+}
