@@ -1,8 +1,9 @@
+import ../rules/crowd { Crowd, Household }
 import ../rules/family { Home }
 import ../rules/gathering { gather, guests_in }
-import ../rules/model { Model }
+import ../rules/model { Guest, Model }
 import ../rules/sample { sample_family }
-import ../rules/spot { at_km }
+import ../rules/spot { Spot, at_km }
 import ../rules/story
 
 pub fn setting_in(
@@ -108,4 +109,37 @@ test "however many homes share an address, each house and its flag are on the sh
       }
     }
   }
+}
+
+// pots.tests checks that this is the right place.
+pub fn place_for(pot: Pot, guests: [Guest]) -> Spot? {
+  pot.place(Crowd(guests.map(guest => Household { spot: guest.address, size: 1 })))
+}
+
+test "in any family, the trail is where the pot goes, year by year" (seed: u32, pot: Pot) {
+  plain = Model(seed)
+  lifted = plain.lifts()[Int(seed) % plain.lifts().size]
+  setting = setting_in(model.last_year, family: plain.family(), lifted: lifted)
+  var wanted = List<Stop>(), last: Spot? = none
+  for year in model.first_year..=model.last_year {
+    place = place_for(pot, plain.guests(year, lifted)) else continue
+    if last != place { wanted.push(Stop { year, at: point_of(place) }) }
+    last = place
+  }
+
+  scene = Scene(Setting { ..setting, followed: pot })
+  expect scene.trail == wanted
+  guests = plain.guests(model.last_year, lifted)
+  expect scene.markers.map(marker => (marker.pot, marker.at))
+    == Pot.all.filter_map(kind => place_for(kind, guests).map(place => (kind, point_of(place))))
+}
+
+test "homes at one address have the arcs, pots and trail of a single home" (seed: u32, pot: Pot) {
+  plain = Model(seed)
+  [apart, together] = [plain, plain.merged()].map(version => {
+    Scene(Setting { ..setting_in(2016, family: version.family()), followed: pot })
+  }) else panic("there are two")
+
+  expect apart.bands == together.bands
+  expect apart.markers == together.markers and apart.trail == together.trail
 }

@@ -65,6 +65,18 @@ pub fn Model.family(self) -> Family {
   built
 }
 
+// The same lives, with everyone at an address in the first of its homes.
+pub fn Model.merged(self) -> Model {
+  var lives = copy @lives
+  for edit life in lives {
+    for year in life.homes.keys() {
+      life.homes[year] = @addresses.find(@addresses[life.homes[year]]) else panic("it's listed")
+    }
+  }
+
+  Model { addresses: @addresses, lives }
+}
+
 // Each of them in turn, and nobody.
 pub fn Model.lifts(self) -> List<PersonId?> {
   List.filled_by(@lives.size, number => PersonId.of(number)) + [none]

@@ -2,6 +2,9 @@ import test_tabs { BrowserTab, css, wait }
 import ../colors
 import ../helpers { open_page, paint_at, pixel_of, show_family }
 import ../map/scene { family_with_neighbors }
+import ../rules/family { Home }
+import ../rules/sample { sample_family }
+import ../rules/spot { at_km }
 
 with test_tabs
 
@@ -43,6 +46,28 @@ test "an arc has its person's color, and goes to the pot that's followed" {
   expect owner_of_arc(tab, 286, 153) == 2
   tab.click(css(".pot-copper"))
   expect owner_of_arc(tab, 286, 153) is none
+}
+
+// Whose arcs a line down the map crosses, from north to south.
+fn owners_along(tab: BrowserTab, x: Int, from: Int, to: Int) -> List<Int> {
+  var owners = List<Int>()
+  for y in from..to by 5 {
+    owner = owner_of_arc(tab, x, y) else continue
+    if owners.last() != owner { owners.push(owner) }
+  }
+
+  owners
+}
+
+test "the arcs of two homes at one address lie side by side, and a lifted person's goes" {
+  var family = sample_family()
+  family.replace_home(1, Home { name: "Saltby", spot: at_km(930, 120) })  // Otto is next to Kit.
+  tab = open_page()
+  show_family(tab, family)
+  tab.click(css(".pot-copper"))
+  expect owners_along(tab, 800, -20, 100) == [8, 9]
+  tab.click("Lift Otto away")
+  expect owners_along(tab, 800, -20, 100) == [9]
 }
 
 test "the flag flies from the host's roof alone" {
