@@ -1,8 +1,9 @@
 import json
 import random
-import test_tabs { css, open_tab, role, wait }
-import ./helpers { column, open_page, point_at }
+import test_tabs { BrowserTab, css, open_tab, role, wait }
+import ./helpers { column, open_page, point_at, show_family }
 import ./rules/family { Family, Home }
+import ./rules/model { Guest, Model }
 import ./rules/person { Person, Stay }
 import ./rules/spot
 
@@ -105,4 +106,52 @@ test "when the browser's storage is full, the person is told and the change stil
   tab.click("Remove")
   expect tab.has_text(css("body"), "saved")
   expect not column(tab, 1).has("Wren")
+}
+
+fn expect_host_and_homes(tab: BrowserTab, plain: Model, guests: [Guest], year: Int) {
+  host = model.host_of(guests) else {
+    expect tab.is_visible("Nobody to meet in {year}") and tab.count(css(".host")) == 0
+    return
+  }
+
+  names = model.hosting_homes(guests).map(home => "Home {home}")
+  expect tab.texts(css(".host h2")) == ["{names.join(" & ")} should host in {year}"]
+  expect tab.texts(css(".host p"))[0].starts_with("{km_to(guests, host)} in all, ")
+  expect names.has(column(tab, 1)[0])
+
+  (homes, people, totals) = (column(tab, 1), column(tab, 2), column(tab, 3))
+  expect homes.size == plain.addresses.size
+  for home, address in plain.addresses {
+    row = homes.find("Home {home}") else panic("Home {home} isn't listed")
+    count = guests.count(guest => guest.home == home)
+    expect people[row] == "{count}"
+    expect totals[row] == if count == 0 { "" } else { km_to(guests, address) }
+  }
+}
+
+fn km_to(guests: [Guest], place: spot.Spot) -> Text {
+  "{((model.total_to(guests, place) + 500) / 1000).with_commas()} km"
+}
+
+// No proof reaches from the vars to the rules, or from the rules to the views.
+test "the page gives a plain model's host and totals for made-up families" {
+  set_time_limit(180s)
+  tab = open_page()
+  for seed in 0..8 {
+    plain = Model(u32(seed))
+    show_family(tab, plain.family())
+    tab.type("Year", "2017")
+    tab.click(role(:tab, "Homes"))
+    guests = plain.guests(2017, none)
+    expect_host_and_homes(tab, plain, guests, 2017)
+
+    lifted = (guests.last() else continue).person
+    tab.click(role(:tab, "People"))
+    expect column(tab, 1)[..guests.size] == guests.map(guest => "Person {guest.person}")
+    expect column(tab, 2)[..guests.size] == guests.map(guest => "Home {guest.home}")
+    tab.click("Lift Person {lifted} away")
+    tab.click(role(:tab, "Homes"))
+    expect_host_and_homes(tab, plain, plain.guests(2017, lifted), 2017)
+    tab.click("Put back")
+  }
 }

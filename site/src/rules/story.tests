@@ -1,4 +1,7 @@
+import ./family { Home }
+import ./person { Stay }
 import ./sample { sample_family }
+import ./spot
 
 fn news_of(year: Year) -> List<Text> {
   family = sample_family()
@@ -30,4 +33,15 @@ test "a move that's been taken back is no longer news" {
   var family = sample_family()
   family.move_person(9, 2024, 5)  // Kit stays at Port Ember after all.
   expect not events(family).any(event => event.year == 2024)
+}
+
+test "eras reach to the first and the last year that can be entered" {
+  var family = Family()
+  home = family.add_home(Home { name: "West", spot: spot.at_km(0, 0) })
+  _ = family.add_person(Person("Ada", Stay { from: 1850, home }, last_year: 1850))
+  _ = family.add_person(Person("Ben", Stay { from: 2099, home }, last_year: 2099))
+  _ = family.add_person(Person("Cy", Stay { from: 2098, home }, last_year: 2100))
+  expect eras(family, none).map(era => (Int(era.from), era.gathering?.guests.size else 0))
+    == [(1850, 1), (1851, 0), (2098, 1), (2099, 2), (2100, 1)]
+  expect span(events(family), 2027) == Span { first: 1850, last: 2100 }
 }
