@@ -74,3 +74,27 @@ test "a saved family reads back, unless someone's home is missing" {
   expect json.try_decode<Family>(text) == small_family()
   expect json.try_decode<Family>(text.replace(`"home":1`, `"home":9`)) is none
 }
+
+test "a saved family is turned away, whichever rule it breaks" {
+  (good, bad) = each(
+    (`"from":1990`, `"from":1970`),  // Two homes in one year.
+    (`"from":1990`, `"from":1960`),  // A move before the birth.
+    (`"last_year":2000`, `"last_year":1989`),  // A move after the last year.
+    (`[{"from":1950,"home":0}]`, `[]`),  // No home at all.
+    (`[1,{"name":"East"`, `[2,{"name":"East"`),  // A move to a home that isn't there.
+    (`[1,{"name":"Ben"`, `[0,{"name":"Ben"`),  // One person with two lives.
+    (`"homes":[`, `"homes":[[0,{"name":"Twin","spot":{"x":0,"y":0}}],`),  // A home in two places.
+    (`"homes":[`, `"homes":[[24,{"name":"Extra","spot":{"x":0,"y":0}}],`),
+    (`[1,{"name":"Ben"`, `[24,{"name":"Ben"`),
+    (`[1,{"name":"Ben"`, `[-1,{"name":"Ben"`),
+    (`"from":1950`, `"from":1849`),
+    (`"last_year":2000`, `"last_year":2101`),
+    (`"x":900000`, `"x":1000001`),
+    (`"x":100000,"y":300000`, `"x":100000,"y":-1`),
+    (`"Ada"`, `" "`),
+    (`"West"`, `"Twenty-five letters long!"`),
+  )
+  text = json.encode(small_family())
+  expect text.contains(good)
+  expect json.try_decode<Family>(text.replace(good, bad)) is none
+}
