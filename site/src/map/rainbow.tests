@@ -1,6 +1,8 @@
+import ../rules/family { Home }
 import ../rules/gathering { gather, guests_in }
 import ../rules/model { Guest, Model }
-import ../rules/spot { Spot }
+import ../rules/sample { sample_family }
+import ../rules/spot { Spot, at_km }
 import ./scene { Scene, Setting, place_for, setting_in }
 
 fn widths(pot: Pot) -> List<F64> {
@@ -25,6 +27,15 @@ test "a band runs from its home to the pot" {
   outline = band.outline(Point { x: 600.0, y: 500.0 }, 1.0)
   expect outline[0] == Point { x: 200.0, y: 380.0 }
   expect outline[segments].distance_to(Point { x: 600.0, y: 482.0 }) < 0.001
+}
+
+test "two large households at one address narrow their bands to fit one rainbow" {
+  var family = sample_family()
+  family.replace_home(1, Home { name: "Saltby", spot: at_km(150, 430) })
+  for id in 2..=8 { family.move_person(id, 2027, id % 2) }
+  scene = Scene(setting_in(2027, family: family))
+  expect scene.bands.map(band => band.width) == List.filled(9, 10.0)
+  expect scene.bands[..7].map(band => band.lane) == [30.0, 20.0, 10.0, 0.0, -10.0, -20.0, -30.0]
 }
 
 fn plain_pull(pot: Pot, guests: [Guest], place: Spot, address: Spot) -> F64 {
