@@ -40,6 +40,21 @@ test "dropping someone on a house moves them there from this year on" {
   expect ottos_home(tab) == "Saltby"
 }
 
+// In 2010 Rosa stands before Lark Rise, and she's to move to Applegarth in 2019.
+test "someone who is dropped on the wrong house and then back keeps their later moves" {
+  tab = open_page()
+  tab.type("Year", "2010")
+  carry(tab, (698, 368), (150, 408))
+  tab.pointer_up()
+  expect tab.texts(css("#news")) == ["Rosa moves to Applegarth."]
+  carry(tab, (150, 468), lark_rise)
+  tab.pointer_up()
+  tab.type("Year", "2019")
+  expect tab.texts(css("#news")) == ["Rosa moves to Applegarth. Amir moves to Applegarth."]
+  tab.type("Year", "2027")
+  expect tab.is_visible("Millbrook should host in 2027")
+}
+
 test "someone who is let go over open land stays lifted, and at their own house is put back" {
   tab = open_page()
   carry(tab, otto, open_land)
