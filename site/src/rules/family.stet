@@ -126,6 +126,13 @@ pub fn Family.move_person(edit self, id: PersonId, year: Year, home: HomeId) {
     earlier >= year or @people.get(id)?.home_in(earlier) == (old @people).get(id)?.home_in(earlier)
   }
 
+  // Nothing that was entered for another year is lost, and nothing is made up for one.
+  claim if mover is some(before) and @people.get(id) is some(after) {
+    every stay: Stay {
+      stay.from == year or after.stays.has(stay) == before.stays.has(stay)
+    }
+  }
+
   claim every other, someone in old @people { other == id or @people.get(other) == someone }
   claim if fails { identical(self, old self) } else { only_person_changed(old self, self, id) }
 

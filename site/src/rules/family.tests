@@ -52,6 +52,26 @@ test "a drop ends at the next real move, past a stay that is none" {
     == [(1970, 0), (1980, 1), (1985, 2), (1995, 0)]
 }
 
+// There are few years and homes, so that drops often meet each other and Ben's move of 1990.
+type DropYear = Int where 1988 <= it <= 1992
+type DropHome = Int where 0 <= it <= 2
+
+test "a drop that's corrected at once leaves no trace in any year" (
+  earlier: List<(DropYear, DropHome)>,
+  year: DropYear,
+  wrong: DropHome,
+  right: DropHome,
+) {
+  var careful = small_family()
+  _ = careful.add_home(Home { name: "North", spot: spot.at_km(500, 0) })
+  for (from, home) in earlier { careful.move_person(1, from, home) }
+  var hasty = copy careful
+  hasty.move_person(1, year, wrong)
+  hasty.move_person(1, year, right)
+  careful.move_person(1, year, right)
+  for other in 1987..=1993 { expect homes_in(hasty, other) == homes_in(careful, other) }
+}
+
 test "a home can only be removed if nobody ever lives in it" {
   var family = small_family()
   expect family.remove_home(1) fails Refusal.home_is_lived_in
