@@ -115,7 +115,7 @@ pub fn Family.remove_person(edit self, id: PersonId) {
   @people.retain((other, _) => other != id)
 }
 
-// The person lives there from that year until their next move.
+// The person lives there from that year until the next move that was entered for them.
 pub fn Family.move_person(edit self, id: PersonId, year: Year, home: HomeId) {
   spec mover = (old @people).get(id)
   claim succeeds == (mover?.home_in(year) is not none and (old @homes).has(home))
@@ -136,7 +136,7 @@ pub fn Family.move_person(edit self, id: PersonId, year: Year, home: HomeId) {
   claim every other, someone in old @people { other == id or @people.get(other) == someone }
   claim if fails { identical(self, old self) } else { only_person_changed(old self, self, id) }
 
-  // It lasts for as long as they would have stayed put, and the years after that are as they were.
+  // It lasts until their next stay begins, and the years after that are as they were.
   claim if succeeds and mover is some(before) and @people.get(id) is some(after) {
     after.is_same_relative(before) and every later: Year {
       if later >= year {

@@ -42,14 +42,14 @@ test "a move that's been taken back doesn't cut an earlier one short" {
   expect homes_in(family, 1980) == [0, 1] and homes_in(family, 2000) == [0, 1]
 }
 
-test "a drop ends at the next real move, past a stay that is none" {
+test "a drop ends at the next move that was entered, even one to a home that they had by then" {
   var family = small_family()
   north = family.add_home(Home { name: "North", spot: spot.at_km(500, 0) })
-  family.move_person(1, 1980, 1)  // Ben goes east early, so 1990 is no longer a move.
+  family.move_person(1, 1980, 1)  // Ben goes east early, so he's already there in 1990.
   family.move_person(1, 1995, 0)
   family.move_person(1, 1985, north)
   expect family.people[1].stays.map(stay => (Int(stay.from), Int(stay.home)))
-    == [(1970, 0), (1980, 1), (1985, 2), (1995, 0)]
+    == [(1970, 0), (1980, 1), (1985, 2), (1990, 1), (1995, 0)]
 }
 
 // There are few years and homes, so that drops often meet each other and Ben's move of 1990.

@@ -166,11 +166,11 @@ pub fn Person.begin_stay(edit self, stay: Stay) {
   }
 }
 
-// They are present, and have one and the same home, in all of those years.
+// They are present in all of those years, and no stay begins in any but the first.
 pub spec fn Person.stays_put(self, from: Year, through: Year) -> Bool {
-  @is_present(from) and every year: Year {
-    if from <= year <= through { @home_in(year) == @home_in(from) }
-  }
+  @is_present(from)
+    and @is_present(through)
+    and every stay in @stays { stay.from <= from or stay.from > through }
 }
 
 // Nothing but where they live tells the two apart.
@@ -181,12 +181,15 @@ pub spec fn Person.is_same_relative(self, other: Person) -> Bool {
     and @last_year == other.last_year
 }
 
-// They live there until their next move. Any stay before that is in the home that they are leaving,
-// so it's no move, and it has to go or it would become one.
+// They live there until the next stay that was entered for them.
 pub fn Person.move_to(edit self, home: HomeId, year: Year) {
   require @is_present(year)
   claim @is_same_relative(old self)
   claim every kept in @stays { kept.home == home or (old @stays).has(kept) }
+  claim every stay: Stay {
+    stay.from == year or @stays.has(stay) == (old @stays).has(stay)
+  }
+
   claim every other: Year {
     if other >= year and (old self).stays_put(year, other) {
       @home_in(other) == home
@@ -195,14 +198,10 @@ pub fn Person.move_to(edit self, home: HomeId, year: Year) {
     }
   }
 
-  leaving = @home_in(year)
-  next_move = @stays.first_where(stay => stay.from > year and leaving != stay.home)?.from
-    else (latest_year + 1)
-  prove next_move > latest_year or @home_in(next_move) != leaving
-  prove every other: Year {
-    if @stays_put(year, other) { other < next_move }
+  // A move that's taken back leaves no stay behind, since that would end a drop in an earlier year.
+  if year > @first_year() and @home_in(year - 1) == home {
+    @stays.retain(stay => stay.from != year)
+  } else {
+    @begin_stay(Stay { from: year, home })
   }
-
-  @stays.retain(stay => stay.from <= year or stay.from >= next_move)
-  @begin_stay(Stay { from: year, home })
 }

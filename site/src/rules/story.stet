@@ -5,7 +5,7 @@ import ./person { HomeId, Person, Year, earliest_year, latest_year }
 
 const shortest_span = 10
 
-pub type Happening = born(HomeId) | joined(HomeId) | moved(HomeId) | gone
+pub type Happening = born(HomeId) | joined(HomeId) | moved(HomeId) | stayed(HomeId) | gone
 
 pub data Event { year: Year, person: PersonId, happening: Happening }
 
@@ -25,8 +25,12 @@ fn events_of(person: PersonId, relative: Person) -> List<Event> {
   home = relative.stays[0].home
   happening: Happening = if relative.arrival == :born { :born(home) } else { :joined(home) }
   var found: List<Event> = [Event { year: relative.first_year(), person, happening }]
-  for move in relative.moves() {
-    found.push(Event { year: move.from, person, happening: :moved(move.home) })
+
+  // A stay that's no move is told too, since it ends a drop in an earlier year.
+  moves = relative.moves()
+  for stay in relative.stays[1..] {
+    change: Happening = if moves.has(stay) { :moved(stay.home) } else { :stayed(stay.home) }
+    found.push(Event { year: stay.from, person, happening: change })
   }
 
   if relative.last_year is some(last) and last < latest_year {
@@ -42,6 +46,7 @@ pub fn Event.describe(self, family: Family) -> Text {
     :born(home) => "{name} is born at {family.homes[home].name}."
     :joined(home) => "{name} joins the family at {family.homes[home].name}."
     :moved(home) => "{name} moves to {family.homes[home].name}."
+    :stayed(home) => "{name} is still at {family.homes[home].name}."
     :gone => "The first year without {name}."
   }
 }

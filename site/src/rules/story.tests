@@ -35,6 +35,13 @@ test "a move that's been taken back is no longer news" {
   expect not events(family).any(event => event.year == 2024)
 }
 
+test "a move to the home that someone already has is still told" {
+  var family = sample_family()
+  family.move_person(9, 2010, 6)  // Kit goes to Far Skerry early.
+  expect events(family).filter(event => event.year == 2024).map(event => event.describe(family))
+    == ["Kit is still at Far Skerry."]
+}
+
 test "eras reach to the first and the last year that can be entered" {
   var family = Family()
   home = family.add_home(Home { name: "West", spot: spot.at_km(0, 0) })

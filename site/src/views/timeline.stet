@@ -75,7 +75,7 @@ view Life(id: PersonId, relative: Person) {
 
   <div class="life" style.color={colors.of_person(id)}>
     <span class="stripe" style.left="{start}%" style.right="{100.0 - end}%"></span>
-    for stay in relative.moves() key stay.from {
+    for stay in relative.stays[1..] key stay.from {
       <span class="move" style.left="{percent_at(stay.from)}%"></span>
     }
   </div>
