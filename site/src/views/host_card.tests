@@ -1,5 +1,8 @@
 import test_tabs { css }
-import ../helpers { open_page }
+import ../helpers { open_page, show_family }
+import ../rules/family { Family, Home }
+import ../rules/person { Person, Stay }
+import ../rules/spot { at_km }
 
 with test_tabs
 
@@ -10,4 +13,29 @@ test "the host changes with the years" {
   tab.type("Year", "1980")
   expect tab.texts(css(".host h2, .host p"))
     == ["Applegarth should host in 1980", "474 km in all, as little as at the gold."]
+}
+
+// One person lives in each of four homes.
+fn card_for(places: [(Int, Int)]) -> List<Text> {
+  var family = Family()
+  for index, name in ["Ash", "Birch", "Cedar", "Dale"] {
+    home = family.add_home(Home { name, spot: at_km(places[index].0, places[index].1) })
+    _ = family.add_person(Person("Host {index}", Stay { from: 2000, home }))
+  }
+
+  tab = open_page()
+  show_family(tab, family)
+  tab.texts(css(".host h2, .host p"))
+}
+
+// Both middle homes need 700√2 km. The longest trip is 424 km to Cedar, and 566 km to Birch.
+test "a tie along a diagonal goes to the shorter longest trip, and is told" {
+  expect card_for([(0, 0), (200, 200), (300, 300), (600, 600)])
+    == ["Cedar should host in 2027", "990 km in all, as little as at the gold. It ties with Birch."]
+}
+
+// Birch needs 14 cm less than Cedar.
+test "a total that's only just lower still wins, and is no tie" {
+  expect card_for([(20, 301), (50, 301), (670, 300), (850, 300)])
+    == ["Birch should host in 2027", "1,450 km in all, as little as at the gold."]
 }
