@@ -130,7 +130,8 @@ fn expect_host_and_homes(tab: BrowserTab, plain: Model, guests: [Guest], year: I
 }
 
 fn km_to(guests: [Guest], place: spot.Spot) -> Text {
-  "{((model.total_to(guests, place) + 500) / 1000).with_commas()} km"
+  km = 1_000_000_000_000
+  "{((model.total_to(guests, place) + km / 2) / km).with_commas()} km"
 }
 
 // No proof reaches from the vars to the rules, or from the rules to the views.

@@ -1,5 +1,6 @@
+import random
 import ./family { Home }
-import ./model { Model }
+import ./model { Guest, Model }
 import ./person { Person, Stay }
 import ./spot { at_km }
 
@@ -76,6 +77,28 @@ test "the guests and the host are a plain model's, in any family and year" (seed
       expect hosts.ranking(crowd_of(guests)).first()?.spot == model.host_of(wanted)
     }
   }
+}
+
+// The middle homes on a straight road tie exactly, and nearly tie if one is a kilometer off it.
+fn guests_along_a_road(seed: u32) -> List<Guest> {
+  var rng = random.new(seed), guests = List<Guest>()
+  (east, south, is_straight) = (rng.below(40), rng.below(21) - 10, rng.below(2) == 0)
+  for person in 0..2 + 2 * rng.below(5) {
+    (along, aside) = (rng.below(26), if is_straight { 0 } else { rng.below(2) })
+    guests.push(Guest {
+      person,
+      home: person,
+      address: at_km(along * east, 300 + along * south + aside),
+    })
+  }
+
+  guests
+}
+
+test "rounding never picks the host, in any family along a road" (seed: u32) {
+  guests = guests_along_a_road(seed)
+  ranking = hosts.ranking(Crowd(guests.map(guest => Household { spot: guest.address, size: 1 })))
+  expect ranking.first()?.spot == model.host_of(guests)
 }
 
 test "a person's sway is how far a pot moves when they are lifted away" (seed: u32) {

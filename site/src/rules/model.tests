@@ -100,8 +100,29 @@ pub fn trip(from: Spot, to: Spot) -> Int {
   (across * across + down * down).sqrt().floor().to_int_clamped()
 }
 
+// In nanometers, to an address in whole kilometers. Each trip is a multiple of the root of a
+// number that no square divides. Equal totals have just as many of each such root, so counting
+// those first makes them come out the very same.
 pub fn total_to(guests: [Guest], place: Spot) -> Int {
-  guests.sum(guest => trip(guest.address, place))
+  var roots = Map<Int, Int>()
+  for guest in guests {
+    var rest = square_km(guest.address, place), multiple = 1, factor = 2
+    while factor * factor <= rest {
+      if rest % (factor * factor) == 0 {
+        (rest, multiple) = (rest / (factor * factor), multiple * factor)
+      } else {
+        factor += 1
+      }
+    }
+
+    roots.get_or_insert(rest, 0) += multiple
+  }
+
+  roots.map((rest, count) => (F64(count) * F64(rest).sqrt() * 1e12).round().to_int_clamped()).sum()
+}
+
+fn square_km(from: Spot, to: Spot) -> Int {
+  ((from.x - to.x) / 1000).pow(2) + ((from.y - to.y) / 1000).pow(2)
 }
 
 pub fn longest_to(guests: [Guest], place: Spot) -> Int {
@@ -109,9 +130,10 @@ pub fn longest_to(guests: [Guest], place: Spot) -> Int {
 }
 
 pub fn host_of(guests: [Guest]) -> Spot? {
-  guests
-    .map(guest => guest.address)
-    .min_by(place => (total_to(guests, place), longest_to(guests, place), place.x, place.y))
+  guests.map(guest => guest.address).min_by(place => {
+    farthest = guests.map(guest => square_km(guest.address, place)).max() else 0
+    (total_to(guests, place), farthest, place.x, place.y)
+  })
 }
 
 // The homes at the host's address that a guest lives in.
