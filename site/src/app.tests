@@ -2,6 +2,7 @@ import json
 import random
 import test_tabs { BrowserTab, css, open_tab, role, wait }
 import ./helpers { column, open_page, point_at, show_family }
+import ./rules/crowd { km }
 import ./rules/family { Family, Home }
 import ./rules/model { Guest, Model }
 import ./rules/person { Person, Stay }
@@ -130,7 +131,6 @@ fn expect_host_and_homes(tab: BrowserTab, plain: Model, guests: [Guest], year: I
 }
 
 fn km_to(guests: [Guest], place: spot.Spot) -> Text {
-  km = 1_000_000_000_000
   "{((model.total_to(guests, place) + km / 2) / km).with_commas()} km"
 }
 

@@ -1,6 +1,6 @@
 // Households, merged by address. The pots and the host are worked out from a Crowd alone, so
 // they can't tell two households at one address from a single one of their combined size.
-import ./spot { Spot, distance }
+import ./spot { Spot, trip }
 
 pub type Headcount = Int where it >= 1
 
@@ -29,7 +29,7 @@ pub spec fn people_at(households: [Household], address: Spot) -> Int {
 }
 
 pub spec fn travel_to(households: [Household], place: Spot) -> Int {
-  households.sum(household => household.size * distance(household.spot, place))
+  households.sum(household => household.size * trip(household.spot, place))
 }
 
 pub spec fn people_in(households: [Household]) -> Int {
@@ -78,7 +78,7 @@ fn Crowd.add(edit self, newcomer: Household) {
 
   claim every place: Spot {
     travel_to(@households, place)
-      == travel_to(old @households, place) + newcomer.size * distance(newcomer.spot, place)
+      == travel_to(old @households, place) + newcomer.size * trip(newcomer.spot, place)
   }
 
   claim people_in(@households) == people_in(old @households) + newcomer.size
@@ -98,18 +98,19 @@ pub fn Crowd.is_empty(self) -> Bool { @households.is_empty() }
 
 pub fn Crowd.headcount(self) -> Int { @households.sum(household => Int(household.size)) }
 
-// Everyone's one-way trip, added up, in meters.
+// Everyone's one-way trip, added up, in nanometers.
 pub fn Crowd.total_travel(self, place: Spot) -> Int {
   claim result == travel_to(@households, place)
 
-  @households.sum(household => household.size * distance(household.spot, place))
+  @households.sum(household => household.size * trip(household.spot, place))
 }
 
+// In nanometers.
 pub fn Crowd.longest_trip(self, place: Spot) -> Int {
-  claim every household in @households { distance(household.spot, place) <= result }
-  claim @is_empty() or any household in @households { distance(household.spot, place) == result }
+  claim every household in @households { trip(household.spot, place) <= result }
+  claim @is_empty() or any household in @households { trip(household.spot, place) == result }
 
-  @households.map(household => distance(household.spot, place)).max() else 0
+  @households.map(household => trip(household.spot, place)).max() else 0
 }
 
 // However the people at each address are split into households, and in whatever order those

@@ -3,10 +3,10 @@ import ./crowd {
   Crowd, Household, has_address, people_at, people_in, total_east, total_south, travel_to,
 }
 import ./family { Family, PersonId, Resident }
-import ./hosts { Venue, ranks_before, venue_at }
+import ./hosts { Venue, venue_at, wins_tie }
 import ./person { HomeId, Year }
 import ./pots { Pot, is_mean }
-import ./spot { Spot, distance }
+import ./spot { Spot, distance, trip }
 
 pub data Gathering {
   guests: List<Resident>,
@@ -58,12 +58,20 @@ spec fn guests_at(guests: [Resident], address: Spot) -> Int {
 }
 
 spec fn trips_to(guests: [Resident], place: Spot) -> Int {
-  guests.sum(guest => distance(guest.spot, place))
+  guests.sum(guest => trip(guest.spot, place))
 }
 
-spec fn is_longest_trip(guests: [Resident], place: Spot, meters: Int) -> Bool {
-  (any guest in guests { distance(guest.spot, place) == meters })
-    and every guest in guests { distance(guest.spot, place) <= meters }
+// Rounding takes less than a nanometer off each trip, so this is true of every home whose exact
+// total is the lowest.
+spec fn has_lowest_total(guests: [Resident], place: Spot) -> Bool {
+  every guest in guests {
+    trips_to(guests, place) <= trips_to(guests, guest.spot) + guests.size
+  }
+}
+
+spec fn is_longest_trip(guests: [Resident], place: Spot, length: Int) -> Bool {
+  (any guest in guests { trip(guest.spot, place) == length })
+    and every guest in guests { trip(guest.spot, place) <= length }
 }
 
 // It's none if nobody comes.
@@ -74,13 +82,15 @@ pub fn gather(guests: [Resident]) -> Gathering? {
   claim if result is some(found) {
     (any guest in guests { guest.spot == found.host.spot })
       and found.host.total_travel == trips_to(guests, found.host.spot)
-      and every guest in guests { found.host.total_travel <= trips_to(guests, guest.spot) }
+      and has_lowest_total(guests, found.host.spot)
   }
 
   // Its longest trip is the guests' real one, and it wins any tie with another home.
   claim if result is some(found) {
     is_longest_trip(guests, found.host.spot, found.host.longest_trip) and every guest in guests {
-      guest.spot == found.host.spot or ranks_before(found.host, venue_at(found.crowd, guest.spot))
+      if guest.spot != found.host.spot and has_lowest_total(guests, guest.spot) {
+        wins_tie(found.host, venue_at(found.crowd, guest.spot))
+      }
     }
   }
 

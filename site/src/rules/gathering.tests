@@ -1,4 +1,5 @@
 import random
+import ./crowd { km }
 import ./family { Home }
 import ./model { Guest, Model }
 import ./person { Person, Stay }
@@ -27,14 +28,14 @@ fn gathering_in(year: Year, lifted: PersonId? = none) -> Gathering {
 
 test "the host has the lowest total" {
   expect gathering_in(2000).host
-    == Venue { spot: at_km(400, 300), total_travel: 1_600_000, longest_trip: 500_000 }
+    == Venue { spot: at_km(400, 300), total_travel: 1600 * km, longest_trip: 500 * km }
   expect gather(guests_in(road_family(), 1949, none)) is none
 }
 
 test "a tie goes to the shorter longest trip, and an empty home doesn't host" {
   ranking = hosts.ranking(gathering_in(1999).crowd)
   expect ranking.map(venue => (venue.spot.x, venue.total_travel))
-    == [(400_000, 1_100_000), (100_000, 1_100_000), (900_000, 2_100_000)]
+    == [(400_000, 1100 * km), (100_000, 1100 * km), (900_000, 2100 * km)]
 }
 
 test "someone who is lifted away neither pulls nor hosts" {
@@ -62,7 +63,7 @@ test "a household that splits into two homes at one address changes neither the 
 test "hosts that tie on both counts go from west to east, and then from north to south" {
   corners = [at_km(700, 400), at_km(700, 100), at_km(300, 400), at_km(300, 100)]
   ranking = hosts.ranking(Crowd(corners.map(corner => Household { spot: corner, size: 1 })))
-  expect ranking.all(venue => (venue.total_travel, venue.longest_trip) == (1_200_000, 500_000))
+  expect ranking.all(venue => (venue.total_travel, venue.longest_trip) == (1200 * km, 500 * km))
   expect ranking.map(venue => venue.spot) == corners.reversed()
 }
 
@@ -97,8 +98,16 @@ fn guests_along_a_road(seed: u32) -> List<Guest> {
 
 test "rounding never picks the host, in any family along a road" (seed: u32) {
   guests = guests_along_a_road(seed)
-  ranking = hosts.ranking(Crowd(guests.map(guest => Household { spot: guest.address, size: 1 })))
-  expect ranking.first()?.spot == model.host_of(guests)
+  crowd = Crowd(guests.map(guest => Household { spot: guest.address, size: 1 }))
+  host = model.host_of(guests) else panic("there are guests")
+  expect hosts.ranking(crowd)[0].spot == host
+
+  tied = guests
+    .map(guest => guest.address)
+    .filter(
+      place => place != host and model.total_to(guests, place) == model.total_to(guests, host)
+    )
+  expect Set.of(hosts.ties(crowd).map(venue => venue.spot)) == Set.of(tied)
 }
 
 test "a person's sway is how far a pot moves when they are lifted away" (seed: u32) {

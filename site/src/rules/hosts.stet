@@ -1,19 +1,36 @@
 // What it would cost the family to meet at each of its addresses.
-import ./crowd { Crowd, has_address, travel_to }
+import ./crowd { Crowd, has_address, people_in, travel_to }
 import ./spot { Spot }
 
+// Its lengths are in nanometers.
 pub data Venue { spot: Spot, total_travel: Int, longest_trip: Int }
 
 pub fn venue_at(crowd: Crowd, spot: Spot) -> Venue {
   Venue { spot, total_travel: crowd.total_travel(spot), longest_trip: crowd.longest_trip(spot) }
 }
 
+// The highest total that ties for the lowest. Each trip is rounded down, so totals that are really
+// equal can be up to a nanometer a person apart.
+pub fn tie_limit(crowd: Crowd) -> Int {
+  spec least = result - people_in(crowd.households)
+  claim every household in crowd.households { least <= travel_to(crowd.households, household.spot) }
+  claim crowd.is_empty()
+    or any household in crowd.households { least == travel_to(crowd.households, household.spot) }
+
+  totals = crowd.households.map(household => crowd.total_travel(household.spot))
+  (totals.min() else 0) + crowd.headcount()
+}
+
 // A tie goes to the shorter longest trip, then to the west, and then to the north.
-pub spec fn ranks_before(a: Venue, b: Venue) -> Bool {
-  if a.total_travel != b.total_travel { return a.total_travel < b.total_travel }
+pub spec fn wins_tie(a: Venue, b: Venue) -> Bool {
   if a.longest_trip != b.longest_trip { return a.longest_trip < b.longest_trip }
   if a.spot.x != b.spot.x { return a.spot.x < b.spot.x }
   a.spot.y < b.spot.y
+}
+
+spec fn ranks_before(a: Venue, b: Venue, limit: Int) -> Bool {
+  is_tie = a.total_travel == b.total_travel or (a.total_travel <= limit and b.total_travel <= limit)
+  if is_tie { wins_tie(a, b) } else { a.total_travel < b.total_travel }
 }
 
 // The first is the recommended host.
@@ -24,22 +41,33 @@ pub fn ranking(crowd: Crowd) -> List<Venue> {
   }
 
   claim every venue in result { has_address(crowd.households, venue.spot) }
-  claim every household in crowd.households {
-    result[0].total_travel <= travel_to(crowd.households, household.spot)
-  }
-
+  claim crowd.is_empty() or result[0].total_travel <= tie_limit(crowd)
   claim every later in 0..result.size {
-    every earlier in 0..later { ranks_before(result[earlier], result[later]) }
+    every earlier in 0..later {
+      ranks_before(result[earlier], result[later], tie_limit(crowd))
+    }
   }
 
   claim every venue in result { venue.longest_trip == crowd.longest_trip(venue.spot) }
   claim every household in crowd.households {
-    household.spot == result[0].spot or ranks_before(result[0], venue_at(crowd, household.spot))
+    household.spot == result[0].spot
+      or ranks_before(result[0], venue_at(crowd, household.spot), tie_limit(crowd))
   }
 
   // The sort is stable, and a crowd is in order from the west and then from the north.
+  limit = tie_limit(crowd)
   var venues = crowd.households.map(household => venue_at(crowd, household.spot))
-  venues.sort_by(venue => (venue.total_travel, venue.longest_trip))
+  venues.sort_by(venue => (max(venue.total_travel, limit), venue.longest_trip))
   prove every household in crowd.households { venues.has(venue_at(crowd, household.spot)) }
+  prove every venue in venues { venues[0].total_travel <= max(venue.total_travel, limit) }
+  prove crowd.is_empty() or any venue in venues { venue.total_travel <= limit }
   venues
+}
+
+// The other addresses whose total is as low as the host's.
+pub fn ties(crowd: Crowd) -> List<Venue> {
+  require not crowd.is_empty()
+
+  limit = tie_limit(crowd)
+  ranking(crowd)[1..].filter(venue => venue.total_travel <= limit)
 }

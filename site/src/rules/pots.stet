@@ -2,7 +2,7 @@
 import ./circle
 import ./crowd { Crowd, Household, people_in, total_east, total_south }
 import ./median
-import ./spot { Spot, distance }
+import ./spot { Spot, distance, in_meters }
 
 // A pot's place is rounded to a meter, so trips that differ by this little are really equal.
 const rounding_meters = 3
@@ -46,7 +46,7 @@ fn average(crowd: Crowd) -> Spot {
 // How hard one person at `home` pulls on this pot when it's at `place`, from 0 to 1. Everyone tugs
 // gold equally, silver is on springs, and only the farthest have any hold on copper.
 pub fn Pot.pull(self, crowd: Crowd, place: Spot, home: Spot) -> F64 {
-  (trip, longest) = (distance(home, place), crowd.longest_trip(place))
+  (trip, longest) = (distance(home, place), in_meters(crowd.longest_trip(place)))
   if longest == 0 { return 1.0 }
   match self {
     :gold => 1.0

@@ -5,6 +5,7 @@ import extra/data_table
 import ../rules/family { Home }
 import ../rules/hosts
 import ../rules/person { HomeId }
+import ../rules/spot { in_meters }
 import ../state/album
 import ../state/editing
 import ../state/viewing
@@ -20,7 +21,7 @@ live rows = album.family.homes.map((id, home) => row_of(id, home)).sorted_by(row
 fn row_of(id: HomeId, home: Home) -> HomeRow {
   people = viewing.reunion?.guests.count(guest => guest.home == id) else 0
   venue = @ranking.first_where(venue => people > 0 and venue.spot == home.spot)
-  HomeRow { id, name: home.name, people, total: venue?.total_travel }
+  HomeRow { id, name: home.name, people, total: venue.map(found => in_meters(found.total_travel)) }
 }
 
 fn rank(row: HomeRow) -> Int {

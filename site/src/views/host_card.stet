@@ -2,16 +2,16 @@
 import icons { Icon }
 import ../rules/gathering { Gathering }
 import ../rules/hosts
+import ../rules/spot { in_meters }
 import ../state/album
 import ../state/viewing
 import ../words
 
 pub view HostCard(reunion: Gathering) {
   // The totals are rounded first, so that the figures on the page add up.
-  detour = words.whole_km(reunion.host.total_travel)
-    - words.whole_km(reunion.crowd.total_travel(reunion.gold))
-  ties = hosts.ranking(reunion.crowd)[1..]
-    .filter(venue => venue.total_travel == reunion.host.total_travel)
+  detour = words.whole_km(in_meters(reunion.host.total_travel))
+    - words.whole_km(in_meters(reunion.crowd.total_travel(reunion.gold)))
+  ties = hosts.ties(reunion.crowd)
 
   <section class="host" aria-label="Host">
     <Icon name={icons.flag}/>
@@ -20,7 +20,7 @@ pub view HostCard(reunion: Gathering) {
         "{words.homes_at(album.family, reunion.guests, reunion.host.spot)} should host in {viewing.year}"
       </h2>
       <p>
-        "{words.km(reunion.host.total_travel)} in all, "
+        "{words.km(in_meters(reunion.host.total_travel))} in all, "
         if detour > 0 {
           "{detour.with_commas()} km more than at the gold."
         } else {

@@ -3,6 +3,7 @@ import ../colors
 import ../rules/gathering { Gathering }
 import ../rules/median
 import ../rules/pots { Pot }
+import ../rules/spot { in_meters }
 import ../state/album
 import ../state/viewing
 import ../words
@@ -21,6 +22,8 @@ pub view PotCards(reunion: Gathering) {
 
 view PotCard(pot: Pot, reunion: Gathering) {
   place = reunion.place_of(pot)
+  total = in_meters(reunion.crowd.total_travel(place))
+  longest = in_meters(reunion.crowd.longest_trip(place))
 
   <button
     class="plain pot pot-{pot.name}"
@@ -33,9 +36,9 @@ view PotCard(pot: Pot, reunion: Gathering) {
       <path d="M-16-21l-1-4h34l-1 4z"/>
     </svg>
     <span class="aim"><strong>{words.title(pot)}</strong>" {words.aim(pot)}"</span>
-    <span class="total"><b>{words.km(reunion.crowd.total_travel(place))}</b>" in all"</span>
+    <span class="total"><b>{words.km(total)}</b>" in all"</span>
     <span class="where">{words.whereabouts(album.family, place)}</span>
-    <span class="longest"><b>{words.km(reunion.crowd.longest_trip(place))}</b>" at most"</span>
+    <span class="longest"><b>{words.km(longest)}</b>" at most"</span>
     <Pulls pot={pot} reunion={reunion}/>
   </button>
 }
