@@ -1,5 +1,6 @@
 import test_tabs { BrowserTab, css, open_blank_tab, role, wait }
-import ../helpers { column, open_page, pixel_of, point_at }
+import ../helpers { column, open_page, pixel_of, point_at, show_family }
+import ../map/scene { family_with_neighbors }
 
 with test_tabs
 
@@ -90,6 +91,28 @@ test "a house that's dragged near another shares its address, in one step" {
   expect tab.is_visible("Saltby & Highfell should host in 2027")
   tab.click("Undo")
   expect tab.is_visible("Millbrook should host in 2027") and tab.is_disabled("Undo")
+}
+
+// Saltby and Highfell are both at (480, 90), and Highfell is drawn 50 km to the east.
+test "a house that's second in its row can be dropped on, and follows the pointer" {
+  tab = open_page()
+  show_family(tab, family_with_neighbors())
+  highfell = (530, 68)
+  carry(tab, (930, 98), highfell)
+  tab.pointer_up()
+  expect tab.is_visible("Saltby & Highfell & Far Skerry should host in 2027")
+  tab.click("Undo")
+
+  carry(tab, highfell, open_land)
+  point_at(tab, highfell.0, highfell.1)
+  tab.pointer_up()
+  expect tab.is_visible("Saltby & Highfell should host in 2027") and tab.is_disabled("Undo")
+
+  carry(tab, highfell, lark_rise)
+  tab.pointer_up()
+  click_at(tab, lark_rise)
+  expect ["Name", "Km from the west", "Km from the north"].map(field => tab.value(field))
+    == ["Highfell", "720", "330"]
 }
 
 test "Escape calls off a drag" {
