@@ -3,8 +3,8 @@ import ../rules/family { Family, PersonId }
 import ../rules/person { HomeId }
 import ../rules/pots { Pot }
 import ../rules/spot { Spot }
-import ./scene { Scene }
-import ./sheet { Point, point_of }
+import ./scene { Scene, door_of, terrace_of }
+import ./sheet { Point }
 
 // A house that's dragged this near to another takes the same address.
 const snap_reach = 20.0
@@ -41,10 +41,13 @@ pub fn house_at(scene: Scene, point: Point) -> HomeId? {
   nearest(middles, point, 42.0 * scene.scale)
 }
 
-pub fn landing(family: Family, dragged: HomeId, door: Point) -> Spot {
-  others = family.homes.keys().filter(id => id != dragged).map(id => family.homes[id].spot)
-  nearest(others.map(address => (address, point_of(address))), door, snap_reach)
-    else sheet.spot_of(door)
+// It goes by where the houses are drawn. One that's put back in its own row stays at that address.
+pub fn landing(family: Family, dragged: HomeId, door: Point, scale: F64) -> Spot {
+  is_in_row = terrace_of(family, dragged).size > 1
+  doors = family.homes.keys()
+    .filter(id => id != dragged or is_in_row)
+    .map(id => (family.homes[id].spot, door_of(family, id, scale)))
+  nearest(doors, door, snap_reach) else sheet.spot_of(door)
 }
 
 fn nearest<T: Copy>(choices: [(T, Point)], point: Point, reach: F64) -> T? {

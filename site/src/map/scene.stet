@@ -82,24 +82,30 @@ pub fn Scene.new(setting: Setting) -> Scene {
 
 fn Setting.house(self, id: HomeId) -> House {
   address = @family.homes[id].spot
-  terrace = @family.homes.keys().filter(other => @family.homes[other].spot == address)
-  position = terrace.find(id) else panic("a home is at its own address")
+  terrace = terrace_of(@family, id)
   is_lived_in = @family.residents(@year).any(resident => resident.home == id)
   names = terrace.map(other => @family.homes[other].name)
   House {
     id,
-    door: @place_in_terrace(point_of(address), position, terrace.size),
-    sign: if position == 0 { names.join(" & ") } else { "" },
+    door: door_of(@family, id, @scale),
+    sign: if terrace[0] == id { names.join(" & ") } else { "" },
     is_sign_raised: @reunion?.host.spot == address,
     is_lived_in,
     is_host: @reunion is some(reunion) and reunion.is_hosted_at(id),
   }
 }
 
+// All the homes at this one's address.
+pub fn terrace_of(family: Family, id: HomeId) -> List<HomeId> {
+  family.homes.keys().filter(other => family.homes[other].spot == family.homes[id].spot)
+}
+
 // Houses run east from their address, moved in and closed up where the sheet's edge would cut them
 // off.
-fn Setting.place_in_terrace(self, address: Point, position: Int, count: Int) -> Point {
-  width = house_width * @scale
+pub fn door_of(family: Family, id: HomeId, scale: F64) -> Point {
+  (address, terrace) = (point_of(family.homes[id].spot), terrace_of(family, id))
+  position = terrace.find(id) else panic("a home is at its own address")
+  (count, width) = (terrace.size, house_width * scale)
   step = min(width, (sheet.width - 2.0 * width) / F64(count))
   left = min(address.x, sheet.width - width / 2.0 - F64(count - 1) * step)
   Point { x: left + F64(position) * step, y: address.y }

@@ -1,8 +1,8 @@
 // Presses, drags and clicks on the map. The family only changes when a drag is let go.
 import widgets/toasts
 import ../map/picking { Target }
-import ../map/scene { Scene }
-import ../map/sheet { Point, point_of }
+import ../map/scene { Scene, door_of }
+import ../map/sheet { Point }
 import ../rules/family { Home, PersonId }
 import ../rules/person { HomeId }
 import ../words
@@ -54,14 +54,15 @@ pub fn drag(pointer: Int, point: Point, scene: Scene) {
   viewing.pause()
   match held.target {
     :person(id) => viewing.lift(id)
-    :house(id) => try_out_address(id, point.x - held.start.x, point.y - held.start.y)
+    :house(id) => try_out_address(id, point.x - held.start.x, point.y - held.start.y, scene.scale)
     else => {}
   }
 }
 
-fn try_out_address(id: HomeId, dx: F64, dy: F64) {
+fn try_out_address(id: HomeId, dx: F64, dy: F64, scale: F64) {
   home = album.saved_family.homes.get(id) else return
-  address = picking.landing(album.saved_family, id, point_of(home.spot).shifted(dx, dy))
+  door = door_of(album.saved_family, id, scale).shifted(dx, dy)
+  address = picking.landing(album.saved_family, id, door, scale)
   album.try_out(id, Home { ..home, spot: address })
 }
 
