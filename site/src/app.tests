@@ -30,6 +30,18 @@ test "the keys step through the years, choose a pot and put someone back" {
   expect tab.value("Year") == "2025" and tab.count(role(:dialog)) == 0
 }
 
+test "a stray click beside a form doesn't throw away what was typed, and Escape cancels" {
+  tab = open_page()
+  tab.click(each("Add a person", "Add a home"))
+  tab.type("Name", "Gus")
+  tab.point_at(role(:dialog), -100.0, 20.0)
+  tab.pointer_down()
+  tab.pointer_up()
+  expect tab.count(role(:dialog)) == 1 and tab.value("Name") == "Gus"
+  tab.press("escape")
+  expect tab.count(role(:dialog)) == 0 and tab.is_disabled("Undo")
+}
+
 test "undoing in the middle of a drag calls the drag off" {
   tab = open_page()
   tab.click("Edit Wren")
