@@ -57,7 +57,8 @@ pub view HomeForm(id: HomeId? = none, place: Spot = spot.at_km(0, 0)) {
     editing.close()
   }
 
-  <dialog.Dialog aria-labelledby="form-title" on.close={editing.close()}>
+  // This kind stays open after a click outside, which would lose what was typed.
+  <dialog.AlertDialog role="dialog" aria-labelledby="form-title" on.close={editing.close()}>
     <form on.submit={save()}>
       <h2 id="form-title">
         if id is none { "A new home" } else { "Edit this home" }
@@ -87,7 +88,7 @@ pub view HomeForm(id: HomeId? = none, place: Spot = spot.at_km(0, 0)) {
         <button class="primary" disabled={@is_stale}>"Save"</button>
       </footer>
     </form>
-  </dialog.Dialog>
+  </dialog.AlertDialog>
 }
 
 // People's homes are picked by name, so two with the same one couldn't be told apart.

@@ -36,7 +36,8 @@ pub view PersonForm(id: PersonId? = none) {
     editing.close()
   }
 
-  <dialog.Dialog aria-labelledby="form-title" on.close={editing.close()}>
+  // This kind stays open after a click outside, which would lose what was typed.
+  <dialog.AlertDialog role="dialog" aria-labelledby="form-title" on.close={editing.close()}>
     <form on.submit={save()}>
       <h2 id="form-title">
         if id is none { "A new relative" } else { "Edit this relative" }
@@ -72,7 +73,7 @@ pub view PersonForm(id: PersonId? = none) {
         <button class="primary" disabled={@is_stale}>"Save"</button>
       </footer>
     </form>
-  </dialog.Dialog>
+  </dialog.AlertDialog>
 }
 
 fn newcomer() -> Draft {
