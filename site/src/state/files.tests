@@ -1,5 +1,7 @@
+import json
 import test_tabs { BrowserTab, css }
 import ../helpers { open_page }
+import ../rules/sample { sample_family }
 
 with test_tabs
 
@@ -59,6 +61,15 @@ test "a saved file opens again, and one that breaks a rule is turned away" {
   expect tab.is_visible("Mark your first home")
   open_file(tab, saved)
   expect tab.is_visible("Millbrook should host in 2027")
+}
+
+test "undoing the opening of a file doesn't lift someone from the family before" {
+  tab = open_page()
+  open_file(tab, json.encode(sample_family()).replace("Rosa", "Ada"))
+  tab.click("Lift Ada away")
+  expect tab.has_text(css(".report"), "Without Ada")
+  tab.click("Undo")
+  expect tab.count(css(".report")) == 0 and tab.is_visible("Millbrook should host in 2027")
 }
 
 test "some other JSON isn't taken for an empty family" {
