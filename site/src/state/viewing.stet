@@ -2,7 +2,7 @@
 import locale
 import ../rules/family { PersonId }
 import ../rules/gathering { gather, guests_in }
-import ../rules/person { Year, earliest_year, latest_year }
+import ../rules/person { Name, Year, earliest_year, latest_year }
 import ../rules/pots { Pot }
 import ../rules/story
 import ./album
@@ -17,8 +17,14 @@ pub var is_playing = false
 // The pot whose arcs and trail are shown.
 pub var followed = Pot.gold
 
-// Lifting someone only asks "what if?", so it's no part of the family.
-pub var lifted: PersonId? = none
+// Lifting someone only asks "what if?", so it's no part of the family. It has their name too, since
+// the id is someone else's in another family, or once they have been removed.
+var aloft: (PersonId, Name)? = none
+
+pub live lifted: PersonId? = match @aloft {
+  some((id, name)) if album.family.people.get(id)?.name == name => id
+  else => none
+}
 
 pub live events = story.events(album.family)
 pub live span = story.span(@events, @this_year)
@@ -57,16 +63,18 @@ task play {
 pub fn follow(pot: Pot) { @followed = pot }
 
 pub fn toggle_lifted(id: PersonId) {
-  @lifted = if @lifted == id { none } else { id }
+  if @lifted == id { put_back() } else { lift(id) }
 }
 
-pub fn lift(id: PersonId) { @lifted = id }
+pub fn lift(id: PersonId) {
+  @aloft = album.family.people.get(id).map(relative => (id, relative.name))
+}
 
-pub fn put_back() { @lifted = none }
+pub fn put_back() { @aloft = none }
 
-// A removed person's id is used again, and whoever gets it mustn't start out lifted.
+// Someone who comes back by Undo mustn't start out lifted.
 task forget_removed_person {
-  run while @lifted is some(id) and not album.family.people.has(id)
+  run while @aloft is not none and @lifted is none
 
-  @lifted = none
+  put_back()
 }
