@@ -190,7 +190,7 @@ fn Setting.ghosts(self) -> List<Marker> {
 fn Setting.trail(self) -> List<Stop> {
   var stops = List<Stop>()
   for era in @eras {
-    at = point_of((era.gathering else continue).place_of(@followed))
+    at = point_of(era.pots.get(@followed) else continue)
     if stops.last()?.at != at { stops.push(Stop { year: era.from, at }) }
   }
 

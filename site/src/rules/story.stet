@@ -1,7 +1,9 @@
 // The family through the years: what happens when, and how the pots wander.
 import ./family { Family, PersonId }
-import ./gathering { Gathering, gather, guests_in }
+import ./gathering { crowd_of, guests_in }
 import ./person { HomeId, Person, Year, earliest_year, latest_year }
+import ./pots { Pot }
+import ./spot { Spot }
 
 const shortest_span = 10
 
@@ -11,8 +13,9 @@ pub data Event { year: Year, person: PersonId, happening: Happening }
 
 pub data Span { first: Year, last: Year }
 
-// A run of years in which nothing happens. It lasts until the next one.
-pub data Era { from: Year, gathering: Gathering? }
+// A run of years in which nothing happens. It lasts until the next one, and has no pots if nobody
+// is there.
+pub data Era { from: Year, pots: Map<Pot, Spot> }
 
 // Each event is dated to the first year in which it makes a difference.
 pub fn events(family: Family) -> List<Event> {
@@ -70,7 +73,10 @@ pub fn eras(family: Family, lifted: PersonId?) -> List<Era> {
   var found = List<Era>()
   for event in events(family) {
     if found.last()?.from == event.year { continue }
-    found.push(Era { from: event.year, gathering: gather(guests_in(family, event.year, lifted)) })
+    crowd = crowd_of(guests_in(family, event.year, lifted))
+    var pots = Map<Pot, Spot>()
+    for pot in Pot.all { pots[pot] = pot.place(crowd) else continue }
+    found.push(Era { from: event.year, pots })
   }
 
   found

@@ -1,7 +1,7 @@
 import ./family { Home }
+import ./gathering { gather }
 import ./person { Stay }
 import ./sample { sample_family }
-import ./spot
 
 fn news_of(year: Year) -> List<Text> {
   family = sample_family()
@@ -20,12 +20,13 @@ test "the years run from the first event to the present, and are never too few" 
   expect span([], 2027) == Span { first: 2017, last: 2027 }
 }
 
-test "an era's gathering is that of every year in it" {
+test "an era's pots are those of every year in it" {
   family = sample_family()
   all_eras = eras(family, 4)
   for year in 1950..2030 {
     era = all_eras.last_where(era => era.from <= year)
-    expect era?.gathering == gather(guests_in(family, year, 4))
+    reunion = gather(guests_in(family, year, 4))
+    for pot in Pot.all { expect era?.pots.get(pot) == reunion?.place_of(pot) }
   }
 }
 
@@ -45,10 +46,11 @@ test "a move to the home that someone already has is still told" {
 test "eras reach to the first and the last year that can be entered" {
   var family = Family()
   home = family.add_home(Home { name: "West", spot: spot.at_km(0, 0) })
+  east = family.add_home(Home { name: "East", spot: spot.at_km(2, 0) })
   _ = family.add_person(Person("Ada", Stay { from: 1850, home }, last_year: 1850))
   _ = family.add_person(Person("Ben", Stay { from: 2099, home }, last_year: 2099))
-  _ = family.add_person(Person("Cy", Stay { from: 2098, home }, last_year: 2100))
-  expect eras(family, none).map(era => (Int(era.from), era.gathering?.guests.size else 0))
-    == [(1850, 1), (1851, 0), (2098, 1), (2099, 2), (2100, 1)]
+  _ = family.add_person(Person("Cy", Stay { from: 2098, home: east }, last_year: 2100))
+  expect eras(family, none).map(era => (Int(era.from), era.pots.get(:silver)?.x else -1))
+    == [(1850, 0), (1851, -1), (2098, 2000), (2099, 1000), (2100, 2000)]
   expect span(events(family), 2027) == Span { first: 1850, last: 2100 }
 }
