@@ -66,6 +66,45 @@ test "a saved family that can't be read is set aside, and the sample shows" {
   expect tab.stored(:local, "moving-middle.unread") == "\{broken"
 }
 
+const cut_short = `{"homes":[[0,{"name":"Gran`
+
+fn has_notice(tab: BrowserTab) -> Bool {
+  tab.is_visible("Your family couldn’t be read, so this is the sample.")
+}
+
+fn open_with_kept(text: Str) -> BrowserTab {
+  tab = open_page()
+  tab.store(:local, "moving-middle", text)
+  tab.reload()
+  tab
+}
+
+test "a kept family that can't be read has a notice on each visit, and no other does" {
+  tab = open_with_kept(cut_short)
+  expect tab.is_visible("Millbrook should host in 2027") and has_notice(tab)
+  tab.click("Dismiss")
+  expect not has_notice(tab)
+  tab.reload()
+  expect has_notice(tab)
+
+  tab.store(:local, "moving-middle", none)
+  tab.reload()
+  expect not has_notice(tab)
+  show_family(tab, Model(1).family())
+  tab.reload()
+  expect tab.is_visible("Person 0") and not has_notice(tab)
+}
+
+test "the notice outlasts a change to the sample, and still saves the unreadable text" {
+  tab = open_with_kept(cut_short)
+  tab.click("Edit Kit")
+  tab.type("Name", "Kat")
+  tab.click("Save")
+  expect tab.is_visible("Kat") and has_notice(tab)
+  tab.click("Save the unreadable text")
+  expect tab.downloads().map(file => file.text()) == [cut_short]
+}
+
 test "the page fits a phone" {
   tab = open_page()
   tab.resize(360, 740)
