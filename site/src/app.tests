@@ -105,6 +105,39 @@ test "the notice outlasts a change to the sample, and still saves the unreadable
   expect tab.downloads().map(file => file.text()) == [cut_short]
 }
 
+// Each is damaged in another way: it isn't JSON, isn't a family, or breaks one of the rules.
+fn unreadable_texts() -> List<Text> {
+  good = json.encode(Model(1).family())
+  [
+    "",
+    "null",
+    `{"name": "a package"}`,
+    " Zoë’s 🏠\r\n\t",
+    good[..good.size - 1],
+    good.replace(`"from":20`, `"from":10`),
+    good.replace(`"home":`, `"home":1`),
+  ]
+}
+
+test "whenever and however the kept family turns unreadable, a notice offers its very text" {
+  set_time_limit(120s)
+  is_found_on_opening = each(true, false)
+  tab = open_page()
+  for text in unreadable_texts() {
+    tab.store(:local, "moving-middle", text)
+    if is_found_on_opening { tab.reload() }
+    expect tab.is_visible("Millbrook should host in 2027") and has_notice(tab)
+
+    // Another tab saves over every other one.
+    if tab.downloads().size % 2 == 1 { show_family(tab, Model(1).family()) }
+    tab.click("Save the unreadable text")
+    tab.click("Dismiss")
+    expect not has_notice(tab)
+  }
+
+  expect tab.downloads().map(file => file.text()) == unreadable_texts()
+}
+
 test "the page fits a phone" {
   tab = open_page()
   tab.resize(360, 740)
