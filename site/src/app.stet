@@ -15,6 +15,7 @@ import ./views/pot_cards { PotCards }
 import ./views/roster { Roster }
 import ./views/timeline { Timeline }
 import ./views/toolbar { Toolbar }
+import ./views/unreadable_notice { UnreadableNotice }
 
 view Page() {
   <div class="app light" on.keydown={commands.press(event)}>
@@ -25,6 +26,7 @@ view Page() {
       </hgroup>
       <Toolbar/>
     </header>
+    <UnreadableNotice/>
     <main>
       <div class="stage">
         <div class="sea"><MapView/><LiftReport/></div>

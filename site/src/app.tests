@@ -123,16 +123,28 @@ test "whenever and however the kept family turns unreadable, a notice offers its
   set_time_limit(120s)
   is_found_on_opening = each(true, false)
   tab = open_page()
+  var has_read_a_family = false
   for text in unreadable_texts() {
     tab.store(:local, "moving-middle", text)
     if is_found_on_opening { tab.reload() }
-    expect tab.is_visible("Millbrook should host in 2027") and has_notice(tab)
+    if has_read_a_family and not is_found_on_opening {
+      expect tab.is_visible("Person 0")
+      expect tab.is_visible(
+        "Your family couldn’t be read, so this is the last version that could be."
+      )
+    } else {
+      expect tab.is_visible("Millbrook should host in 2027") and has_notice(tab)
+    }
 
     // Another tab saves over every other one.
-    if tab.downloads().size % 2 == 1 { show_family(tab, Model(1).family()) }
+    if tab.downloads().size % 2 == 1 {
+      show_family(tab, Model(1).family())
+      has_read_a_family = true
+    }
+
     tab.click("Save the unreadable text")
     tab.click("Dismiss")
-    expect not has_notice(tab)
+    expect tab.count(css(".notice")) == 0
   }
 
   expect tab.downloads().map(file => file.text()) == unreadable_texts()

@@ -15,6 +15,8 @@ pub fn download() {
   Files.download(File([json.encode(album.saved_family)], "family.json"))
 }
 
+pub fn download_unreadable(text: Str) { Files.download(File([text], "unreadable-family.txt")) }
+
 pub action open(file: File) {
   queue if running
 
