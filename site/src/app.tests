@@ -212,7 +212,9 @@ fn expect_host_and_homes(tab: BrowserTab, plain: Model, guests: [Guest], year: I
   }
 
   names = model.hosting_homes(guests).map(home => "Home {home}")
-  expect tab.texts(css(".host h2")) == ["{names.join(" & ")} should host in {year}"]
+  (others, last) = (names[..names.size - 1].join(", "), names[names.size - 1])
+  hosts = if names.size == 1 { last } else { "{others} & {last}" }
+  expect tab.texts(css(".host h2")) == ["{hosts} should host in {year}"]
   expect tab.texts(css(".host p"))[0].starts_with("{km_to(guests, host)} in all, ")
   expect names.has(column(tab, 1)[0])
 

@@ -31,16 +31,23 @@ pub table who_pulls(pot: Pot) -> Str {
   :copper => "Only those who live farthest away pull at all."
 }
 
-pub fn listed(names: [Text]) -> Text {
+pub fn listed(names: [Text], last_joint: Str = "and") -> Text {
   if names.size < 2 { return names.join("") }
-  "{names[..names.size - 1].join(", ")} and {names[names.size - 1]}"
+  "{names[..names.size - 1].join(", ")} {last_joint} {names[names.size - 1]}"
 }
 
+// Names the homes that share an address, as in "Ash, Cedar & Dell".
+pub fn together(names: [Text]) -> Text { listed(names, last_joint: "&") }
+
 // The homes at an address that these guests live in.
-pub fn homes_at(family: Family, guests: [Resident], address: Spot) -> Text {
+pub fn names_at(family: Family, guests: [Resident], address: Spot) -> List<Text> {
   lived_in = family.homes.keys()
     .filter(id => guests.any(guest => guest.home == id and guest.spot == address))
-  lived_in.map(id => family.homes[id].name).join(" & ")
+  lived_in.map(id => family.homes[id].name)
+}
+
+pub fn homes_at(family: Family, guests: [Resident], address: Spot) -> Text {
+  together(names_at(family, guests, address))
 }
 
 // Gives a place by the nearest home, as in "40 km north of Saltby".

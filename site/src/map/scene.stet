@@ -5,6 +5,7 @@ import ../rules/person { HomeId, Person, Year }
 import ../rules/median
 import ../rules/pots { Pot }
 import ../rules/story { Era }
+import ../words
 import ./rainbow { Band }
 import ./sheet { Point, point_of }
 
@@ -88,7 +89,7 @@ fn Setting.house(self, id: HomeId) -> House {
   House {
     id,
     door: door_of(@family, id, @scale),
-    sign: if terrace[0] == id { names.join(" & ") } else { "" },
+    sign: if terrace[0] == id { words.together(names) } else { "" },
     is_sign_raised: @reunion?.host.spot == address,
     is_lived_in,
     is_host: @reunion is some(reunion) and reunion.is_hosted_at(id),

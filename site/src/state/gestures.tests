@@ -100,7 +100,7 @@ test "a house that's second in its row can be dropped on, and follows the pointe
   highfell = (530, 68)
   carry(tab, (930, 98), highfell)
   tab.pointer_up()
-  expect tab.is_visible("Saltby & Highfell & Far Skerry should host in 2027")
+  expect tab.is_visible("Saltby, Highfell & Far Skerry should host in 2027")
   tab.click("Undo")
 
   carry(tab, highfell, open_land)

@@ -50,7 +50,8 @@ fn shifts(before: Gathering, after: Gathering) -> Text {
 }
 
 fn hosting(before: Gathering, after: Gathering) -> Text {
-  host = words.homes_at(album.family, after.guests, after.host.spot)
-  if after.host.spot == before.host.spot { return "{host} still hosts." }
-  "{host} hosts instead of {words.homes_at(album.family, before.guests, before.host.spot)}."
+  names = words.names_at(album.family, after.guests, after.host.spot)
+  (host, verb) = (words.together(names), if names.size == 1 { "hosts" } else { "host" })
+  if after.host.spot == before.host.spot { return "{host} still {verb}." }
+  "{host} {verb} instead of {words.homes_at(album.family, before.guests, before.host.spot)}."
 }
