@@ -1,4 +1,5 @@
 import test_tabs { BrowserTab, css, wait }
+import ../cases
 import ../colors
 import ../helpers { open_page, paint_at, pixel_of, show_family }
 import ../map/scene { family_with_neighbors }
@@ -92,4 +93,23 @@ test "the trail marks where the pot has been, and leaves out someone who is lift
   expect paint_at(tab, 216, 362) == colors.of_pot(:silver)
   tab.click("Lift Rosa away")
   expect paint_at(tab, 216, 362) != colors.of_pot(:silver)
+}
+
+test "the house of someone who lives alone is faint while they are lifted" {
+  tab = open_page()
+  show_family(tab, cases.family_of([
+    ("West", 200, 100, "Al"),
+    ("East", 800, 100, "Bea"),
+    ("South", 500, 550, "Cy"),
+    ("Middle", 500, 280, "Mo"),
+  ]))
+  (lit_window, green_flag) = ("#ffd966", "#2f9e63")
+  expect tab.is_visible("Middle should host in 2027")
+  expect tab.texts(css(".host p"))[0].starts_with("970 km in all")
+  tab.click("Lift Mo away")
+  expect tab.is_visible("South should host in 2027")
+  expect tab.texts(css(".host p"))[0].starts_with("1,082 km in all")
+  expect paint_at(tab, 509, 268) != lit_window and paint_at(tab, 476, 230) != green_flag
+  tab.click("Put back")
+  expect paint_at(tab, 509, 268) == lit_window and paint_at(tab, 476, 230) == green_flag
 }
