@@ -93,6 +93,17 @@ test "in any family, the flags are on the homes that a plain model would have ho
   }
 }
 
+test "in any family, a house is bright just when a guest lives in it" (seed: u32) {
+  plain = Model(seed)
+  (family, year) = (plain.family(), model.first_year + Int(seed % 10))
+  for lifted in plain.lifts() {
+    guests = plain.guests(year, lifted)
+    for house in Scene(setting_in(year, family: family, lifted: lifted)).houses {
+      expect house.is_lived_in == guests.any(guest => guest.home == house.id)
+    }
+  }
+}
+
 // The eaves reach 24 to each side of a door, and a flag 42 to its left.
 test "however many homes share an address, each house and its flag are on the sheet" {
   for east in [0, 500, 1000] {
