@@ -125,7 +125,7 @@ fn paint_house(pen: Pen, house: House, scale: F64) {
     sprites.house(pen, house.is_lived_in)
   })
 
-  color = if house.is_lived_in { colors.ink } else { "#8d7f62" }
+  color = if house.is_sign_faint { "#8d7f62" } else { colors.ink }
   rise = if house.is_sign_raised { 65.0 } else { 54.0 }
   write(
     pen,

@@ -31,12 +31,13 @@ pub data Setting {
 }
 
 // Homes at one address stand side by side, and the first has the sign for them all. That's raised
-// to clear a flag on any of them.
+// to clear a flag on any of them, and faint if they are all empty. A lifted person lives nowhere.
 pub data House {
   id: HomeId,
   door: Point,
   sign: Text,
   is_sign_raised: Bool,
+  is_sign_faint: Bool,
   is_lived_in: Bool,
   is_host: Bool,
 }
@@ -84,14 +85,15 @@ pub fn Scene.new(setting: Setting) -> Scene {
 fn Setting.house(self, id: HomeId) -> House {
   address = @family.homes[id].spot
   terrace = terrace_of(@family, id)
-  is_lived_in = @family.residents(@year).any(resident => resident.home == id)
+  guests = @reunion?.guests.filter(guest => guest.spot == address) else []
   names = terrace.map(other => @family.homes[other].name)
   House {
     id,
     door: door_of(@family, id, @scale),
     sign: if terrace[0] == id { words.together(names) } else { "" },
     is_sign_raised: @reunion?.host.spot == address,
-    is_lived_in,
+    is_sign_faint: guests.is_empty(),
+    is_lived_in: guests.any(guest => guest.home == id),
     is_host: @reunion is some(reunion) and reunion.is_hosted_at(id),
   }
 }

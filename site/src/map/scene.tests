@@ -100,6 +100,7 @@ test "in any family, a house is bright just when a guest lives in it" (seed: u32
     guests = plain.guests(year, lifted)
     for house in Scene(setting_in(year, family: family, lifted: lifted)).houses {
       expect house.is_lived_in == guests.any(guest => guest.home == house.id)
+      expect house.is_sign_faint == guests.all(guest => guest.address != plain.addresses[house.id])
     }
   }
 }
