@@ -161,4 +161,5 @@ fn tag(name: Str) -> Text {
   "{short.trim()}…"
 }
 
+expect [tag("Christopher"), tag("Christophe")] == ["Christopher", "Christophe"]
 expect [tag("Hanna"), tag("Émilienne")] == ["Hanna", "Émil…"]

@@ -1,6 +1,7 @@
 import test_tabs { css }
+import ../cases
 import ../colors
-import ../helpers { column, open_page, paint_at }
+import ../helpers { column, open_page, paint_at, show_family }
 
 with test_tabs
 
@@ -41,4 +42,11 @@ test "a lift can change the host, and lasts through years that the person isn't 
   tab.type("Year", "1980")
   expect tab.texts(css(".report p"))
     == ["Without Mei, nothing changes in 1980, when they aren’t present anyway."]
+}
+
+test "Christopher and Christophe each take one line, as Di does" {
+  tab = open_page()
+  show_family(tab, cases.shared_address())
+  heights = tab.bounding_boxes(css("#people .name")).map(name => name.height)
+  expect heights == List.filled(5, heights[4])
 }
