@@ -1,5 +1,6 @@
 // Paints a scene, from the back to the front.
 import browser
+import unicode
 import ../colors
 import ./strokes { Pen, fill, fill_and_ink, oval, path, stamp, stroke, stroke_dashed, write }
 import ./picking
@@ -163,3 +164,8 @@ fn tag(name: Str) -> Text {
 
 expect [tag("Christopher"), tag("Christophe")] == ["Christopher", "Christophe"]
 expect [tag("Hanna"), tag("Émilienne")] == ["Hanna", "Émil…"]
+
+test "any name of up to 12 letters is shown whole" (name: Text) {
+  short = unicode.first_graphemes(name, 12)
+  expect tag(short) == short
+}

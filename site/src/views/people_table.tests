@@ -2,6 +2,7 @@ import test_tabs { css }
 import ../cases
 import ../colors
 import ../helpers { column, open_page, paint_at, show_family }
+import ../rules/person { Stay }
 
 with test_tabs
 
@@ -49,4 +50,21 @@ test "Christopher and Christophe each take one line, as Di does" {
   show_family(tab, cases.shared_address())
   heights = tab.bounding_boxes(css("#people .name")).map(name => name.height)
   expect heights == List.filled(5, heights[4])
+}
+
+// The broadest letters, and the places where a line could break, beside short and long homes.
+test "any name of up to 12 letters has one line, inside its own cell" {
+  set_time_limit(120s)
+  tab = open_page()
+  for name in ["Maximilianus", "Mary Frances", "Anne-Mariann", "W".repeat(12), "山".repeat(12)] {
+    for home in ["Ash", "Wolverhampton Wanderers", "W".repeat(24)] {
+      var family = cases.family_of([(home[..], 100, 100, "Di Bartholomew-Maximilianus")])
+      _ = family.add_person(Person(name, Stay { from: 2000, home: 0 }))
+      show_family(tab, family)
+      names = tab.bounding_boxes(css("#people .name"))
+      expect names[2].height < 1.5 * names[0].height
+      expect not tab.overflows_horizontally(css("#people .name", text: name))
+      expect tab.bounding_box(css("#people table")).width <= tab.bounding_box(css("aside")).width
+    }
+  }
 }
