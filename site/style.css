@@ -50,6 +50,14 @@ aside .actions [aria-pressed="true"] { background: #ffe9a8 }
 
 aside .name { display: flex; align-items: center; gap: 7px; font-weight: 600 }
 
+/* The columns give way to a short name, except on a phone, which has no room to give. */
+@media (width >= 30rem) {
+  #people table { table-layout: auto }
+  #people :is(td, th) { max-width: none; padding-inline: 0 8px }
+  #people th:first-child { width: 7rem }
+  #people .whole { white-space: nowrap }
+}
+
 aside .name i { flex: none; width: 11px; height: 11px; border-radius: 50% }
 
 aside .actions { display: flex; justify-content: end }

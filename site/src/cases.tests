@@ -8,7 +8,9 @@ pub fn family_of(homes: [(Str, Int, Int, Str)]) -> Family {
   var family = Family()
   for (name, x, y, people) in homes {
     home = family.add_home(Home { name, spot: at_km(x, y) })
-    for person in people.words() { _ = family.add_person(Person(person, Stay { from: 2000, home })) }
+    for person in people.words() {
+      _ = family.add_person(Person(person, Stay { from: 2000, home }))
+    }
   }
 
   family

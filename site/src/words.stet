@@ -71,4 +71,9 @@ pub fn explain(refusal: Refusal) -> Text {
   }
 }
 
+// A name this short is never cut or broken. A letter with its accents counts as one.
+pub const longest_short_name = 12
+
+pub fn is_short(name: Str) -> Bool { unicode.grapheme_count(name) <= longest_short_name }
+
 pub fn tidy_name(typed: Str) -> Name? { Name.of(unicode.trim(typed)) }

@@ -1,13 +1,11 @@
 // Paints a scene, from the back to the front.
 import browser
-import unicode
 import ../colors
 import ./strokes { Pen, fill, fill_and_ink, oval, path, stamp, stroke, stroke_dashed, write }
+import ./lettering
 import ./picking
 import ./scene { Figure, House, Marker, Scene }
 import ./sprites
-
-const longest_tag = 5
 
 pub fn paint(pen: Pen, scene: Scene) {
   paint_trail(pen, scene)
@@ -147,25 +145,12 @@ fn paint_figure(pen: Pen, figure: Figure, scale: F64) {
 
   stamp(pen, figure.feet, scale * figure.size, () => sprites.figure(pen, color))
   if figure.size > 0.4 {
-    write(pen, tag(figure.name), figure.feet.shifted(0.0, 17.0 * scale), 15.0 * scale)
+    write(
+      pen,
+      lettering.tag(figure.name),
+      figure.feet.shifted(0.0, 17.0 * scale),
+      lettering.tag_size * scale,
+      room: lettering.tag_width(figure.name) * scale,
+    )
   }
-}
-
-// There's only room under a figure for the start of a long name.
-fn tag(name: Str) -> Text {
-  if name.char_count() <= longest_tag { return name }
-  var short = ""
-  for letter in name.chars {
-    if short.char_count() < longest_tag - 1 { short.push_char(letter) }
-  }
-
-  "{short.trim()}…"
-}
-
-expect [tag("Christopher"), tag("Christophe")] == ["Christopher", "Christophe"]
-expect [tag("Hanna"), tag("Émilienne")] == ["Hanna", "Émil…"]
-
-test "any name of up to 12 letters is shown whole" (name: Text) {
-  short = unicode.first_graphemes(name, 12)
-  expect tag(short) == short
 }

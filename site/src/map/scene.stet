@@ -6,14 +6,13 @@ import ../rules/median
 import ../rules/pots { Pot }
 import ../rules/story { Era }
 import ../words
+import ./lettering
 import ./rainbow { Band }
 import ./sheet { Point, point_of }
+import ./yard
 
 const house_width = 50.0
-const figure_width = 44.0
 const pot_width = 40.0
-const row_height = 56.0
-const people_per_row = 6
 const grown_up_age = 16.0
 
 // What a scene is made from.
@@ -125,7 +124,8 @@ fn Setting.figure(self, id: PersonId, relative: Person) -> Figure {
   feet = if is_lifted {
     @place_in_air(door)
   } else {
-    @place_in_yard(door, position, neighbors.size)
+    tag_widths = neighbors.map(other => lettering.tag_width(@family.people[other.person].name))
+    yard.feet(door, tag_widths, @scale)[position]
   }
 
   Figure { person: id, name: relative.name, feet, size: stature(relative, @year), is_lifted }
@@ -144,16 +144,6 @@ fn nearest_home(relative: Person, year: Year) -> HomeId {
 fn stature(relative: Person, year: Year) -> F64 {
   if relative.arrival == :joined { return 1.0 }
   0.6 + 0.4 * min(F64(year - relative.first_year()) / grown_up_age, 1.0)
-}
-
-// People stand in rows before their door, moved in where the sheet's edge would cut them off.
-fn Setting.place_in_yard(self, door: Point, position: Int, count: Int) -> Point {
-  (row, column) = (position / people_per_row, position % people_per_row)
-  (step, drop) = (figure_width * @scale, row_height * @scale)
-  row_width = F64(min(count - row * people_per_row, people_per_row)) * step
-  left = (door.x - row_width / 2.0).clamp(0.0, sheet.width - row_width)
-  top = min(door.y, sheet.height - (F64(count.ceil_div(people_per_row)) + 0.4) * drop)
-  Point { x: left + (F64(column) + 0.5) * step, y: top + (F64(row) + 0.9) * drop }
 }
 
 fn Setting.markers(self) -> List<Marker> {

@@ -70,15 +70,24 @@ pub fn fill_and_ink(pen: Pen, color: Str) {
   stroke(pen, colors.ink, 1.8)
 }
 
-// Words have a halo of paper, so that they can be read over an arc.
-pub fn write(pen: Pen, words: Str, at: Point, size: F64, style: Str = "", color: Str = colors.ink) {
+// Words have a halo of paper, so that they can be read over an arc. They are squeezed if they
+// would be wider than their room.
+pub fn write(
+  pen: Pen,
+  words: Str,
+  at: Point,
+  size: F64,
+  style: Str = "",
+  color: Str = colors.ink,
+  room: F64 = sheet.width,
+) {
   pen.font = "{style} {size}px {serif}"
   pen.text_align = :center
-  half = pen.measure_text(words).width / 2.0 + 4.0
+  half = min(pen.measure_text(words).width, room) / 2.0 + 4.0
   x = max(min(at.x, sheet.width - half), half)
   pen.stroke_style = colors.paper
   pen.line_width = size / 4.0
-  pen.stroke_text(words, x, at.y)
+  pen.stroke_text(words, x, at.y, max_width: room)
   pen.fill_style = color
-  pen.fill_text(words, x, at.y)
+  pen.fill_text(words, x, at.y, max_width: room)
 }

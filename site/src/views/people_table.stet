@@ -55,11 +55,13 @@ pub view PeopleTable() {
   >
     view cell(row, field) {
       match field {
-        "name" => <span class="name">
+        "name" => <span class="name" class.whole={words.is_short(row.name)}>
           <i style.background-color={colors.of_person(row.id)}></i>{row.name}
         </span>
-        "home" => <span class.muted={not row.is_present}>{row.home}</span>
-        "sway" => if row.sway is some(meters) { {words.km(meters)} }
+        "home" => <span class.muted={not row.is_present} class.whole={words.is_short(row.home)}>
+          {row.home}
+        </span>
+        "sway" => if row.sway is some(meters) { <span class="whole">{words.km(meters)}</span> }
         else => <Actions row={row}/>
       }
     }

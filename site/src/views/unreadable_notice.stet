@@ -11,7 +11,9 @@ pub view UnreadableNotice() {
       <strong>"Your family couldn’t be read, so this is {shown}."</strong>
       " A change here takes its place in this browser, so save its text if you want to keep it."
     </p>
-    <button class="small" on.click={files.download_unreadable(kept.text)}>"Save the unreadable text"</button>
+    <button class="small" on.click={files.download_unreadable(kept.text)}>
+      "Save the unreadable text"
+    </button>
     <button class="ghost small" on.click={album.dismiss_unreadable()}>"Dismiss"</button>
   </div>
 }
