@@ -24,3 +24,18 @@ pub fn shared_address() -> Family {
     ("Far", 800, 300, "Di"),
   ])
 }
+
+pub fn one_district() -> Family {
+  family_of([
+    ("Gran's", 300, 300, "Gran Grandad"),
+    ("Oak Street", 312, 306, "Sue Pete Max"),
+    ("The flat", 296, 288, "Lily"),
+    ("Mill Lane", 330, 322, "Rob Jan"),
+    ("Leeds", 520, 90, "Tia"),
+    ("Coast", 880, 480, "Ann Bo"),
+  ])
+}
+
+pub fn south_coast() -> Family {
+  family_of([("Seaview", 500, 600, "Al Bea Cy Di Ed Flo Gus Hal"), ("North", 200, 100, "Ivy")])
+}

@@ -1,0 +1,84 @@
+// Whether a scene can be read. The sizes here were measured from the drawings, and aren't shared
+// with the code that lays them out.
+import ../cases
+import ./lettering
+import ./scene { Scene, setting_in }
+import ./sheet { Point }
+
+pub data Ink { what: Text, left: F64, top: F64, right: F64, bottom: F64 }
+
+fn ink(what: Str, at: Point, scale: F64, reach: (F64, F64, F64, F64)) -> Ink {
+  Ink {
+    what,
+    left: at.x + reach.0 * scale,
+    top: at.y + reach.1 * scale,
+    right: at.x + reach.2 * scale,
+    bottom: at.y + reach.3 * scale,
+  }
+}
+
+pub fn ink_of(scene: Scene) -> List<Ink> {
+  var found = List<Ink>()
+  scale = scene.scale
+  for house in scene.houses {
+    found.push(ink("house {house.id}", house.door, scale, (-24.5, -38.0, 24.5, 1.0)))
+    found.push(ink("house {house.id}", house.door, scale, (-7.5, -46.5, 7.5, -38.0)))
+    if house.is_host {
+      found.push(ink("house {house.id}", house.door, scale, (-42.0, -58.5, -15.0, -41.0)))
+    }
+
+    if not house.sign.is_empty() {
+      half = 4.5 * F64(house.sign.char_count())
+      at = house.door.shifted(0.0, scale * if house.is_sign_raised { -65.0 } else { -54.0 })
+      found.push(ink("sign {house.id}", at, scale, (-half, -17.0, half, 5.0)))
+    }
+  }
+
+  for figure in scene.figures.filter(figure => figure.size > 0.0) {
+    (who, half) = ("person {figure.person}", lettering.tag_width(figure.name) / 2.0)
+    found.push(ink(who, figure.feet, scale * figure.size, (-12.0, -36.5, 12.0, 1.0)))
+    found.push(ink(who, figure.feet, scale, (-half, 4.0, half, 21.0)))
+    if figure.is_lifted {
+      found.push(ink(who, figure.feet, scale, (-19.0, -99.0, 19.0, -50.0)))
+    }
+  }
+
+  for marker in scene.markers {
+    size = if marker.pot == scene.followed { 1.15 } else { 0.85 }
+    found.push(ink(marker.pot.name, marker.base, scale * size, (-19.0, -34.5, 19.0, 2.0)))
+  }
+
+  found
+}
+
+pub fn flaws(scene: Scene) -> List<Text> {
+  var found = List<Text>()
+  all = ink_of(scene)
+  for at, one in all {
+    if one.left < 0.0 or one.top < 0.0 or one.right > 1160.0 or one.bottom > 800.0 {
+      found.push("{one.what} is off the sheet")
+    }
+
+    for other in all[..at] {
+      if other.what != one.what
+          and max(one.left, other.left) < min(one.right, other.right)
+          and max(one.top, other.top) < min(one.bottom, other.bottom) {
+        found.push("{one.what} covers {other.what}")
+      }
+    }
+  }
+
+  found
+}
+
+test "four homes in one district are clear of each other" {
+  expect flaws(Scene(setting_in(2027, family: cases.one_district()))) == []
+}
+
+test "a large household on the south coast is clear of its house and the pots" {
+  expect flaws(Scene(setting_in(2027, family: cases.south_coast()))) == []
+}
+
+test "someone who is lifted from a row floats clear of its sign and the pots" {
+  expect flaws(Scene(setting_in(2027, family: cases.shared_address(), lifted: 0))) == []
+}
