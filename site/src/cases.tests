@@ -1,6 +1,7 @@
 // Families that are hard to draw or to put into words.
+import random
 import ./rules/family { Family, Home }
-import ./rules/person { Name, Person, Stay }
+import ./rules/person { Arrival, Name, Person, Stay }
 import ./rules/spot { at_km }
 
 // Each home has its name, its kilometers from the west and the north, and who lives there.
@@ -38,4 +39,37 @@ pub fn one_district() -> Family {
 
 pub fn south_coast() -> Family {
   family_of([("Seaview", 500, 600, "Al Bea Cy Di Ed Flo Gus Hal"), ("North", 200, 100, "Ivy")])
+}
+
+const first_names: List<Text> =
+  ["Al", "Bea", "Lily", "Grandad", "Émilienne", "Christopher", "Maximilianus", "WWWWWWWWWWWW", "山田山田山田山田山田山田"]
+const home_names: List<Text> =
+  ["A", "Leeds", "Oak Street", "Christchurch", "The Old Rectory", "Nether Long Sutton Manor", "WWWWWWWWWWWWWWWWWWWWWWWW"]
+
+// Up to 8 homes, mostly around one place, which is often on a coast or in a corner. Up to 12 people
+// are present at once, and some give way to others. They move from 2000 to 2007, and in some
+// families they all go from home to home together.
+pub fn crowded(seed: u32) -> Family {
+  var rng = random.new(seed), family = Family()
+  (x, y) = ([0, 1000, rng.below(1001)][rng.below(3)], [0, 600, rng.below(601)][rng.below(3)])
+  spread = [1, 10, 60, 200, 600][rng.below(5)]
+  (homes, people) = (min(1 + rng.below(12), 8), min(1 + rng.below(18), 12))
+  (signs, tags) = (1 + rng.below(home_names.size), 1 + rng.below(first_names.size))
+  for _ in 0..homes {
+    east = (x - spread + rng.below(2 * spread)).clamp(0, 1000)
+    south = (y - spread + rng.below(2 * spread)).clamp(0, 600)
+    _ = family.add_home(Home { name: home_names[rng.below(signs)], spot: at_km(east, south) })
+  }
+
+  are_together = rng.below(4) == 0
+  for _ in 0..people {
+    stays = List.filled_by(8, at => Stay { from: 2000 + at, home: if are_together { at % homes } else { rng.below(homes) } })
+    for life in stays.chunks(4 + rng.below(8)) {
+      (name, last) = (first_names[rng.below(tags)], life[life.size - 1].from)
+      arrival: Arrival = if rng.below(4) == 0 { :born } else { :joined }
+      _ = family.add_person(Person(name, life[0], moves: life[1..], last_year: last, arrival: arrival))
+    }
+  }
+
+  family
 }

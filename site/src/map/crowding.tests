@@ -1,8 +1,11 @@
 // Whether a scene can be read. The sizes here were measured from the drawings, and aren't shared
 // with the code that lays them out.
 import ../cases
+import ../rules/family { Family }
+import ../rules/gathering { gather, guests_in }
+import ../rules/pots { Pot }
 import ./lettering
-import ./scene { Scene, setting_in }
+import ./scene { Scene, Setting, setting_in }
 import ./sheet { Point }
 
 pub data Ink { what: Text, left: F64, top: F64, right: F64, bottom: F64 }
@@ -81,4 +84,22 @@ test "a large household on the south coast is clear of its house and the pots" {
 
 test "someone who is lifted from a row floats clear of its sign and the pots" {
   expect flaws(Scene(setting_in(2027, family: cases.shared_address(), lifted: 0))) == []
+}
+
+// One for each of a crowded family's years, with someone lifted in every other.
+pub fn scenes_of(family: Family) -> List<Scene> {
+  setting = setting_in(2000, family: family)
+  List.filled_by(8, at => {
+    year = 2000 + at
+    present = family.residents(year)
+    lifted = if at % 2 == 0 { some(present[at % present.size].person) } else { none }
+    reunion = gather(guests_in(family, year, lifted))
+    Scene(Setting { ..setting, year, lifted, reunion, followed: Pot.all[at % 3] })
+  })
+}
+
+test "with up to 8 homes and 12 people, nothing ever covers another or leaves the sheet" (
+  seed: u32,
+) {
+  for scene in scenes_of(cases.crowded(seed)) { expect flaws(scene) == [] }
 }
