@@ -41,10 +41,20 @@ pub fn south_coast() -> Family {
   family_of([("Seaview", 500, 600, "Al Bea Cy Di Ed Flo Gus Hal"), ("North", 200, 100, "Ivy")])
 }
 
-const first_names: List<Text> =
-  ["Al", "Bea", "Lily", "Grandad", "Émilienne", "Christopher", "Maximilianus", "WWWWWWWWWWWW", "山田山田山田山田山田山田"]
-const home_names: List<Text> =
-  ["A", "Leeds", "Oak Street", "Christchurch", "The Old Rectory", "Nether Long Sutton Manor", "WWWWWWWWWWWWWWWWWWWWWWWW"]
+const first_names: List<Text> = [
+  "Al", "Bea", "Lily", "Grandad", "Émilienne", "Christopher", "Maximilianus", "WWWWWWWWWWWW",
+  "山田山田山田山田山田山田",
+]
+
+const home_names: List<Text> = [
+  "A",
+  "Leeds",
+  "Oak Street",
+  "Christchurch",
+  "The Old Rectory",
+  "Nether Long Sutton Manor",
+  "WWWWWWWWWWWWWWWWWWWWWWWW",
+]
 
 // Up to 8 homes, mostly around one place, which is often on a coast or in a corner. Up to 12 people
 // are present at once, and some give way to others. They move from 2000 to 2007, and in some
@@ -63,11 +73,17 @@ pub fn crowded(seed: u32) -> Family {
 
   are_together = rng.below(4) == 0
   for _ in 0..people {
-    stays = List.filled_by(8, at => Stay { from: 2000 + at, home: if are_together { at % homes } else { rng.below(homes) } })
+    stays = List.filled_by(8, at => Stay {
+      from: 2000 + at,
+      home: if are_together { at % homes } else { rng.below(homes) },
+    })
+
     for life in stays.chunks(4 + rng.below(8)) {
       (name, last) = (first_names[rng.below(tags)], life[life.size - 1].from)
       arrival: Arrival = if rng.below(4) == 0 { :born } else { :joined }
-      _ = family.add_person(Person(name, life[0], moves: life[1..], last_year: last, arrival: arrival))
+      _ = family.add_person(
+        Person(name, life[0], moves: life[1..], last_year: last, arrival: arrival)
+      )
     }
   }
 

@@ -30,10 +30,9 @@ pub fn ink_of(scene: Scene) -> List<Ink> {
       found.push(ink("house {house.id}", house.door, scale, (-42.0, -58.5, -15.0, -41.0)))
     }
 
-    if not house.sign.is_empty() {
-      half = 4.5 * F64(house.sign.char_count())
-      at = house.door.shifted(0.0, scale * if house.is_sign_raised { -65.0 } else { -54.0 })
-      found.push(ink("sign {house.id}", at, scale, (-half, -17.0, half, 5.0)))
+    if house.sign is some(sign) {
+      (half, rise) = (sign.width / scale / 2.0, 23.75 * F64(sign.lines.size - 1))
+      found.push(ink("sign {house.id}", sign.at, scale, (-half, -17.0 - rise, half, 5.0)))
     }
   }
 

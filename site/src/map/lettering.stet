@@ -1,11 +1,62 @@
 // The words on the map, and the room that each is given.
 import unicode
 import ../words
+import ./room { Rect }
+import ./sheet { Point }
 
-pub const tag_size = 15.0
+const tag_size = 15.0
+const sign_size = 19.0
+const bold_stretch = 1.05
+const widest_sign = 480.0
+const side_margin = 4.0
+pub const line_spacing = 1.25
+
+// `at` is the middle of its last line's baseline.
+pub data Label { lines: List<Text>, at: Point, size: F64, width: F64 }
+
+// It takes in the halo.
+pub fn Label.extent(self) -> Rect {
+  half = @width / 2.0 + @size / 8.0
+  rise = 0.95 + line_spacing * F64(@lines.size - 1)
+  Rect { left: -half, top: -rise * @size, right: half, bottom: 0.35 * @size }.stamped(@at)
+}
+
+// The sign of the homes at one address. It's moved in where the sheet's side would cut it off.
+pub fn sign_over(door: Point, names: [Text], is_raised: Bool, scale: F64) -> Label {
+  lines = wrap(words.together(names))
+  widest = (lines.map(sign_width).max() else panic("a sign has a line")) * scale
+  half = widest / 2.0 + side_margin
+  rise = if is_raised { 66.0 } else { 54.0 }
+  at = Point { x: door.x.clamp(half, sheet.width - half), y: door.y - rise * scale }
+  Label { lines, at, size: sign_size * scale, width: widest }
+}
+
+fn sign_width(line: Text) -> F64 { width(line, sign_size * bold_stretch) }
+
+fn wrap(sign: Str) -> List<Text> {
+  var lines = List<Text>()
+  for word in sign.split(' ') {
+    if lines.last() is some(line) and sign_width("{line} {word}") <= widest_sign {
+      lines[lines.size - 1].add(" {word}")
+    } else {
+      lines.push(word)
+    }
+  }
+
+  lines
+}
+
+pub fn tag_under(feet: Point, name: Str, scale: F64) -> Label {
+  Label {
+    lines: [tag(name)],
+    at: feet.shifted(0.0, 17.0 * scale),
+    size: tag_size * scale,
+    width: tag_width(name) * scale,
+  }
+}
 
 // There's only room under a figure for the start of a long name.
-pub fn tag(name: Str) -> Text {
+fn tag(name: Str) -> Text {
   if words.is_short(name) { return name }
   "{unicode.first_graphemes(name, words.longest_short_name - 1).trim()}…"
 }

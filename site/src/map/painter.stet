@@ -2,7 +2,7 @@
 import browser
 import ../colors
 import ./strokes { Pen, fill, fill_and_ink, oval, path, stamp, stroke, stroke_dashed, write }
-import ./lettering
+import ./lettering { Label }
 import ./picking
 import ./scene { Figure, House, Marker, Scene }
 import ./sprites
@@ -11,7 +11,7 @@ pub fn paint(pen: Pen, scene: Scene) {
   paint_trail(pen, scene)
   if scene.markers.first_where(marker => marker.pot == scene.followed) is some(followed) {
     paint_hints(pen, followed, scene)
-    stamp(pen, followed.base, 1.15 * scene.scale, () => sprites.glow(pen))
+    stamp(pen, followed.base, sprites.followed_pot_size * scene.scale, () => sprites.glow(pen))
     paint_bands(pen, followed, scene)
   }
 
@@ -94,7 +94,7 @@ fn paint_ghost(pen: Pen, ghost: Marker, scene: Scene) {
 }
 
 fn paint_pot(pen: Pen, marker: Marker, scene: Scene) {
-  size = if marker.pot == scene.followed { 1.15 } else { 0.85 }
+  size = if marker.pot == scene.followed { sprites.followed_pot_size } else { 0.85 }
   stamp(pen, marker.base, size * scene.scale, () => sprites.pot(pen, colors.of_pot(marker.pot)))
 }
 
@@ -125,15 +125,14 @@ fn paint_house(pen: Pen, house: House, scale: F64) {
   })
 
   color = if house.is_sign_faint { "#8d7f62" } else { colors.ink }
-  rise = if house.is_sign_raised { 65.0 } else { 54.0 }
-  write(
-    pen,
-    house.sign,
-    house.door.shifted(0.0, -rise * scale),
-    19.0 * scale,
-    style: "italic 600",
-    color: color,
-  )
+  if house.sign is some(sign) { paint_label(pen, sign, "italic 600", color) }
+}
+
+fn paint_label(pen: Pen, label: Label, style: Str, color: Str) {
+  for from_last, line in label.lines.reversed() {
+    at = label.at.shifted(0.0, -F64(from_last) * lettering.line_spacing * label.size)
+    write(pen, line, at, label.size, style: style, color: color, room: label.width)
+  }
 }
 
 fn paint_figure(pen: Pen, figure: Figure, scale: F64) {
@@ -145,12 +144,6 @@ fn paint_figure(pen: Pen, figure: Figure, scale: F64) {
 
   stamp(pen, figure.feet, scale * figure.size, () => sprites.figure(pen, color))
   if figure.size > 0.4 {
-    write(
-      pen,
-      lettering.tag(figure.name),
-      figure.feet.shifted(0.0, 17.0 * scale),
-      lettering.tag_size * scale,
-      room: lettering.tag_width(figure.name) * scale,
-    )
+    paint_label(pen, lettering.tag_under(figure.feet, figure.name, scale), "", colors.ink)
   }
 }

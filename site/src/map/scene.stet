@@ -5,14 +5,14 @@ import ../rules/person { HomeId, Person, Year }
 import ../rules/median
 import ../rules/pots { Pot }
 import ../rules/story { Era }
-import ../words
-import ./lettering
+import ./lettering { Label }
 import ./rainbow { Band }
+import ./room { Rect }
 import ./sheet { Point, point_of }
+import ./sprites
 import ./yard
 
 const house_width = 50.0
-const pot_width = 40.0
 const grown_up_age = 16.0
 
 // What a scene is made from.
@@ -34,8 +34,7 @@ pub data Setting {
 pub data House {
   id: HomeId,
   door: Point,
-  sign: Text,
-  is_sign_raised: Bool,
+  sign: Label?,
   is_sign_faint: Bool,
   is_lived_in: Bool,
   is_host: Bool,
@@ -46,6 +45,32 @@ pub data Figure { person: PersonId, name: Text, feet: Point, size: F64, is_lifte
 
 // A pot belongs `at` one point, but its `base` is set aside if a house or a pot is in the way.
 pub data Marker { pot: Pot, at: Point, base: Point }
+
+// A house always has room for a flag.
+pub fn House.extents(self, scale: F64) -> List<Rect> {
+  var rects =
+    [sprites.house_extent, sprites.flag_extent].map(rect => rect.stamped(@door, scale: scale))
+  if @sign is some(sign) { rects.push(sign.extent()) }
+  rects
+}
+
+pub fn Figure.extents(self, scale: F64) -> List<Rect> {
+  if @size == 0.0 { return [] }
+  var rects: List<Rect> = [
+    sprites.figure_extent.stamped(@feet, scale: scale),
+    lettering.tag_under(@feet, @name, scale).extent(),
+  ]
+  if @is_lifted {
+    rects.push(sprites.balloon_extent.stamped(@feet, scale: scale))
+  }
+
+  rects
+}
+
+// Each pot has room to be followed, so choosing one doesn't move the others.
+pub fn pot_extent(base: Point, scale: F64) -> Rect {
+  sprites.pot_extent.stamped(base, scale: sprites.followed_pot_size * scale)
+}
 
 // A place that the followed pot reaches in some year.
 pub data Stop { year: Year, at: Point }
@@ -65,14 +90,21 @@ pub data Scene {
   carried_to: Point?,
 }
 
+// The pots keep clear of the houses and the people, and whoever is lifted keeps clear of them all.
 pub fn Scene.new(setting: Setting) -> Scene {
+  scale = setting.scale
+  houses = setting.family.homes.keys().map(id => setting.house(id))
+  standing = setting.family.people.map((id, relative) => setting.figure(id, relative))
+  var taken = houses.flat_map(house => house.extents(scale))
+    + standing.flat_map(figure => figure.extents(scale))
+  markers = setting.markers(edit taken)
   Scene {
-    scale: setting.scale,
+    scale,
     year: setting.year,
     followed: setting.followed,
-    houses: setting.family.homes.keys().map(id => setting.house(id)),
-    figures: setting.family.people.map((id, relative) => setting.figure(id, relative)),
-    markers: setting.markers(),
+    houses,
+    figures: standing.map(figure => setting.lift_if_chosen(figure, taken)),
+    markers,
     ghosts: setting.ghosts(),
     bands: setting.reunion.map(reunion => rainbow.bands(reunion, setting.followed)) else [],
     trail: setting.trail(),
@@ -86,11 +118,11 @@ fn Setting.house(self, id: HomeId) -> House {
   terrace = terrace_of(@family, id)
   guests = @reunion?.guests.filter(guest => guest.spot == address) else []
   names = terrace.map(other => @family.homes[other].name)
+  (door, is_raised) = (door_of(@family, id, @scale), @reunion?.host.spot == address)
   House {
     id,
-    door: door_of(@family, id, @scale),
-    sign: if terrace[0] == id { words.together(names) } else { "" },
-    is_sign_raised: @reunion?.host.spot == address,
+    door,
+    sign: if terrace[0] == id { lettering.sign_over(door, names, is_raised, @scale) } else { none },
     is_sign_faint: guests.is_empty(),
     is_lived_in: guests.any(guest => guest.home == id),
     is_host: @reunion is some(reunion) and reunion.is_hosted_at(id),
@@ -120,21 +152,27 @@ fn Setting.figure(self, id: PersonId, relative: Person) -> Figure {
   position = neighbors.find_where(resident => resident.person == id)
     else return Figure { person: id, name: relative.name, feet: point_of(address), size: 0.0 }
 
-  (door, is_lifted) = (point_of(address), @lifted == id)
-  feet = if is_lifted {
-    @place_in_air(door)
-  } else {
-    tag_widths = neighbors.map(other => lettering.tag_width(@family.people[other.person].name))
-    yard.feet(door, tag_widths, @scale)[position]
-  }
-
-  Figure { person: id, name: relative.name, feet, size: stature(relative, @year), is_lifted }
+  tag_widths = neighbors.map(other => lettering.tag_width(@family.people[other.person].name))
+  feet = yard.feet(point_of(address), tag_widths, @scale)[position]
+  Figure { person: id, name: relative.name, feet, size: stature(relative, @year) }
 }
 
-fn Setting.place_in_air(self, door: Point) -> Point {
-  if @carried_to is some(pointer) { return pointer.shifted(0.0, 14.0 * @scale) }
+fn Setting.lift_if_chosen(self, figure: Figure, taken: [Rect]) -> Figure {
+  if @lifted != figure.person { return figure }
+  home = @family.people[figure.person].home_in(@year) else return figure
+  if @carried_to is some(pointer) {
+    return Figure { ..figure, feet: pointer.shifted(0.0, 14.0 * @scale), is_lifted: true }
+  }
+
+  door = point_of(@family.homes[home].spot)
   side = if door.x < 160.0 * @scale { 1.0 } else { -1.0 }
-  Point { x: door.x + side * 76.0 * @scale, y: max(door.y - 44.0 * @scale, 160.0) }
+  floating = Figure {
+    ..figure,
+    feet: door.shifted(side * 76.0 * @scale, -44.0 * @scale),
+    is_lifted: true,
+  }
+
+  Figure { ..floating, feet: floating.feet.plus(room.step_aside(floating.extents(@scale), taken)) }
 }
 
 fn nearest_home(relative: Person, year: Year) -> HomeId {
@@ -146,28 +184,17 @@ fn stature(relative: Person, year: Year) -> F64 {
   0.6 + 0.4 * min(F64(year - relative.first_year()) / grown_up_age, 1.0)
 }
 
-fn Setting.markers(self) -> List<Marker> {
+fn Setting.markers(self, edit taken: List<Rect>) -> List<Marker> {
   reunion = @reunion else return []
-  var placed = List<Marker>(), taken = @family.homes.map((id, _) => @house(id).door)
+  var placed = List<Marker>()
   for pot in Pot.all {
     at = point_of(reunion.place_of(pot))
-    base = @clear_ground(at, taken)
-    taken.push(base)
+    base = at.plus(room.step_aside([pot_extent(at, @scale)], taken))
+    taken.push(pot_extent(base, @scale))
     placed.push(Marker { pot, at, base })
   }
 
   placed
-}
-
-fn Setting.clear_ground(self, wanted: Point, taken: [Point]) -> Point {
-  room = pot_width * @scale
-  for steps in [0.0, 0.5, -0.5, 1.5, -1.3, -2.3, 2.6, -3.3] {
-    base = wanted.shifted(steps * room, 0.0)
-    is_on_sheet = room / 2.0 <= base.x <= sheet.width - room / 2.0
-    if is_on_sheet and taken.all(other => other.distance_to(base) > 0.7 * room) { return base }
-  }
-
-  wanted
 }
 
 fn Setting.ghosts(self) -> List<Marker> {

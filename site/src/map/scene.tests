@@ -30,14 +30,14 @@ test "homes at one address stand side by side under one sign" {
   var family = sample_family()
   family.replace_home(1, Home { name: "Saltby", spot: at_km(150, 430) })
   houses = Scene(setting_in(2027, family: family)).houses[..2]
-  expect houses.map(house => (house.sign, house.door.x))
+  expect houses.map(house => (house.sign?.lines.join(" ") else "", house.door.x))
     == [("Applegarth & Saltby", 230.0), ("", 280.0)]
 }
 
 test "pots that belong at a home are set beside it" {
   markers = Scene(setting_in(1960)).markers
-  expect markers.map(marker => (marker.at.x, marker.base.x))
-    == [(230.0, 290.0), (230.0, 178.0), (230.0, 138.0)]
+  expect markers.map(marker => (marker.at.x, marker.base.x.round()))
+    == [(230.0, 281.0), (230.0, 179.0), (230.0, 155.0)]
 }
 
 test "the trail has a stop for each year in which the followed pot moves" {

@@ -29,6 +29,8 @@ pub fn is_on_map(point: Point) -> Bool { point_of(spot_of(point)).distance_to(po
 
 pub fn Point.shifted(self, dx: F64, dy: F64) -> Point { Point { x: @x + dx, y: @y + dy } }
 
+pub fn Point.plus(self, shift: Point) -> Point { @shifted(shift.x, shift.y) }
+
 pub fn Point.distance_to(self, other: Point) -> F64 { (other.x - @x).hypot(other.y - @y) }
 
 pub fn Point.toward(self, other: Point, fraction: F64) -> Point {

@@ -26,7 +26,7 @@ test "any number of homes at one address read well, on their sign, the card and 
   ]
   far = ["Ed", "Flo", "Gus", "Hal"][..count].join(" ")
   family = cases.family_of(homes[..count] + [("Far", 800, 300, far[..])])
-  expect Scene(setting_in(2027, family: family)).houses[0].sign == row
+  expect Scene(setting_in(2027, family: family)).houses[0].sign?.lines.join(" ") == row
 
   tab = open_page()
   show_family(tab, family)

@@ -16,8 +16,12 @@ test "each pot is painted at its own place" {
 
   // It stands beside the house that it's at.
   expect paint_at(tab, 210, 422) == colors.of_pot(:gold)
-  expect paint_at(tab, 216, 355) == colors.of_pot(:silver)
   expect paint_at(tab, 315, 253) == colors.of_pot(:copper)
+
+  // Silver steps clear of Applegarth's sign. In 2027 it's on open land, at (451, 323).
+  expect paint_at(tab, 228, 355) == colors.of_pot(:silver)
+  tab.type("Year", "2027")
+  expect paint_at(tab, 451, 316) == colors.of_pot(:silver)
 }
 
 test "a person is painted at their home of that year" {
@@ -44,9 +48,9 @@ fn owner_of_arc(tab: BrowserTab, x: Int, y: Int) -> Int? {
 test "an arc has its person's color, and goes to the pot that's followed" {
   tab = open_page()
   tab.type("Year", "1980")
-  expect owner_of_arc(tab, 286, 153) == 2
+  expect owner_of_arc(tab, 281, 153) == 2
   tab.click(css(".pot-copper"))
-  expect owner_of_arc(tab, 286, 153) is none
+  expect owner_of_arc(tab, 281, 153) is none
 }
 
 // Whose arcs a line down the map crosses, from north to south.
