@@ -35,7 +35,7 @@ main { display: grid; grid-template-columns: minmax(0, 1fr) 25rem; align-items: 
 
 aside { display: grid; grid-template-columns: minmax(0, 1fr); gap: 10px }
 
-.sea { position: relative; overflow: hidden; border-radius: 14px; background: var(--sea) }
+.sea { display: grid; grid-template: minmax(50px, auto) auto / minmax(0, 1fr); overflow: hidden; border-radius: 14px; background: var(--sea) }
 
 /* The tables are dense, so that a whole family fits beside the map. */
 #people, #homes { margin-inline: 0 }
@@ -83,6 +83,10 @@ dialog footer { justify-content: end }
 dialog .remove { margin-right: auto }
 
 .footnote { margin-top: 8px; color: var(--muted-foreground); font-size: 0.9rem }
+
+@media (width < 48rem) {
+  .sea { display: block }
+}
 
 @media (width < 62rem) {
   .app { padding-inline: 10px }

@@ -39,6 +39,7 @@ fn swing(shown: Scene, wanted: Band, fraction: F64) -> Band {
     else Band { ..wanted, width: 0.0 }
   Band {
     person: wanted.person,
+    address: glide(now.address, wanted.address, fraction),
     from: glide(now.from, wanted.from, fraction),
     width: ease(now.width, wanted.width, fraction),
     lane: ease(now.lane, wanted.lane, fraction),

@@ -4,7 +4,7 @@ import ../colors
 import ./strokes { Pen, fill, fill_and_ink, oval, path, stamp, stroke, stroke_dashed, write }
 import ./lettering { Label }
 import ./picking
-import ./scene { Figure, House, Marker, Scene }
+import ./scene { Figure, House, Lead, Marker, Scene }
 import ./sprites
 
 pub fn paint(pen: Pen, scene: Scene) {
@@ -17,6 +17,7 @@ pub fn paint(pen: Pen, scene: Scene) {
 
   for ghost in scene.ghosts { paint_ghost(pen, ghost, scene) }
   for marker in scene.markers { paint_tether(pen, marker) }
+  for lead in scene.leads { paint_lead(pen, lead) }
   for house in scene.houses { paint_house(pen, house, scene.scale) }
   for marker in reverse scene.markers { paint_pot(pen, marker, scene) }
   for figure in scene.figures { paint_figure(pen, figure, scene.scale) }
@@ -55,7 +56,7 @@ fn paint_hints(pen: Pen, followed: Marker, scene: Scene) {
   stroke(pen, "rgb(240 178 28 / 0.3)", 14.0)
   if followed.pot != :copper { return }
 
-  radius = scene.bands.map(band => band.from.distance_to(followed.at)).max() else return
+  radius = scene.bands.map(band => band.address.distance_to(followed.at)).max() else return
   oval(pen, followed.at.x, followed.at.y, radius, radius)
   fill(pen, "rgb(201 112 60 / 0.07)")
   stroke_dashed(pen, colors.of_pot(:copper), 2.0, 9.0, 9.0)
@@ -79,6 +80,13 @@ fn paint_tether(pen: Pen, marker: Marker) {
   stroke(pen, colors.ink, 1.2)
   oval(pen, pin.x, pin.y, 3.0, 3.0)
   fill_and_ink(pen, colors.of_pot(marker.pot))
+}
+
+fn paint_lead(pen: Pen, lead: Lead) {
+  path(pen, [lead.door, lead.address])
+  stroke(pen, colors.ink, 1.2)
+  oval(pen, lead.address.x, lead.address.y, 3.5, 3.5)
+  fill(pen, colors.ink)
 }
 
 fn paint_ghost(pen: Pen, ghost: Marker, scene: Scene) {

@@ -3,7 +3,8 @@ import ../rules/family { Family, PersonId }
 import ../rules/person { HomeId }
 import ../rules/pots { Pot }
 import ../rules/spot { Spot }
-import ./scene { Scene, door_of, terrace_of }
+import ./plan { Plan, terrace_at }
+import ./scene { Scene }
 import ./sheet { Point }
 
 // A house that's dragged this near to another takes the same address.
@@ -41,12 +42,14 @@ pub fn house_at(scene: Scene, point: Point) -> HomeId? {
   nearest(middles, point, 42.0 * scene.scale)
 }
 
-// It goes by where the houses are drawn. One that's put back in its own row stays at that address.
-pub fn landing(family: Family, dragged: HomeId, door: Point, scale: F64) -> Spot {
-  is_in_row = terrace_of(family, dragged).size > 1
+// It goes by where the houses are drawn. One that's put back in its own row, or where it was drawn
+// aside, stays at that address.
+pub fn landing(family: Family, dragged: HomeId, door: Point, layout: Plan) -> Spot {
+  address = family.homes[dragged].spot
+  can_go_back = terrace_at(family, address).size > 1 or layout.is_aside(address)
   doors = family.homes.keys()
-    .filter(id => id != dragged or is_in_row)
-    .map(id => (family.homes[id].spot, door_of(family, id, scale)))
+    .filter(id => id != dragged or can_go_back)
+    .map(id => (family.homes[id].spot, layout.door_of(family, id)))
   nearest(doors, door, snap_reach) else sheet.spot_of(door)
 }
 

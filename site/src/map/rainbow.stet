@@ -2,6 +2,7 @@
 import ../rules/family { PersonId, Resident }
 import ../rules/gathering { Gathering }
 import ../rules/pots { Pot }
+import ./plan { Plan }
 import ./sheet { Point, point_of }
 
 const full_width = 14.0
@@ -9,23 +10,25 @@ const widest_rainbow = 70.0
 const segments = 36
 
 // `lane` is how far the band's middle is from its rainbow's. `bow` is 1 for an arc that runs east,
-// and -1 for one that runs west, so that both arch upward.
-pub data Band { person: PersonId, from: Point, width: F64, lane: F64, bow: F64 }
+// and -1 for one that runs west, so that both arch upward. It runs `from` where the house at its
+// `address` is drawn.
+pub data Band { person: PersonId, address: Point, from: Point, width: F64, lane: F64, bow: F64 }
 
 // The width of a band shows how hard its person pulls on the pot.
-pub fn bands(gathering: Gathering, pot: Pot) -> List<Band> {
+pub fn bands(gathering: Gathering, pot: Pot, layout: Plan) -> List<Band> {
   largest = gathering.crowd.households.map(household => household.size).max() else 1
   widest = min(full_width, widest_rainbow / F64(largest))
-  gathering.guests.map(guest => band_of(gathering, pot, guest, widest))
+  gathering.guests.map(guest => band_of(gathering, pot, guest, widest, layout))
 }
 
-fn band_of(gathering: Gathering, pot: Pot, guest: Resident, widest: F64) -> Band {
+fn band_of(gathering: Gathering, pot: Pot, guest: Resident, widest: F64, layout: Plan) -> Band {
   neighbors = gathering.guests.filter(other => other.spot == guest.spot)
   position = neighbors.find(guest) else panic("a guest is at their own address")
   width = widest * gathering.pull_of(pot, guest)
   Band {
     person: guest.person,
-    from: point_of(guest.spot),
+    address: point_of(guest.spot),
+    from: layout.place_of(guest.spot),
     width,
     lane: width * (F64(neighbors.size - 1) / 2.0 - F64(position)),
     bow: if guest.spot.x <= gathering.place_of(pot).x { 1.0 } else { -1.0 },

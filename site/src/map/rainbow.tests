@@ -23,7 +23,8 @@ test "only the farthest have a band to the copper" {
 }
 
 test "a band runs from its home to the pot" {
-  band = Band { person: 0, from: Point { x: 200.0, y: 400.0 }, width: 0.0, lane: 0.0, bow: 1.0 }
+  from = Point { x: 200.0, y: 400.0 }
+  band = Band { person: 0, address: from, from, width: 0.0, lane: 0.0, bow: 1.0 }
   outline = band.outline(Point { x: 600.0, y: 500.0 }, 1.0)
   expect outline[0] == Point { x: 200.0, y: 380.0 }
   expect outline[segments].distance_to(Point { x: 600.0, y: 482.0 }) < 0.001

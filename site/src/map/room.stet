@@ -28,6 +28,22 @@ pub fn Rect.has(self, point: Point) -> Bool {
   @left <= point.x <= @right and @top <= point.y <= @bottom
 }
 
+fn Rect.holds(self, other: Rect) -> Bool {
+  @left <= other.left and @top <= other.top and other.right <= @right and other.bottom <= @bottom
+}
+
+// The same ground, without those that lie inside another.
+pub fn outermost(rects: [Rect]) -> List<Rect> {
+  var kept = List<Rect>()
+  for rect in rects {
+    if kept.any(other => other.holds(rect)) { continue }
+    kept.retain(other => not rect.holds(other))
+    kept.push(rect)
+  }
+
+  kept
+}
+
 // The shifts that leave all of these on the sheet.
 pub fn shifts_on_sheet(own: [Rect]) -> Rect {
   var allowed = Rect {
@@ -62,9 +78,9 @@ pub fn step_aside(own: [Rect], taken: [Rect]) -> Point {
   least_shift(shifts_on_sheet(own), clashes(own, taken, elbow_room)) else no_shift
 }
 
-// The shortest shift that's allowed and isn't barred. If it goes up or down at all, it's level with
-// some edge, so only those levels are tried.
-pub fn least_shift(allowed: Rect, barred: [Rect]) -> Point? {
+// The shortest shift in reach that's allowed and isn't barred. If it goes up or down at all, it's
+// level with some edge, so only those levels are tried.
+pub fn least_shift(allowed: Rect, barred: [Rect], reach: F64 = sheet.width) -> Point? {
   claim if result is some(found) { is_free(found, allowed, barred) }
   claim if is_free(no_shift, allowed, barred) { result == no_shift }
 
@@ -77,7 +93,7 @@ pub fn least_shift(allowed: Rect, barred: [Rect]) -> Point? {
   eastward.sort_with((a, b) => a.left < b.left)
   westward.sort_with((a, b) => a.right > b.right)
 
-  var best: Point? = none, least = sheet.width
+  var best: Point? = none, least = reach
   for y in levels {
     if y.abs() >= least { break }
     var east = Point { x: max(allowed.left, 0.0), y }
@@ -101,6 +117,6 @@ pub fn least_shift(allowed: Rect, barred: [Rect]) -> Point? {
   best
 }
 
-fn is_free(shift: Point, allowed: Rect, barred: [Rect]) -> Bool {
+pub fn is_free(shift: Point, allowed: Rect, barred: [Rect]) -> Bool {
   allowed.has(shift) and barred.all(rect => not rect.has_inside(shift))
 }

@@ -6,13 +6,12 @@ import ../rules/median
 import ../rules/pots { Pot }
 import ../rules/story { Era }
 import ./lettering { Label }
+import ./plan { Plan, terrace_at }
 import ./rainbow { Band }
 import ./room { Rect }
 import ./sheet { Point, point_of }
 import ./sprites
-import ./yard
 
-const house_width = 50.0
 const grown_up_age = 16.0
 
 // What a scene is made from.
@@ -26,7 +25,7 @@ pub data Setting {
   // Where the pointer is, if it's carrying the person who is lifted.
   carried_to: Point? = none,
   whole_reunion: Gathering? = none,
-  scale: F64 = 1.0,
+  plan: Plan = Plan {},
 }
 
 // Homes at one address stand side by side, and the first has the sign for them all. That's raised
@@ -46,10 +45,8 @@ pub data Figure { person: PersonId, name: Text, feet: Point, size: F64, is_lifte
 // A pot belongs `at` one point, but its `base` is set aside if a house or a pot is in the way.
 pub data Marker { pot: Pot, at: Point, base: Point }
 
-// A house always has room for a flag.
 pub fn House.extents(self, scale: F64) -> List<Rect> {
-  var rects =
-    [sprites.house_extent, sprites.flag_extent].map(rect => rect.stamped(@door, scale: scale))
+  var rects = sprites.house_extents(@door, scale)
   if @sign is some(sign) { rects.push(sign.extent()) }
   rects
 }
@@ -72,6 +69,9 @@ pub fn pot_extent(base: Point, scale: F64) -> Rect {
   sprites.pot_extent.stamped(base, scale: sprites.followed_pot_size * scale)
 }
 
+// It ties a house that's drawn aside to its address.
+pub data Lead { address: Point, door: Point }
+
 // A place that the followed pot reaches in some year.
 pub data Stop { year: Year, at: Point }
 
@@ -80,6 +80,7 @@ pub data Scene {
   year: Year,
   followed: Pot,
   houses: List<House>,
+  leads: List<Lead>,
   figures: List<Figure>,
   markers: List<Marker>,
   // These are where the pots would be if nobody had been lifted away.
@@ -90,23 +91,27 @@ pub data Scene {
   carried_to: Point?,
 }
 
-// The pots keep clear of the houses and the people, and whoever is lifted keeps clear of them all.
+// The pots keep clear of houses, people and dots, and whoever is lifted keeps clear of them all.
 pub fn Scene.new(setting: Setting) -> Scene {
-  scale = setting.scale
+  scale = setting.plan.scale
   houses = setting.family.homes.keys().map(id => setting.house(id))
   standing = setting.family.people.map((id, relative) => setting.figure(id, relative))
+  leads = setting.leads()
   var taken = houses.flat_map(house => house.extents(scale))
     + standing.flat_map(figure => figure.extents(scale))
+    + leads.map(lead => sprites.dot_extent.stamped(lead.address))
   markers = setting.markers(edit taken)
   Scene {
     scale,
     year: setting.year,
     followed: setting.followed,
     houses,
+    leads,
     figures: standing.map(figure => setting.lift_if_chosen(figure, taken)),
     markers,
     ghosts: setting.ghosts(),
-    bands: setting.reunion.map(reunion => rainbow.bands(reunion, setting.followed)) else [],
+    bands: setting.reunion.map(reunion => rainbow.bands(reunion, setting.followed, setting.plan))
+      else [],
     trail: setting.trail(),
     tied_stretch: setting.tied_stretch(),
     carried_to: setting.carried_to,
@@ -115,34 +120,25 @@ pub fn Scene.new(setting: Setting) -> Scene {
 
 fn Setting.house(self, id: HomeId) -> House {
   address = @family.homes[id].spot
-  terrace = terrace_of(@family, id)
   guests = @reunion?.guests.filter(guest => guest.spot == address) else []
-  names = terrace.map(other => @family.homes[other].name)
-  (door, is_raised) = (door_of(@family, id, @scale), @reunion?.host.spot == address)
+  (is_first, is_raised) = (terrace_at(@family, address)[0] == id, @reunion?.host.spot == address)
   House {
     id,
-    door,
-    sign: if terrace[0] == id { lettering.sign_over(door, names, is_raised, @scale) } else { none },
+    door: @plan.door_of(@family, id),
+    sign: if is_first { @plan.sign_at(@family, address, is_raised) } else { none },
     is_sign_faint: guests.is_empty(),
     is_lived_in: guests.any(guest => guest.home == id),
     is_host: @reunion is some(reunion) and reunion.is_hosted_at(id),
   }
 }
 
-// All the homes at this one's address.
-pub fn terrace_of(family: Family, id: HomeId) -> List<HomeId> {
-  family.homes.keys().filter(other => family.homes[other].spot == family.homes[id].spot)
-}
-
-// Houses run east from their address, moved in and closed up where the sheet's edge would cut them
-// off.
-pub fn door_of(family: Family, id: HomeId, scale: F64) -> Point {
-  (address, terrace) = (point_of(family.homes[id].spot), terrace_of(family, id))
-  position = terrace.find(id) else panic("a home is at its own address")
-  (count, width) = (terrace.size, house_width * scale)
-  step = min(width, (sheet.width - 2.0 * width) / F64(count))
-  left = min(address.x, sheet.width - width / 2.0 - F64(count - 1) * step)
-  Point { x: left + F64(position) * step, y: address.y }
+// A row has one, from its nearest door.
+fn Setting.leads(self) -> List<Lead> {
+  @plan.shifts.keys().filter(spot => @plan.is_aside(spot)).filter_map(spot => {
+    address = point_of(spot)
+    doors = terrace_at(@family, spot).map(id => @plan.door_of(@family, id))
+    doors.min_by(door => door.distance_to(address)).map(door => Lead { address, door })
+  })
 }
 
 fn Setting.figure(self, id: PersonId, relative: Person) -> Figure {
@@ -150,10 +146,9 @@ fn Setting.figure(self, id: PersonId, relative: Person) -> Figure {
   address = @family.homes[home].spot
   neighbors = @family.residents(@year).filter(resident => resident.spot == address)
   position = neighbors.find_where(resident => resident.person == id)
-    else return Figure { person: id, name: relative.name, feet: point_of(address), size: 0.0 }
+    else return Figure { person: id, name: relative.name, feet: @plan.place_of(address), size: 0.0 }
 
-  tag_widths = neighbors.map(other => lettering.tag_width(@family.people[other.person].name))
-  feet = yard.feet(point_of(address), tag_widths, @scale)[position]
+  feet = @plan.yard_at(@family, address, neighbors).flat_map(row => row.feet)[position]
   Figure { person: id, name: relative.name, feet, size: stature(relative, @year) }
 }
 
@@ -161,18 +156,21 @@ fn Setting.lift_if_chosen(self, figure: Figure, taken: [Rect]) -> Figure {
   if @lifted != figure.person { return figure }
   home = @family.people[figure.person].home_in(@year) else return figure
   if @carried_to is some(pointer) {
-    return Figure { ..figure, feet: pointer.shifted(0.0, 14.0 * @scale), is_lifted: true }
+    return Figure { ..figure, feet: pointer.shifted(0.0, 14.0 * @plan.scale), is_lifted: true }
   }
 
-  door = point_of(@family.homes[home].spot)
-  side = if door.x < 160.0 * @scale { 1.0 } else { -1.0 }
+  door = @plan.place_of(@family.homes[home].spot)
+  side = if door.x < 160.0 * @plan.scale { 1.0 } else { -1.0 }
   floating = Figure {
     ..figure,
-    feet: door.shifted(side * 76.0 * @scale, -44.0 * @scale),
+    feet: door.shifted(side * 76.0 * @plan.scale, -44.0 * @plan.scale),
     is_lifted: true,
   }
 
-  Figure { ..floating, feet: floating.feet.plus(room.step_aside(floating.extents(@scale), taken)) }
+  Figure {
+    ..floating,
+    feet: floating.feet.plus(room.step_aside(floating.extents(@plan.scale), taken)),
+  }
 }
 
 fn nearest_home(relative: Person, year: Year) -> HomeId {
@@ -189,8 +187,8 @@ fn Setting.markers(self, edit taken: List<Rect>) -> List<Marker> {
   var placed = List<Marker>()
   for pot in Pot.all {
     at = point_of(reunion.place_of(pot))
-    base = at.plus(room.step_aside([pot_extent(at, @scale)], taken))
-    taken.push(pot_extent(base, @scale))
+    base = at.plus(room.step_aside([pot_extent(at, @plan.scale)], taken))
+    taken.push(pot_extent(base, @plan.scale))
     placed.push(Marker { pot, at, base })
   }
 

@@ -17,6 +17,7 @@ pub fn setting_in(
     reunion: gather(guests_in(family, year, lifted)),
     eras: story.eras(family, lifted),
     lifted,
+    plan: Plan(family, sheet.sprite_scales(900.0, family.homes.size)),
   }
 }
 
@@ -113,7 +114,8 @@ test "however many homes share an address, each house and its flag are on the sh
       _ = family.add_home(Home { name: "No {count}", spot: at_km(east, 300) })
       for screen_width in [360.0, 1160.0] {
         scale = sheet.sprite_scale(screen_width, count)
-        houses = Scene(Setting { ..setting_in(2027, family: family), scale }).houses
+        houses =
+          Scene(Setting { ..setting_in(2027, family: family), plan: Plan(family, [scale]) }).houses
         expect houses.all(house => 42.0 * scale <= house.door.x <= sheet.width - 24.0 * scale)
         for at in 1..count {
           expect houses[at].door.x - houses[at - 1].door.x > 30.0 * scale

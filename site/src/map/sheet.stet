@@ -45,4 +45,11 @@ pub fn sprite_scale(screen_width: F64, home_count: Int) -> F64 {
   for_screen * for_crowding
 }
 
+// The scales to try for a crowded map, from its usual one down to that of the fullest.
+pub fn sprite_scales(screen_width: F64, home_count: Int) -> List<F64> {
+  usual = sprite_scale(screen_width, home_count)
+  smaller = [0.9, 0.8, 0.7].map(share => share * sprite_scale(screen_width, 1))
+  [usual] + smaller.filter(scale => scale < usual)
+}
+
 expect [sprite_scale(900.0, 7), sprite_scale(900.0, 24), sprite_scale(360.0, 0)] == [1.0, 0.7, 1.6]

@@ -6,13 +6,19 @@ import ./room { Rect }
 import ./sheet { Point }
 
 // The room that each takes, without its shadow.
-pub const house_extent = Rect { left: -25.0, top: -47.0, right: 25.0, bottom: 1.0 }
-pub const flag_extent = Rect { left: -43.0, top: -59.0, right: -15.0, bottom: -41.0 }
+const house_extent = Rect { left: -25.0, top: -47.0, right: 25.0, bottom: 1.0 }
+const flag_extent = Rect { left: -43.0, top: -59.0, right: -15.0, bottom: -41.0 }
 pub const figure_extent = Rect { left: -12.0, top: -36.5, right: 12.0, bottom: 1.0 }
 pub const balloon_extent = Rect { left: -19.0, top: -99.0, right: 19.0, bottom: -36.5 }
 pub const pot_extent = Rect { left: -19.0, top: -35.0, right: 19.0, bottom: 2.0 }
+pub const dot_extent = Rect { left: -7.0, top: -7.0, right: 7.0, bottom: 7.0 }
 
 pub const followed_pot_size = 1.15
+
+// A house always has room for a flag.
+pub fn house_extents(door: Point, scale: F64) -> List<Rect> {
+  [house_extent, flag_extent].map(rect => rect.stamped(door, scale: scale))
+}
 
 pub fn house(pen: Pen, is_lived_in: Bool) {
   if not is_lived_in { pen.global_alpha = 0.4 }

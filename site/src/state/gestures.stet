@@ -1,7 +1,8 @@
 // Presses, drags and clicks on the map. The family only changes when a drag is let go.
 import widgets/toasts
 import ../map/picking { Target }
-import ../map/scene { Scene, door_of }
+import ../map/plan { Plan }
+import ../map/scene { Scene }
 import ../map/sheet { Point }
 import ../rules/family { Home, PersonId }
 import ../rules/person { HomeId }
@@ -43,10 +44,10 @@ pub fn press(pointer: Int, point: Point, scene: Scene) {
   @grip = Grip { pointer, target, start: point, now: point, lifted_before: viewing.lifted }
 }
 
-pub fn drag(pointer: Int, point: Point, scene: Scene) {
+pub fn drag(pointer: Int, point: Point, layout: Plan) {
   held = copy @grip else return
   if held.pointer != pointer { return }
-  if not held.is_dragging and held.start.distance_to(point) < drag_threshold * scene.scale {
+  if not held.is_dragging and held.start.distance_to(point) < drag_threshold * layout.scale {
     return
   }
 
@@ -54,15 +55,15 @@ pub fn drag(pointer: Int, point: Point, scene: Scene) {
   viewing.pause()
   match held.target {
     :person(id) => viewing.lift(id)
-    :house(id) => try_out_address(id, point.x - held.start.x, point.y - held.start.y, scene.scale)
+    :house(id) => try_out_address(id, point.x - held.start.x, point.y - held.start.y, layout)
     else => {}
   }
 }
 
-fn try_out_address(id: HomeId, dx: F64, dy: F64, scale: F64) {
+fn try_out_address(id: HomeId, dx: F64, dy: F64, layout: Plan) {
   home = album.saved_family.homes.get(id) else return
-  door = door_of(album.saved_family, id, scale).shifted(dx, dy)
-  address = picking.landing(album.saved_family, id, door, scale)
+  door = layout.door_of(album.saved_family, id).shifted(dx, dy)
+  address = picking.landing(album.saved_family, id, door, layout)
   album.try_out(id, Home { ..home, spot: address })
 }
 

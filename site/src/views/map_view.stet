@@ -5,6 +5,7 @@ import ../map/motion
 import ../map/painter
 import ../map/strokes
 import ../map/picking { Target }
+import ../map/plan { Plan }
 import ../map/scene { Scene, Setting }
 import ../map/sheet { Point }
 import ../state/album
@@ -16,6 +17,11 @@ const glide_ms = 140.0
 
 var screen_width = sheet.width
 
+live scales = sheet.sprite_scales(@screen_width, album.saved_family.homes.size)
+
+// It leaves out a drag that's under way, so the other houses hold still to be dropped on.
+live layout = Plan(album.saved_family, @scales)
+
 live target = Scene(Setting {
   family: album.family,
   year: viewing.year,
@@ -25,7 +31,7 @@ live target = Scene(Setting {
   lifted: viewing.lifted,
   carried_to: gestures.carried_to,
   whole_reunion: viewing.whole_reunion,
-  scale: sheet.sprite_scale(@screen_width, album.family.homes.size),
+  plan: @layout,
 })
 
 // This changes with the layout, and when the window is zoomed or goes to another screen.
@@ -94,7 +100,7 @@ pub view MapView() {
       }
       on.pointermove={
         @hovered = picking.target_at(@target, point_under(event))
-        gestures.drag(event.id, point_under(event), @target)
+        gestures.drag(event.id, point_under(event), @layout)
       }
       on.pointerup={gestures.release(event.id, @target)}
       on.pointercancel={gestures.cancel()}
