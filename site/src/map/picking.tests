@@ -1,4 +1,6 @@
+import ../cases
 import ../rules/model { Model }
+import ./crowding
 import ./scene { Setting, setting_in }
 
 test "in any family, a house that's put where another is drawn takes its address" (seed: u32) {
@@ -7,11 +9,23 @@ test "in any family, a house that's put where another is drawn takes its address
   houses = Scene(Setting { ..setting_in(model.last_year, family: family), plan: layout }).houses
   for dragged in family.homes.keys() {
     for house in houses {
-      // A row can cover another address, and then either will do.
-      wanted = houses
-        .filter(other => other.door.distance_to(house.door) < 1.0)
-        .map(other => family.homes[other.id].spot)
-      expect wanted.has(landing(family, dragged, house.door, layout))
+      expect landing(family, dragged, house.door, layout) == family.homes[house.id].spot
+    }
+  }
+}
+
+test "on a crowded map, a click or a drop on any part of a thing picks that very thing" (seed: u32) {
+  scene = crowding.scenes_of(cases.crowded(seed))[seed % 8]
+  for ink in crowding.ink_of(scene) {
+    for (x, y) in [(ink.left + 1.0, ink.top + 1.0), (ink.right - 1.0, ink.bottom - 1.0)] {
+      picked = match target_at(scene, Point { x, y }) {
+        :person(id) => "person {id}"
+        :house(id) if house_at(scene, Point { x, y }) == id => "house {id}"
+        :pot(pot) => pot.name
+        else => "nothing"
+      }
+
+      expect picked == ink.what.replace("sign", "house")
     }
   }
 }

@@ -1,6 +1,8 @@
 import test_tabs { BrowserTab, css, open_blank_tab, role, wait }
-import ../helpers { column, open_page, pixel_of, point_at, show_family }
-import ../map/scene { family_with_neighbors }
+import ../cases
+import ../colors
+import ../helpers { column, open_page, paint_at, pixel_of, point_at, show_family }
+import ../map/scene { family_with_neighbors, setting_in }
 
 with test_tabs
 
@@ -148,4 +150,72 @@ test "a second finger is ignored, a canceled touch changes nothing, and a tap op
   tab.finger_down(css("#map"), other.0, other.1)
   tab.finger_up()
   expect tab.value("Name") == "Saltby"
+}
+
+// The kilometers of a place this far above a point on the sheet.
+fn above(point: Point, rise: F64) -> (Int, Int) {
+  ((point.x - 80.0).round().to_int_clamped(), (point.y - 110.0 - rise).round().to_int_clamped())
+}
+
+fn open_district() -> (BrowserTab, Scene) {
+  tab = open_page()
+  show_family(tab, cases.one_district())
+  (tab, Scene(setting_in(2027, family: cases.one_district())))
+}
+
+fn host_and_total(tab: BrowserTab) -> Text {
+  "{tab.texts(css(".host h2"))[0].cut_text(" should").0}: {tab.texts(css(".host p"))[0].cut_text(" in all").0}"
+}
+
+test "in one district, each house and person is painted, and a click picks that one" {
+  set_time_limit(180s)
+  (tab, scene) = open_district()
+  kept = tab.stored(:local, "moving-middle")
+  expect host_and_total(tab) == "Oak Street: 1,587 km"
+  expect tab.texts(css(".total b"))[1..] == ["2,179 km", "3,215 km"]
+  forms = scene.houses.map(house => {
+    (x, y) = above(house.door, 32.0)
+    expect paint_at(tab, x, y) == "#b9593f"
+    click_at(tab, (x, y))
+    fields = ["Name", "Km from the west", "Km from the north"].map(field => tab.value(field))
+    tab.click("Cancel")
+    fields.join(" ")
+  })
+
+  expect forms == [
+    "Gran's 300 300", "Oak Street 312 306", "The flat 296 288", "Mill Lane 330 322", "Leeds 520 90",
+    "Coast 880 480",
+  ]
+  for figure in scene.figures {
+    (x, y) = above(figure.feet, 8.0)
+    expect paint_at(tab, x, y) == colors.of_person(figure.person)
+    click_at(tab, (x, y))
+    expect tab.texts(css(".report strong")) == ["Without {figure.name},"]
+  }
+
+  expect tab.stored(:local, "moving-middle") == kept
+}
+
+test "in one district, someone who is dropped on a house moves to that very house" {
+  (tab, scene) = open_district()
+  for (house, home, total) in [(0, "Gran's", "1,301 km"), (1, "Oak Street", "1,287 km")] {
+    carry(tab, above(scene.figures[8].feet, 12.0), above(scene.houses[house].door, 22.0))
+    tab.pointer_up()
+    expect column(tab, 1)[8] == "Tia" and column(tab, 2)[8] == home
+    expect host_and_total(tab) == "Oak Street: {total}"
+    tab.click("Undo")
+  }
+}
+
+test "a house that's drawn aside can be put back, or dropped on another that is" {
+  (tab, scene) = open_district()
+  (oak_street, mill_lane) = (above(scene.houses[1].door, 22.0), above(scene.houses[3].door, 22.0))
+  carry(tab, mill_lane, lark_rise)
+  expect paint_at(tab, lark_rise.0, lark_rise.1 - 10) == "#b9593f"
+  point_at(tab, mill_lane.0, mill_lane.1)
+  tab.pointer_up()
+  expect tab.is_disabled("Undo")
+  carry(tab, mill_lane, oak_street)
+  tab.pointer_up()
+  expect tab.is_visible("Oak Street & Mill Lane should host in 2027")
 }
