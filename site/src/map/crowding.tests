@@ -4,9 +4,11 @@ import ../cases
 import ../rules/family { Family }
 import ../rules/gathering { gather, guests_in }
 import ../rules/pots { Pot }
+import ../rules/sample { sample_family }
 import ./lettering
+import ./plan { Plan }
 import ./scene { Scene, Setting, setting_in }
-import ./sheet { Point }
+import ./sheet { Point, point_of }
 
 pub data Ink { what: Text, left: F64, top: F64, right: F64, bottom: F64 }
 
@@ -101,4 +103,65 @@ test "with up to 8 homes and 12 people, nothing ever covers another or leaves th
   seed: u32,
 ) {
   for scene in scenes_of(cases.crowded(seed)) { expect flaws(scene) == [] }
+}
+
+fn km_aside(family: Family) -> List<F64> {
+  Scene(setting_in(2027, family: family)).houses
+    .map(house => house.door.distance_to(point_of(family.homes[house.id].spot)))
+}
+
+test "a house that has room is at its address, and those in one district are near theirs" {
+  expect km_aside(sample_family()) == List.filled(7, 0.0)
+  corners = cases.family_of([
+    ("Nether Long Sutton Manor", 0, 0, "Al Bea Cy Di Ed Flo"),
+    ("The Old Rectory", 1000, 600, "Christopher Christophe"),
+    ("Ash", 500, 300, "Gus"),
+    ("Elm", 575, 300, "Hal"),
+  ])
+  expect km_aside(corners) == List.filled(4, 0.0)
+  district = km_aside(cases.one_district())
+  expect district[4..] == [0.0, 0.0] and district.all(km => km < 170.0)
+}
+
+test "on a crowded map, houses hold still, are tied to their addresses and have their people" (
+  seed: u32,
+) {
+  family = cases.crowded(seed)
+  [first, later] = [
+    setting_in(2000, family: family),
+    setting_in(2007, family: family, lifted: 0),
+  ].map(setting => Scene(setting)) else panic("there are two")
+  expect first.houses.map(house => house.door) == later.houses.map(house => house.door)
+
+  for home in family.homes.values() {
+    address = point_of(home.spot)
+    doors = first.houses
+      .filter(house => family.homes[house.id].spot == home.spot)
+      .map(house => house.door)
+    (west, east) = (doors[0], doors[doors.size - 1])
+    is_tied = first.leads.any(lead => lead.address == address and doors.has(lead.door))
+    expect is_tied or (west.y == address.y and west.x <= address.x <= east.x)
+
+    // Each row of people is right below the last, and reaches to their houses.
+    people = family.residents(2000)
+      .filter(resident => resident.spot == home.spot)
+      .map(resident => first.figures[resident.person])
+    var above = west.y
+    for figure in people {
+      expect above <= figure.feet.y < above + 61.0
+      above = figure.feet.y
+      row = people.filter(other => other.feet.y == above).map(other => other.feet.x)
+      expect row[0] < east.x + 60.0 and row[row.size - 1] > west.x - 60.0
+    }
+  }
+}
+
+test "where houses are drawn changes no pot's place, flag, pull or trail" (seed: u32, pot: Pot) {
+  setting = Setting { ..setting_in(2003, family: cases.crowded(seed)), followed: pot }
+  (apart, heaped) = (Scene(setting), Scene(Setting { ..setting, plan: Plan {} }))
+  expect apart.markers.map(marker => marker.at) == heaped.markers.map(marker => marker.at)
+  expect apart.houses.map(house => house.is_host) == heaped.houses.map(house => house.is_host)
+  expect apart.bands.map(band => (band.address, band.width))
+    == heaped.bands.map(band => (band.from, band.width))
+  expect apart.trail == heaped.trail
 }

@@ -117,3 +117,26 @@ test "the house of someone who lives alone is faint while they are lifted" {
   tab.click("Put back")
   expect paint_at(tab, 509, 268) == lit_window and paint_at(tab, 476, 230) == green_flag
 }
+
+test "a large household on the south coast hosts, with a dot at its address" {
+  tab = open_page()
+  show_family(tab, cases.south_coast())
+  expect tab.is_visible("Seaview should host in 2027")
+  expect tab.texts(css(".host p"))[0].starts_with("583 km in all")
+  expect paint_at(tab, 500, 600) == colors.ink
+}
+
+// Nothing stands in the top 24 of the sheet's 800 km.
+test "neither the hint nor a long report hides anything on the north coast" {
+  tab = open_page()
+  name = "Nether Long Sutton Manor"
+  show_family(
+    tab,
+    cases.family_of(["Al", "Bo", "Cy", "Di", "Ed", "Flo", "Gus"].map(who => (name, 500, 0, who))),
+  )
+  for banner in [".hint", ".report"] {
+    (box, map) = (tab.bounding_box(css(banner)), tab.bounding_box(css("#map")))
+    expect box.y + box.height <= map.y + map.height * 24.0 / 800.0
+    tab.click("Lift Al away")
+  }
+}
