@@ -1,8 +1,9 @@
 // Whether a scene can be read. The sizes here were measured from the drawings, and aren't shared
 // with the code that lays them out.
 import ../cases
-import ../rules/family { Family }
+import ../rules/family { Family, Home }
 import ../rules/gathering { gather, guests_in }
+import ../rules/person { Person, Stay }
 import ../rules/pots { Pot }
 import ../rules/sample { sample_family }
 import ./lettering
@@ -103,6 +104,20 @@ test "with up to 8 homes and 12 people, nothing ever covers another or leaves th
   seed: u32,
 ) {
   for scene in scenes_of(cases.crowded(seed)) { expect flaws(scene) == [] }
+}
+
+test "nothing is covered even if 12 with the broadest names go from home to home" (seed: u32) {
+  var family = Family()
+  for home in cases.crowded(seed).homes.values() {
+    _ = family.add_home(Home { ..home, name: "W".repeat(24) })
+  }
+
+  stays = List.filled_by(8, at => Stay { from: 2000 + at, home: at % family.homes.size })
+  for _ in 0..12 {
+    _ = family.add_person(Person("山".repeat(12), stays[0], moves: stays[1..], arrival: :joined))
+  }
+
+  for scene in scenes_of(family) { expect flaws(scene) == [] }
 }
 
 fn km_aside(family: Family) -> List<F64> {

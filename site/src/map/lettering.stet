@@ -78,7 +78,7 @@ fn ems_of(letter: Str) -> F64 {
     'M' | 'W' => 0.95
     'A'..='Z' => 0.7
     0..=127 => 0.5
-    else => 0.6 * F64(unicode.display_width(letter))
+    else => if unicode.display_width(letter) > 1 { 1.05 } else { 0.6 }
   }
 }
 

@@ -45,10 +45,12 @@ pub fn sprite_scale(screen_width: F64, home_count: Int) -> F64 {
   for_screen * for_crowding
 }
 
-// The scales to try for a crowded map, from its usual one down to that of the fullest.
+// The scales to try for a crowded map, from its usual one down. Up to 8 homes have to fit, whatever
+// their names. More may overlap, so they stop while they can still be read.
 pub fn sprite_scales(screen_width: F64, home_count: Int) -> List<F64> {
   usual = sprite_scale(screen_width, home_count)
-  smaller = [0.9, 0.8, 0.7].map(share => share * sprite_scale(screen_width, 1))
+  shares: List<F64> = if home_count <= 8 { [0.9, 0.8, 0.7, 0.6, 0.5] } else { [0.9, 0.8, 0.7] }
+  smaller = shares.map(share => share * sprite_scale(screen_width, 1))
   [usual] + smaller.filter(scale => scale < usual)
 }
 
