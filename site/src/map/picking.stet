@@ -21,7 +21,12 @@ pub fn target_at(scene: Scene, point: Point) -> Target {
   scale = scene.scale
   for figure in scene.figures.filter(figure => figure.size > 0.0) {
     thing = Target.person(figure.person)
-    choices.push(Choice { thing, middle: figure.feet.shifted(0.0, -12.0 * scale), parts: figure.extents(scale) })
+    choices.push(Choice {
+      thing,
+      middle: figure.feet.shifted(0.0, -12.0 * scale),
+      parts: figure.extents(scale),
+    })
+
     if figure.is_lifted {
       choices.push(Choice { thing, middle: figure.feet.shifted(0.0, -70.0 * scale) })
     }
@@ -32,7 +37,9 @@ pub fn target_at(scene: Scene, point: Point) -> Target {
     choices.push(Choice { thing: :pot(marker.pot), middle, parts: [extent] })
   }
 
-  for house in scene.houses { choices.push(choice_of(house, Target.house(house.id), scale)) }
+  for house in scene.houses {
+    choices.push(choice_of(house, Target.house(house.id), scale))
+  }
 
   nearest(choices, point, 32.0 * scale) else if sheet.is_on_map(point) { :land } else { :sea }
 }
@@ -44,7 +51,11 @@ pub fn house_at(scene: Scene, point: Point) -> HomeId? {
 }
 
 fn choice_of<T>(house: House, take thing: T, scale: F64) -> Choice<T> {
-  Choice { thing, middle: house.door.shifted(0.0, -22.0 * scale), parts: house.extents(scale) }
+  Choice {
+    thing,
+    middle: house.door.shifted(0.0, -22.0 * scale),
+    parts: house.extents(scale, has_flag: house.is_host),
+  }
 }
 
 // It goes by where the houses are drawn. One that's put back in its own row, or where it was drawn

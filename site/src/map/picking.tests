@@ -14,7 +14,7 @@ test "in any family, a house that's put where another is drawn takes its address
   }
 }
 
-test "on a crowded map, a click or a drop on any part of a thing picks that very thing" (seed: u32) {
+fn expect_each_part_picked(seed: u32) {
   scene = crowding.scenes_of(cases.crowded(seed))[seed % 8]
   for ink in crowding.ink_of(scene) {
     for (x, y) in [(ink.left + 1.0, ink.top + 1.0), (ink.right - 1.0, ink.bottom - 1.0)] {
@@ -28,4 +28,14 @@ test "on a crowded map, a click or a drop on any part of a thing picks that very
       expect picked == ink.what.replace("sign", "house")
     }
   }
+}
+
+test "on a crowded map, a click or a drop on any part of a thing picks that very thing" (
+  seed: u32,
+) {
+  expect_each_part_picked(seed)
+}
+
+test "a row's sign picks its first house, even where another would fly a flag" {
+  expect_each_part_picked(49524139)
 }

@@ -45,8 +45,9 @@ pub data Figure { person: PersonId, name: Text, feet: Point, size: F64, is_lifte
 // A pot belongs `at` one point, but its `base` is set aside if a house or a pot is in the way.
 pub data Marker { pot: Pot, at: Point, base: Point }
 
-pub fn House.extents(self, scale: F64) -> List<Rect> {
-  var rects = sprites.house_extents(@door, scale)
+// Room is kept for a flag, whether or not it has one.
+pub fn House.extents(self, scale: F64, has_flag: Bool = true) -> List<Rect> {
+  var rects = sprites.house_extents(@door, scale, has_flag: has_flag)
   if @sign is some(sign) { rects.push(sign.extent()) }
   rects
 }

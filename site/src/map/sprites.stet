@@ -15,9 +15,9 @@ pub const dot_extent = Rect { left: -7.0, top: -7.0, right: 7.0, bottom: 7.0 }
 
 pub const followed_pot_size = 1.15
 
-// A house always has room for a flag.
-pub fn house_extents(door: Point, scale: F64) -> List<Rect> {
-  [house_extent, flag_extent].map(rect => rect.stamped(door, scale: scale))
+pub fn house_extents(door: Point, scale: F64, has_flag: Bool = true) -> List<Rect> {
+  parts: List<Rect> = if has_flag { [house_extent, flag_extent] } else { [house_extent] }
+  parts.map(rect => rect.stamped(door, scale: scale))
 }
 
 pub fn house(pen: Pen, is_lived_in: Bool) {
