@@ -96,7 +96,15 @@ fn Plan.plot_at(self, family: Family, address: Spot, eras: [List<Resident>]) -> 
     buildings.append(sprites.house_extents(@door_of(family, id), @scale))
   }
 
-  yards = eras.map(residents => @yard_at(family, address, residents).map(row => row.extent))
+  // Most eras change some other address, and leave this yard as it was.
+  var yards = List<List<Rect>>(), household = List<Resident>(), ground = List<Rect>()
+  for residents in eras {
+    here = residents.filter(resident => resident.spot == address)
+    if here != household { ground = @yard_at(family, address, here).map(row => row.extent) }
+    household = here
+    yards.push(ground)
+  }
+
   Plot { address, buildings, yards, ever: buildings + room.outermost(yards.flat_map(rows => rows)) }
 }
 
@@ -131,7 +139,11 @@ fn Plan.clashes_of(self, plot: Plot, plots: [Plot], gap: F64) -> List<Rect> {
   for other in plots {
     shift = @shifts.get(other.address) else continue
     var found = clashes(plot.ever, other.buildings, gap) + clashes(plot.buildings, other.ever, gap)
-    for era, rows in plot.yards { found.append(clashes(rows, other.yards[era], gap)) }
+    for era, rows in plot.yards {
+      if rows.is_empty() or other.yards[era].is_empty() { continue }
+      found.append(clashes(rows, other.yards[era], gap))
+    }
+
     barred.append(room.outermost(found).map(rect => rect.stamped(shift)))
   }
 
