@@ -106,10 +106,10 @@ test "with up to 8 homes and 12 people, nothing ever covers another or leaves th
   for scene in scenes_of(cases.crowded(seed)) { expect flaws(scene) == [] }
 }
 
-test "nothing is covered even if 12 with the broadest names go from home to home" (seed: u32) {
+fn expect_room_for_the_broadest(seed: u32) {
   var family = Family()
   for home in cases.crowded(seed).homes.values() {
-    _ = family.add_home(Home { ..home, name: "W".repeat(24) })
+    _ = family.add_home(Home { ..home, name: "山".repeat(24) })
   }
 
   stays = List.filled_by(8, at => Stay { from: 2000 + at, home: at % family.homes.size })
@@ -118,6 +118,14 @@ test "nothing is covered even if 12 with the broadest names go from home to home
   }
 
   for scene in scenes_of(family) { expect flaws(scene) == [] }
+}
+
+test "nothing is covered even if 12 with the broadest names go from home to home" (seed: u32) {
+  expect_room_for_the_broadest(seed)
+}
+
+test "the broadest names find room on maps that have none at half size" {
+  expect_room_for_the_broadest(u32(each(885, 1653, 1991, 2124)))
 }
 
 fn km_aside(family: Family) -> List<F64> {

@@ -100,7 +100,10 @@ fn Plan.plot_at(self, family: Family, address: Spot, eras: [List<Resident>]) -> 
   var yards = List<List<Rect>>(), household = List<Resident>(), ground = List<Rect>()
   for residents in eras {
     here = residents.filter(resident => resident.spot == address)
-    if here != household { ground = @yard_at(family, address, here).map(row => row.extent) }
+    if here != household {
+      ground = @yard_at(family, address, here).map(row => row.extent)
+    }
+
     household = here
     yards.push(ground)
   }

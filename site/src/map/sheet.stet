@@ -49,7 +49,7 @@ pub fn sprite_scale(screen_width: F64, home_count: Int) -> F64 {
 // their names. More may overlap, so they stop while they can still be read.
 pub fn sprite_scales(screen_width: F64, home_count: Int) -> List<F64> {
   usual = sprite_scale(screen_width, home_count)
-  shares: List<F64> = if home_count <= 8 { [0.9, 0.8, 0.7, 0.6, 0.5] } else { [0.9, 0.8, 0.7] }
+  shares = List.filled_by(if home_count <= 8 { 6 } else { 3 }, step => F64(9 - step) / 10.0)
   smaller = shares.map(share => share * sprite_scale(screen_width, 1))
   [usual] + smaller.filter(scale => scale < usual)
 }

@@ -44,8 +44,9 @@ fn steps_by_row(tag_widths: [F64]) -> List<List<F64>> {
   var rows = List<List<F64>>()
   for tag_width in tag_widths {
     step = max(tag_width + gap_between_tags, figure_width)
-    has_room =
-      rows.last() is some(row) and row.size < people_per_row and (row.size == 1 or row.sum() + step <= widest_row)
+    has_room = rows.last() is some(row)
+      and row.size < people_per_row
+      and (row.size == 1 or row.sum() + step <= widest_row)
     if has_room { rows[rows.size - 1].push(step) } else { rows.push([step]) }
   }
 
