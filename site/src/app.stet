@@ -33,9 +33,9 @@ view Page() {
         <Timeline/>
       </div>
       <aside>
-        if viewing.reunion is some(reunion) {
-          <HostCard reunion={reunion}/>
-          <PotCards reunion={reunion}/>
+        if viewing.gathering is some(gathering) {
+          <HostCard gathering={gathering}/>
+          <PotCards gathering={gathering}/>
         } else {
           <EmptyCard/>
         }

@@ -95,8 +95,8 @@ pub fn scenes_of(family: Family) -> List<Scene> {
     year = 2000 + at
     present = family.residents(year)
     lifted = if at % 2 == 0 { some(present[at % present.size].person) } else { none }
-    reunion = gather(guests_in(family, year, lifted))
-    Scene(Setting { ..setting, year, lifted, reunion, followed: Pot.all[at % 3] })
+    gathering = gather(guests_in(family, year, lifted))
+    Scene(Setting { ..setting, year, lifted, gathering, followed: Pot.all[at % 3] })
   })
 }
 

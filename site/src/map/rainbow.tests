@@ -53,8 +53,8 @@ test "in any family, each guest has one band, as broad as their pull" (seed: u32
     lifted = lifts[year % lifts.size]
     guests = plain.guests(year, lifted)
     place = place_for(pot, guests) else continue
-    reunion = gather(guests_in(family, year, lifted))
-    drawn = Scene(Setting { family, year, reunion, eras: [], followed: pot, lifted }).bands
+    gathering = gather(guests_in(family, year, lifted))
+    drawn = Scene(Setting { family, year, gathering, eras: [], followed: pot, lifted }).bands
     expect drawn.map(band => (Int(band.person), band.from))
       == guests.map(guest => (guest.person, point_of(guest.address)))
 

@@ -18,13 +18,13 @@ const grown_up_age = 16.0
 pub data Setting {
   family: Family,
   year: Year,
-  reunion: Gathering?,
+  gathering: Gathering?,
   eras: List<Era>,
   followed: Pot = :gold,
   lifted: PersonId? = none,
   // Where the pointer is, if it's carrying the person who is lifted.
   carried_to: Point? = none,
-  whole_reunion: Gathering? = none,
+  whole_gathering: Gathering? = none,
   plan: Plan = Plan {},
 }
 
@@ -111,8 +111,9 @@ pub fn Scene.new(setting: Setting) -> Scene {
     figures: standing.map(figure => setting.lift_if_chosen(figure, taken)),
     markers,
     ghosts: setting.ghosts(),
-    bands: setting.reunion.map(reunion => rainbow.bands(reunion, setting.followed, setting.plan))
-      else [],
+    bands: setting.gathering.map(
+      gathering => rainbow.bands(gathering, setting.followed, setting.plan)
+    ) else [],
     trail: setting.trail(),
     tied_stretch: setting.tied_stretch(),
     carried_to: setting.carried_to,
@@ -121,15 +122,15 @@ pub fn Scene.new(setting: Setting) -> Scene {
 
 fn Setting.house(self, id: HomeId) -> House {
   address = @family.homes[id].spot
-  guests = @reunion?.guests.filter(guest => guest.spot == address) else []
-  (is_first, is_raised) = (terrace_at(@family, address)[0] == id, @reunion?.host.spot == address)
+  guests = @gathering?.guests.filter(guest => guest.spot == address) else []
+  (is_first, is_raised) = (terrace_at(@family, address)[0] == id, @gathering?.host.spot == address)
   House {
     id,
     door: @plan.door_of(@family, id),
     sign: if is_first { @plan.sign_at(@family, address, is_raised) } else { none },
     is_sign_faint: guests.is_empty(),
     is_lived_in: guests.any(guest => guest.home == id),
-    is_host: @reunion is some(reunion) and reunion.is_hosted_at(id),
+    is_host: @gathering is some(gathering) and gathering.is_hosted_at(id),
   }
 }
 
@@ -184,10 +185,10 @@ fn stature(relative: Person, year: Year) -> F64 {
 }
 
 fn Setting.markers(self, edit taken: List<Rect>) -> List<Marker> {
-  reunion = @reunion else return []
+  gathering = @gathering else return []
   var placed = List<Marker>()
   for pot in Pot.all {
-    at = point_of(reunion.place_of(pot))
+    at = point_of(gathering.place_of(pot))
     base = at.plus(room.step_aside([pot_extent(at, @plan.scale)], taken))
     taken.push(pot_extent(base, @plan.scale))
     placed.push(Marker { pot, at, base })
@@ -197,8 +198,8 @@ fn Setting.markers(self, edit taken: List<Rect>) -> List<Marker> {
 }
 
 fn Setting.ghosts(self) -> List<Marker> {
-  whole = @whole_reunion else return []
-  moved = Pot.all.filter(pot => @reunion?.place_of(pot) != whole.place_of(pot))
+  whole = @whole_gathering else return []
+  moved = Pot.all.filter(pot => @gathering?.place_of(pot) != whole.place_of(pot))
   moved.map(pot => Marker {
     pot,
     at: point_of(whole.place_of(pot)),
@@ -218,6 +219,6 @@ fn Setting.trail(self) -> List<Stop> {
 
 fn Setting.tied_stretch(self) -> List<Point> {
   if @followed != :gold { return [] }
-  (from, to) = median.tied_stretch((@reunion else return []).crowd) else return []
+  (from, to) = median.tied_stretch((@gathering else return []).crowd) else return []
   [point_of(from), point_of(to)]
 }

@@ -14,7 +14,7 @@ pub fn setting_in(
   Setting {
     family,
     year,
-    reunion: gather(guests_in(family, year, lifted)),
+    gathering: gather(guests_in(family, year, lifted)),
     eras: story.eras(family, lifted),
     lifted,
     plan: Plan(family, sheet.sprite_scales(900.0, family.homes.size)),
@@ -51,8 +51,8 @@ test "the trail has a stop for each year in which the followed pot moves" {
 
 test "a lifted person has no band, and each pot that they moved leaves a ghost" {
   whole = setting_in(1980)
-  reunion = gather(guests_in(whole.family, 1980, 2))
-  scene = Scene(Setting { ..whole, lifted: 2, reunion, whole_reunion: whole.reunion })
+  gathering = gather(guests_in(whole.family, 1980, 2))
+  scene = Scene(Setting { ..whole, lifted: 2, gathering, whole_gathering: whole.gathering })
   expect scene.bands.map(band => Int(band.person)) == [0, 1, 3, 4]
   expect scene.ghosts.map(ghost => (ghost.pot, ghost.at.x)) == [(:silver, 296.0), (:copper, 395.0)]
 }
@@ -85,7 +85,7 @@ test "in any family, the flags are on the homes that a plain model would have ho
     setting = Setting {
       family,
       year,
-      reunion: gather(guests_in(family, year, lifted)),
+      gathering: gather(guests_in(family, year, lifted)),
       eras: [],
       lifted,
     }

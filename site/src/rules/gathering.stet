@@ -1,4 +1,4 @@
-// One year's reunion: who comes, where the pots are and who should host.
+// One year's gathering, as it could be: who comes, where the pots are and who should host.
 import ./crowd {
   Crowd, Household, has_address, people_at, people_in, total_east, total_south, travel_to,
 }

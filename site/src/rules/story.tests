@@ -25,8 +25,8 @@ test "an era's pots are those of every year in it" {
   all_eras = eras(family, 4)
   for year in 1950..2030 {
     era = all_eras.last_where(era => era.from <= year)
-    reunion = gather(guests_in(family, year, 4))
-    for pot in Pot.all { expect era?.pots.get(pot) == reunion?.place_of(pot) }
+    gathering = gather(guests_in(family, year, 4))
+    for pot in Pot.all { expect era?.pots.get(pot) == gathering?.place_of(pot) }
   }
 }
 

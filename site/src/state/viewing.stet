@@ -32,8 +32,8 @@ pub live year: Year = @chosen_year.clamp(@span.first, @span.last)
 pub live previous_event = @events.last_where(event => event.year < @year)?.year
 pub live next_event = @events.first_where(event => event.year > @year)?.year
 pub live eras = story.eras(album.family, @lifted)
-pub live reunion = gather(guests_in(album.family, @year, @lifted))
-pub live whole_reunion = gather(guests_in(album.family, @year, none))
+pub live gathering = gather(guests_in(album.family, @year, @lifted))
+pub live whole_gathering = gather(guests_in(album.family, @year, none))
 
 pub fn go_to(wanted: Int) {
   @is_playing = false

@@ -13,7 +13,7 @@ pub view EmptyCard() {
     } else {
       <h2>"Nobody to meet in {viewing.year}"</h2>
       <p>
-        if viewing.whole_reunion is none {
+        if viewing.whole_gathering is none {
           "Try another year."
         } else {
           "The only person here has been lifted away."

@@ -15,11 +15,11 @@ import ../words
 data HomeRow { id: HomeId, name: Text, people: Int, total: Int? }
 HomeRow is fields.Fields
 
-live ranking = viewing.reunion.map(reunion => hosts.ranking(reunion.crowd)) else []
+live ranking = viewing.gathering.map(gathering => hosts.ranking(gathering.crowd)) else []
 live rows = album.family.homes.map((id, home) => row_of(id, home)).sorted_by(row => rank(row))
 
 fn row_of(id: HomeId, home: Home) -> HomeRow {
-  people = viewing.reunion?.guests.count(guest => guest.home == id) else 0
+  people = viewing.gathering?.guests.count(guest => guest.home == id) else 0
   venue = @ranking.first_where(venue => people > 0 and venue.spot == home.spot)
   HomeRow { id, name: home.name, people, total: venue.map(found => in_meters(found.total_travel)) }
 }

@@ -7,27 +7,27 @@ import ../state/album
 import ../state/viewing
 import ../words
 
-pub view HostCard(reunion: Gathering) {
+pub view HostCard(gathering: Gathering) {
   // The totals are rounded first, so that the figures on the page add up.
-  detour = words.whole_km(in_meters(reunion.host.total_travel))
-    - words.whole_km(in_meters(reunion.crowd.total_travel(reunion.gold)))
-  ties = hosts.ties(reunion.crowd)
+  detour = words.whole_km(in_meters(gathering.host.total_travel))
+    - words.whole_km(in_meters(gathering.crowd.total_travel(gathering.gold)))
+  ties = hosts.ties(gathering.crowd)
 
   <section class="host" aria-label="Host">
     <Icon name={icons.flag}/>
     <div>
       <h2>
-        "{words.homes_at(album.family, reunion.guests, reunion.host.spot)} should host in {viewing.year}"
+        "{words.homes_at(album.family, gathering.guests, gathering.host.spot)} should host in {viewing.year}"
       </h2>
       <p>
-        "{words.km(in_meters(reunion.host.total_travel))} in all, "
+        "{words.km(in_meters(gathering.host.total_travel))} in all, "
         if detour > 0 {
           "{detour.with_commas()} km more than at the gold."
         } else {
           "as little as at the gold."
         }
         if not ties.is_empty() {
-          " It ties with {words.listed(ties.map(venue => words.homes_at(album.family, reunion.guests, venue.spot)))}."
+          " It ties with {words.listed(ties.map(venue => words.homes_at(album.family, gathering.guests, venue.spot)))}."
         }
       </p>
     </div>

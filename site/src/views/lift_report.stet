@@ -11,7 +11,7 @@ import ../words
 pub view LiftReport() {
   if viewing.lifted is some(id) {
     <Report id={id}/>
-  } else if viewing.reunion is not none {
+  } else if viewing.gathering is not none {
     <p class="hint">
       "Lift a person to see how much they matter, or drop them on a house to move them."
     </p>
@@ -26,7 +26,7 @@ view Report(id: PersonId) {
       <strong>"Without {relative.name}, "</strong>
       if not relative.is_present(viewing.year) {
         "nothing changes in {viewing.year}, when they aren’t present anyway."
-      } else if viewing.whole_reunion is some(before) and viewing.reunion is some(after) {
+      } else if viewing.whole_gathering is some(before) and viewing.gathering is some(after) {
         "{shifts(before, after)} {hosting(before, after)}"
       } else {
         "there is nobody left to meet."

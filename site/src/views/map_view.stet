@@ -25,12 +25,12 @@ live layout = Plan(album.saved_family, @scales)
 live target = Scene(Setting {
   family: album.family,
   year: viewing.year,
-  reunion: viewing.reunion,
+  gathering: viewing.gathering,
   eras: viewing.eras,
   followed: viewing.followed,
   lifted: viewing.lifted,
   carried_to: gestures.carried_to,
-  whole_reunion: viewing.whole_reunion,
+  whole_gathering: viewing.whole_gathering,
   plan: @layout,
 })
 

@@ -28,7 +28,7 @@ fn row_of(id: PersonId, relative: Person) -> PersonRow {
     sway: none,
   }
 
-  sway = viewing.whole_reunion?.sway_of(viewing.followed, id)
+  sway = viewing.whole_gathering?.sway_of(viewing.followed, id)
   PersonRow { id, name: relative.name, home: album.family.homes[home].name, is_present: true, sway }
 }
 

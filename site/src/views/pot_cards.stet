@@ -8,22 +8,22 @@ import ../state/album
 import ../state/viewing
 import ../words
 
-pub view PotCards(reunion: Gathering) {
+pub view PotCards(gathering: Gathering) {
   <section class="pots" aria-label="The three pots">
-    for pot in Pot.all { <PotCard pot={pot} reunion={reunion}/> }
+    for pot in Pot.all { <PotCard pot={pot} gathering={gathering}/> }
     <p class="muted" id="who-pulls">
       {words.who_pulls(viewing.followed)}
-      if viewing.followed == :gold and median.tied_stretch(reunion.crowd) is not none {
+      if viewing.followed == :gold and median.tied_stretch(gathering.crowd) is not none {
         " It’s a tie, so anywhere on the shaded stretch is as good."
       }
     </p>
   </section>
 }
 
-view PotCard(pot: Pot, reunion: Gathering) {
-  place = reunion.place_of(pot)
-  total = in_meters(reunion.crowd.total_travel(place))
-  longest = in_meters(reunion.crowd.longest_trip(place))
+view PotCard(pot: Pot, gathering: Gathering) {
+  place = gathering.place_of(pot)
+  total = in_meters(gathering.crowd.total_travel(place))
+  longest = in_meters(gathering.crowd.longest_trip(place))
 
   <button
     class="plain pot pot-{pot.name}"
@@ -39,19 +39,19 @@ view PotCard(pot: Pot, reunion: Gathering) {
     <span class="total"><b>{words.km(total)}</b>" in all"</span>
     <span class="where">{words.whereabouts(album.family, place)}</span>
     <span class="longest"><b>{words.km(longest)}</b>" at most"</span>
-    <Pulls pot={pot} reunion={reunion}/>
+    <Pulls pot={pot} gathering={gathering}/>
   </button>
 }
 
 // Each person has a share of the bar that's as large as their pull.
-view Pulls(pot: Pot, reunion: Gathering) {
-  pullers = reunion.guests.filter(guest => reunion.pull_of(pot, guest) > 0.0)
+view Pulls(pot: Pot, gathering: Gathering) {
+  pullers = gathering.guests.filter(guest => gathering.pull_of(pot, guest) > 0.0)
   names = pullers.map(guest => album.family.people[guest.person].name)
 
   <span class="pulls" role="img" aria-label="Pulled by {words.listed(names)}">
     for guest in pullers {
       <span
-        style.flex-grow={100.0 * reunion.pull_of(pot, guest)}
+        style.flex-grow={100.0 * gathering.pull_of(pot, guest)}
         style.background-color={colors.of_person(guest.person)}
       ></span>
     }
