@@ -66,7 +66,12 @@ pub fn explain(refusal: Refusal) -> Text {
     :too_many_homes => "The map has room for {max_homes} homes."
     :too_many_people => "The map has room for {max_people} people."
     :unknown_home => "One of those homes is no longer on the map."
+    :unknown_person => "One of those people is no longer in the family."
     :home_is_lived_in => "Someone lives here in some year. Change their moves first."
+    :home_has_reunions([year]) => "The reunion of {year} is here. Move or remove it first."
+    :home_has_reunions(years) =>
+      "The reunions of {listed(years.map(year => "{year}"))} are here. Move or remove them first."
+    :year_has_reunion(year) => "There’s already a reunion in {year}."
     :not_present => "They aren’t present in that year."
   }
 }

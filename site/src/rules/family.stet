@@ -1,4 +1,4 @@
-// The homes and the people, and the changes that can be made to them.
+// The homes, the people and their reunions, and the changes that can be made to them.
 import json { Json }
 import ./person { HomeId, Name, Person, Stay, Year, max_homes }
 import ./spot { Spot }
@@ -9,34 +9,61 @@ pub type PersonId = Int where 0 <= it < max_people
 
 pub data Home is Json { name: Name, spot: Spot }
 
+// Everyone who is present in its year came, unless they are marked as having stayed away.
+pub data Reunion is Json { home: HomeId, stayed_away: Set<PersonId> = Set() }
+
 pub type Family {
   pub readonly homes: Map<HomeId, Home>,
   pub readonly people: Map<PersonId, Person>,
+  pub readonly reunions: Map<Year, Reunion> = Map(),
 }
   // Nobody ever lives in a home that isn't on the map.
   // allow(slow-guard): The ids and the years limit both loops.
   claim every _, relative in @people {
     every stay in relative.stays { @homes.has(stay.home) }
   }
+  // No reunion is at a home that isn't on the map, or has a mark that a newcomer could inherit.
+  // allow(slow-guard): The ids and the years limit both loops.
+  claim every _, reunion in @reunions {
+    @homes.has(reunion.home) and every id in reunion.stayed_away { @people.has(id) }
+  }
 
 pub Family is Json
 
-pub type Refusal = too_many_homes | too_many_people | unknown_home | home_is_lived_in | not_present
+pub type Refusal =
+  | too_many_homes
+  | too_many_people
+  | unknown_home
+  | unknown_person
+  | home_is_lived_in
+  | home_has_reunions(List<Year>)
+  | year_has_reunion(Year)
+  | not_present
 
 pub fn Family.new() -> Family { Family { homes: Map(), people: Map() } }
 
-// No other home was added, changed or removed, and nor was any person.
+// No other home was added, changed or removed, and nor was any person or reunion.
 spec fn only_home_changed(before: Family, after: Family, id: HomeId) -> Bool {
-  identical(after.people, before.people) and every other: HomeId {
-    other == id or after.homes.get(other) == before.homes.get(other)
-  }
+  identical(after.people, before.people)
+    and identical(after.reunions, before.reunions)
+    and every other: HomeId {
+      other == id or after.homes.get(other) == before.homes.get(other)
+    }
 }
 
 // No other person was added, changed or removed, and nor was any home.
-spec fn only_person_changed(before: Family, after: Family, id: PersonId) -> Bool {
+spec fn others_are_kept(before: Family, after: Family, id: PersonId) -> Bool {
   identical(after.homes, before.homes) and every other: PersonId {
     other == id or after.people.get(other) == before.people.get(other)
   }
+}
+
+spec fn only_person_changed(before: Family, after: Family, id: PersonId) -> Bool {
+  others_are_kept(before, after, id) and identical(after.reunions, before.reunions)
+}
+
+pub spec fn only_reunions_changed(before: Family, after: Family) -> Bool {
+  identical(after.homes, before.homes) and identical(after.people, before.people)
 }
 
 spec fn Family.has_homes_of(self, relative: Person) -> Bool {
@@ -70,14 +97,24 @@ pub fn Family.is_ever_lived_in(self, id: HomeId) -> Bool {
   @people.any((_, relative) => relative.stays.any(stay => stay.home == id))
 }
 
+fn Family.years_hosted_at(self, id: HomeId) -> List<Year> {
+  claim every year: Year { result.has(year) == (@reunions.get(year)?.home == id) }
+
+  @reunions.keys().filter(year => @reunions[year].home == id).sorted()
+}
+
 pub fn Family.remove_home(edit self, id: HomeId) {
-  claim succeeds == every _, relative in old @people {
-    every stay in relative.stays { stay.home != id }
-  }
+  spec is_unused = every _, reunion in old @reunions { reunion.home != id }
+  claim succeeds
+    == (is_unused and every _, relative in old @people {
+      every stay in relative.stays { stay.home != id }
+    })
 
   claim if succeeds { not @homes.has(id) }
   claim if fails { identical(self, old self) } else { only_home_changed(old self, self, id) }
 
+  years = @years_hosted_at(id)
+  if not years.is_empty() { fail Refusal.home_has_reunions(years) }
   if @is_ever_lived_in(id) { fail Refusal.home_is_lived_in }
   @homes.retain((other, _) => other != id)
 }
@@ -87,6 +124,11 @@ pub fn Family.add_person(edit self, relative: Person) -> PersonId {
   claim succeeds == (has_room and old @has_homes_of(relative))
   claim if succeeds {
     not (old @people).has(result) and @people.get(result) == relative
+  }
+
+  // A newcomer never has the marks of someone who had that id before.
+  claim if succeeds {
+    every _, reunion in @reunions { not reunion.stayed_away.has(result) }
   }
 
   claim if fails { identical(self, old self) } else { only_person_changed(old self, self, result) }
@@ -110,8 +152,16 @@ pub fn Family.set_person(edit self, id: PersonId, relative: Person) {
 }
 
 pub fn Family.remove_person(edit self, id: PersonId) {
-  claim not @people.has(id) and only_person_changed(old self, self, id)
+  claim not @people.has(id) and others_are_kept(old self, self, id)
 
+  // Each reunion stays where it was, and loses no mark but theirs.
+  claim every year: Year {
+    @reunions.get(year)?.home == (old @reunions).get(year)?.home and every other: PersonId {
+      @has_mark(year, other) == (other != id and old @has_mark(year, other))
+    }
+  }
+
+  for _, edit reunion in @reunions { reunion.stayed_away.swap_remove(id) }
   @people.retain((other, _) => other != id)
 }
 
@@ -154,6 +204,41 @@ pub fn Family.move_person(edit self, id: PersonId, year: Year, home: HomeId) {
   if current == home { return }
   relative.move_to(home, year)
   @set_person(id, relative)
+}
+
+pub spec fn Family.has_mark(self, year: Year, id: PersonId) -> Bool {
+  @reunions.get(year) is some(reunion) and reunion.stayed_away.has(id)
+}
+
+// To edit a reunion, give the year that it had as `replacing`.
+pub fn Family.record_reunion(edit self, year: Year, reunion: Reunion, replacing: Year? = none) {
+  spec is_free = replacing == year or not (old @reunions).has(year)
+  spec knows_everyone = every id in reunion.stayed_away { (old @people).has(id) }
+  claim succeeds == (is_free and (old @homes).has(reunion.home) and knows_everyone)
+  claim if succeeds {
+    @reunions.get(year) == reunion and every other: Year {
+      if other != year {
+        @reunions.get(other) == if replacing == other { none } else { (old @reunions).get(other) }
+      }
+    }
+  }
+
+  claim if fails { identical(self, old self) } else { only_reunions_changed(old self, self) }
+
+  if replacing != year and @reunions.has(year) { fail Refusal.year_has_reunion(year) }
+  if not @homes.has(reunion.home) { fail Refusal.unknown_home }
+  if reunion.stayed_away.any(id => not @people.has(id)) { fail Refusal.unknown_person }
+  if replacing is some(former) { @remove_reunion(former) }
+  @reunions[year] = reunion
+}
+
+pub fn Family.remove_reunion(edit self, year: Year) {
+  claim not @reunions.has(year) and only_reunions_changed(old self, self)
+  claim every other: Year {
+    other == year or @reunions.get(other) == (old @reunions).get(other)
+  }
+
+  @reunions.retain((other, _) => other != year)
 }
 
 // Someone who is present in a certain year, and where they pull from.

@@ -118,3 +118,76 @@ test "a saved family is turned away, whichever rule it breaks" {
   expect text.contains(good)
   expect json.try_decode<Family>(text.replace(good, bad)) is none
 }
+
+// Ben stayed away in 1995. Nobody ever lives in the barn, which is home 2.
+fn family_with_reunions() -> Family {
+  var family = small_family()
+  barn = family.add_home(Home { name: "Barn", spot: spot.at_km(500, 0) })
+  family.record_reunion(1995, Reunion { home: barn, stayed_away: Set.of([1]) })
+  family.record_reunion(1980, Reunion { home: barn })
+  family
+}
+
+test "a year has one reunion at most, however the second gets there" {
+  var family = family_with_reunions()
+  at_west = Reunion { home: 0 }
+  expect family.record_reunion(1995, at_west) fails Refusal.year_has_reunion(1995)
+  expect family.record_reunion(1995, at_west, replacing: 1980) fails Refusal.year_has_reunion(1995)
+  expect family == family_with_reunions()
+  family.record_reunion(1995, at_west, replacing: 1995)
+  family.record_reunion(1850, at_west, replacing: 1980)
+  expect family.reunions == Map.of_pairs([(1850, at_west), (1995, at_west)])
+}
+
+test "a reunion needs a home on the map, and marks of people in the family" {
+  var family = small_family()
+  expect family.record_reunion(1995, Reunion { home: 2 }) fails Refusal.unknown_home
+  expect family.record_reunion(1995, Reunion {
+    home: 0,
+    stayed_away: Set.of([2]),
+  }) fails Refusal.unknown_person
+}
+
+test "a home with reunions can't be removed, and the refusal has their years" {
+  var family = family_with_reunions()
+  expect family.remove_home(2) fails Refusal.home_has_reunions([1980, 1995])
+  family.record_reunion(1980, Reunion { home: 0 }, replacing: 1980)
+  expect family.remove_home(0) fails Refusal.home_has_reunions([1980])  // It's lived in too.
+  family.remove_reunion(1995)
+  family.remove_home(2)
+  expect family.homes.keys() == [0, 1]
+}
+
+test "a mark outlasts a change to its person's life, and doesn't pass to a newcomer" {
+  var family = family_with_reunions()
+  family.set_person(1, Person("Ben", Stay { from: 1970, home: 0 }, last_year: 1990))
+  expect family.reunions[1995].stayed_away.has(1)
+  family.remove_person(1)
+  expect family.add_person(Person("Flo", Stay { from: 1970, home: 0 })) == 1
+  expect family.reunions[1995] == Reunion { home: 2 }
+}
+
+test "saved reunions read back, unless one breaks a rule" {
+  (good, bad) = each(
+    (`[1980,{"home"`, `[1995,{"home"`),  // Two in one year.
+    (`[1980,{"home"`, `[1849,{"home"`),
+    (`[1980,{"home"`, `[2101,{"home"`),
+    (`[1980,{"home":2`, `[1980,{"home":3`),
+    (`"stayed_away":[1]`, `"stayed_away":[2]`),
+    (`"stayed_away":[1]`, `"stayed_away":[1,24]`),
+  )
+  text = json.encode(family_with_reunions())
+  expect json.try_decode<Family>(text) == family_with_reunions() and text.contains(good)
+  expect json.try_decode<Family>(text.replace(good, bad)) is none
+}
+
+test "a family that was saved before there were reunions opens, with none" {
+  text = """
+    \{"homes":[[0,\{"name":"West","spot":\{"x":100000,"y":300000}}],
+    [1,\{"name":"East","spot":\{"x":900000,"y":300000}}]],
+    "people":[[0,\{"name":"Ada","arrival":"born","stays":[\{"from":1950,"home":0}]}],
+    [1,\{"name":"Ben","arrival":"born","stays":[\{"from":1970,"home":0},\{"from":1990,"home":1}],
+    "last_year":2000}]]}
+    """
+  expect json.try_decode<Family>(text) == small_family() and small_family().reunions.is_empty()
+}
