@@ -1,20 +1,41 @@
 // Families that are hard to draw or to put into words.
 import random
-import ./rules/family { Family, Home }
-import ./rules/person { Arrival, Name, Person, Stay }
+import ./rules/family { Family, Home, Reunion }
+import ./rules/person { Arrival, Name, Person, Stay, Year }
 import ./rules/spot { at_km }
 
 // Each home has its name, its kilometers from the west and the north, and who lives there.
-pub fn family_of(homes: [(Str, Int, Int, Str)]) -> Family {
+pub fn family_of(homes: [(Str, Int, Int, Str)], since: Year = 2000) -> Family {
   var family = Family()
   for (name, x, y, people) in homes {
     home = family.add_home(Home { name, spot: at_km(x, y) })
     for person in people.words() {
-      _ = family.add_person(Person(person, Stay { from: 2000, home }))
+      _ = family.add_person(Person(person, Stay { from: since, home }))
     }
   }
 
   family
+}
+
+// Each reunion is given by its year and its home's name, and everyone came.
+pub fn with_reunions(take family: Family, reunions: [(Year, Str)]) -> Family {
+  for (year, name) in reunions {
+    home = family.homes.keys().first_where(id => family.homes[id].name == name)
+    family.record_reunion(year, Reunion { home: home else panic("there's no {name}") })
+  }
+
+  family
+}
+
+// Oak to Elm is 300 km, Elm to Fir 400 km and Oak to Fir 500 km.
+pub fn oak_elm_and_fir(reunions: [(Year, Str)] = []) -> Family {
+  homes: List<(Str, Int, Int, Str)> = [
+    ("Oak", 100, 100, "Al Bea Cy"),
+    ("Elm", 400, 100, "Di"),
+    ("Fir", 400, 500, "Ed"),
+    ("Barn", 100, 500, ""),
+  ]
+  with_reunions(family_of(homes, since: 1990), reunions)
 }
 
 pub fn shared_address() -> Family {

@@ -250,12 +250,15 @@ pub fn Family.residents(self, year: Year) -> List<Resident> {
     result.count(resident => resident.person == id) == if relative.is_present(year) { 1 } else { 0 }
   }
 
+  claim result.size <= max_people
+
   // They pull from the home that they have in that year.
   claim every resident in result {
     @people.get(resident.person)?.home_in(year) == resident.home
       and @homes.get(resident.home)?.spot == resident.spot
   }
 
+  proof pigeonhole_in_range(@people.keys(), id => id, 0, max_people)
   var found = List<Resident>()
   for id, relative in @people {
     home = relative.home_in(year) else continue

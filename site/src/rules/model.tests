@@ -1,6 +1,6 @@
 // Made-up families, and slow, plain answers about them that share no code with the rules.
 import random
-import ./family { Family, Home, PersonId }
+import ./family { Family, Home, PersonId, Reunion }
 import ./person { Person, Stay, Year }
 import ./spot { Spot, at_km }
 
@@ -11,7 +11,10 @@ pub const last_year = 2019
 // It has the home for each of a person's years, and not their moves.
 pub data Life { homes: Map<Int, Int>, is_cut_short: Bool }
 
-pub data Model { addresses: List<Spot>, lives: List<Life> }
+// Some of those who are marked aren't present in its year anyway.
+pub data Party { year: Int, home: Int, marked: List<Int> }
+
+pub data Model { addresses: List<Spot>, lives: List<Life>, parties: List<Party> }
 
 pub data Guest { person: Int, home: Int, address: Spot }
 
@@ -38,7 +41,15 @@ pub fn Model.new(seed: u32) -> Model {
     lives.push(Life { homes, is_cut_short })
   }
 
-  Model { addresses, lives }
+  var parties = List<Party>()
+  for year in first_year - 1..=last_year {
+    if rng.below(2) == 0 { continue }
+    marked = List.filled_by(lives.size, number => number).filter(_ => rng.below(5) == 0)
+    parties.push(Party { year, home: rng.below(addresses.size), marked })
+  }
+
+  rng.shuffle(edit parties)
+  Model { addresses, lives, parties }
 }
 
 pub fn Model.family(self) -> Family {
@@ -62,6 +73,11 @@ pub fn Model.family(self) -> Family {
     )
   }
 
+  for party in @parties {
+    stayed_away = Set.of(party.marked.filter_map(number => PersonId.of(number)))
+    built.record_reunion(party.year, Reunion { home: party.home, stayed_away })
+  }
+
   built
 }
 
@@ -74,7 +90,7 @@ pub fn Model.merged(self) -> Model {
     }
   }
 
-  Model { addresses: @addresses, lives }
+  Model { ..self, lives }
 }
 
 // Each of them in turn, and nobody.
@@ -141,3 +157,30 @@ pub fn hosting_homes(guests: [Guest]) -> List<Int> {
   hosts = guests.filter(guest => host_of(guests) == guest.address)
   Set.of(hosts.map(guest => guest.home)).keys().sorted()
 }
+
+pub fn Model.party_in(self, year: Int) -> Party? {
+  @parties.first_where(party => party.year == year)
+}
+
+pub fn Model.who_came(self, party: Party) -> List<Guest> {
+  @guests(party.year, none).filter(guest => not party.marked.has(guest.person))
+}
+
+pub fn km_between(from: Spot, to: Spot) -> F64 { F64(square_km(from, to)).sqrt() }
+
+// How far someone has traveled through that year, and their balance, both in kilometers.
+pub fn Model.account(self, person: Int, through: Int) -> (F64, F64) {
+  var trips = 0.0, shares = 0.0
+  for party in @parties {
+    (came, venue) = (@who_came(party), @addresses[party.home])
+    guest = came.first_where(other => other.person == person) else continue
+    if party.year > through { continue }
+    trips += km_between(guest.address, venue)
+    for other in came { shares += km_between(other.address, venue) / F64(came.size) }
+  }
+
+  (trips, trips - shares)
+}
+
+// Halves go away from zero, even if floats have left one a hair short.
+pub fn rounded(km: F64) -> Int { (km * (1.0 + 1e-11)).round().to_int_clamped() }

@@ -1,5 +1,5 @@
 // The made-up family that a first visit shows.
-import ./family { Family, Home }
+import ./family { Family, Home, Reunion }
 import ./person { Arrival, HomeId, Name, Person, Stay, Year }
 import ./spot
 
@@ -38,6 +38,10 @@ fn build() -> Family {
     _ = family.add_person(relative)
   }
 
+  otto = family.people.keys().filter(id => family.people[id].name == "Otto")
+  family.record_reunion(2015, Reunion { home: millbrook })
+  family.record_reunion(2019, Reunion { home: millbrook })
+  family.record_reunion(2022, Reunion { home: millbrook, stayed_away: Set.of(otto) })
   family
 }
 
