@@ -2,7 +2,7 @@
 import ./crowd {
   Crowd, Household, has_address, people_at, people_in, total_east, total_south, travel_to,
 }
-import ./family { Family, PersonId, Resident }
+import ./family { Family, PersonId, Resident, only_reunions_changed }
 import ./hosts { Venue, venue_at, wins_tie }
 import ./person { HomeId, Year }
 import ./pots { Pot, is_mean }
@@ -154,4 +154,10 @@ pub fn Gathering.pull_of(self, pot: Pot, guest: Resident) -> F64 {
 pub fn Gathering.sway_of(self, pot: Pot, person: PersonId) -> Int? {
   others = @guests.filter(guest => guest.person != person)
   distance(@place_of(pot), try pot.place(crowd_of(others)))
+}
+
+// The pots, the sways, the host and the flags all come from the guests alone.
+pub proof fn reunions_change_no_guest(a: Family, b: Family, year: Year, lifted: PersonId?) {
+  require only_reunions_changed(a, b)
+  claim guests_in(a, year, lifted) == guests_in(b, year, lifted)
 }

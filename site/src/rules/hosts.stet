@@ -71,3 +71,37 @@ pub fn ties(crowd: Crowd) -> List<Venue> {
   limit = tie_limit(crowd)
   ranking(crowd)[1..].filter(venue => venue.total_travel <= limit)
 }
+
+// No other address is better by more than rounding can account for.
+spec fn has_least_travel(address: Spot, crowd: Crowd, addresses: [Spot]) -> Bool {
+  every other in addresses {
+    travel_to(crowd.households, address)
+      <= travel_to(crowd.households, other) + people_in(crowd.households)
+  }
+}
+
+pub spec fn is_best_of(venue: Venue, crowd: Crowd, addresses: [Spot]) -> Bool {
+  addresses.has(venue.spot)
+    and venue.total_travel == travel_to(crowd.households, venue.spot)
+    and venue.longest_trip == crowd.longest_trip(venue.spot)
+    and has_least_travel(venue.spot, crowd, addresses)
+    and every other in addresses {
+      if other != venue.spot and has_least_travel(other, crowd, addresses) {
+        wins_tie(venue, venue_at(crowd, other))
+      }
+    }
+}
+
+// The one that would host if only these could. `ranking` can't tell, since it only allows for
+// rounding in a tie for the lowest total of all.
+pub fn best_of(crowd: Crowd, addresses: [Spot]) -> Venue {
+  require not addresses.is_empty()
+  claim is_best_of(result, crowd, addresses)
+
+  venues = addresses.map(address => venue_at(crowd, address))
+  least = venues.map(venue => venue.total_travel).min() else panic("there's an address")
+  venues
+      .filter(venue => venue.total_travel <= least + crowd.headcount())
+      .min_by(venue => (venue.longest_trip, venue.spot.x, venue.spot.y))
+    else panic("one has the least")
+}

@@ -145,11 +145,24 @@ pub fn longest_to(guests: [Guest], place: Spot) -> Int {
   guests.map(guest => trip(guest.address, place)).max() else 0
 }
 
-pub fn host_of(guests: [Guest]) -> Spot? {
-  guests.map(guest => guest.address).min_by(place => {
+pub fn host_of(guests: [Guest]) -> Spot? { best_among(guests, guests) }
+
+fn best_among(rivals: [Guest], guests: [Guest]) -> Spot? {
+  rivals.map(guest => guest.address).min_by(place => {
     farthest = guests.map(guest => square_km(guest.address, place)).max() else 0
     (total_to(guests, place), farthest, place.x, place.y)
   })
+}
+
+// Those whose turn it is, who all have one address.
+pub fn turn_among(guests: [Guest], balances: [Int]) -> List<Guest> {
+  var rivals = List<Guest>()
+  for guest in guests {
+    own = balances[guest.person]
+    if own > 0 and not guests.any(other => balances[other.person] > own) { rivals.push(guest) }
+  }
+
+  rivals.filter(guest => best_among(rivals, guests) == guest.address)
 }
 
 // The homes at the host's address that a guest lives in.
