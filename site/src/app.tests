@@ -17,7 +17,7 @@ test "the page opens on the present year" {
 
 test "the keys step through the years, choose a pot and put someone back" {
   tab = open_page()
-  for key in ["k", "j", "j", "2"] { tab.press(key) }
+  for key in ["k", "k", "j", "j", "j", "2"] { tab.press(key) }
   expect tab.value("Year") == "2025" and tab.count(css(".pot-silver[aria-pressed=true]")) == 1
   tab.click("Lift Kit away")
   tab.focus("Year")

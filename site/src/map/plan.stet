@@ -28,7 +28,7 @@ pub data Plan { scale: F64 = 1.0, shifts: Map<Spot, Point> = Map() }
 
 // It takes the first scale at which every house finds room nearby, or else the last.
 pub fn Plan.new(family: Family, scales: [F64]) -> Plan {
-  years = Set.of(story.events(family).map(event => event.year))
+  years = Set.of(story.life_events(family).map(event => event.year))
   eras = years.keys().map(year => family.residents(year))
   addresses = Set.of(family.homes.map((_, home) => home.spot)).keys()
   var tried = Plan {}

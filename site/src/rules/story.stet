@@ -7,9 +7,15 @@ import ./spot { Spot }
 
 const shortest_span = 10
 
-pub type Happening = born(HomeId) | joined(HomeId) | moved(HomeId) | stayed(HomeId) | gone
+pub type Happening =
+  | reunion(HomeId)
+  | born(PersonId, HomeId)
+  | joined(PersonId, HomeId)
+  | moved(PersonId, HomeId)
+  | stayed(PersonId, HomeId)
+  | gone(PersonId)
 
-pub data Event { year: Year, person: PersonId, happening: Happening }
+pub data Event { year: Year, happening: Happening }
 
 pub data Span { first: Year, last: Year }
 
@@ -17,8 +23,15 @@ pub data Span { first: Year, last: Year }
 // is there.
 pub data Era { from: Year, pots: Map<Pot, Spot> }
 
-// Each event is dated to the first year in which it makes a difference.
+// A year's reunion comes first.
 pub fn events(family: Family) -> List<Event> {
+  reunions =
+    family.reunions.map((year, reunion) => Event { year, happening: :reunion(reunion.home) })
+  (reunions + life_events(family)).sorted_by(event => event.year)
+}
+
+// Each is dated to the first year in which it makes a difference.
+pub fn life_events(family: Family) -> List<Event> {
   var found = List<Event>()
   for id, relative in family.people { found.append(events_of(id, relative)) }
   found.sorted_by(event => event.year)
@@ -26,41 +39,53 @@ pub fn events(family: Family) -> List<Event> {
 
 fn events_of(person: PersonId, relative: Person) -> List<Event> {
   home = relative.stays[0].home
-  happening: Happening = if relative.arrival == :born { :born(home) } else { :joined(home) }
-  var found: List<Event> = [Event { year: relative.first_year(), person, happening }]
+  happening: Happening = if relative.arrival == :born {
+    :born(person, home)
+  } else {
+    :joined(person, home)
+  }
+
+  var found: List<Event> = [Event { year: relative.first_year(), happening }]
 
   // A stay that's no move is told too, since it ends a drop in an earlier year.
   moves = relative.moves()
   for stay in relative.stays[1..] {
-    change: Happening = if moves.has(stay) { :moved(stay.home) } else { :stayed(stay.home) }
-    found.push(Event { year: stay.from, person, happening: change })
+    change: Happening = if moves.has(stay) {
+      :moved(person, stay.home)
+    } else {
+      :stayed(person, stay.home)
+    }
+
+    found.push(Event { year: stay.from, happening: change })
   }
 
   if relative.last_year is some(last) and last < latest_year {
-    found.push(Event { year: last + 1, person, happening: :gone })
+    found.push(Event { year: last + 1, happening: :gone(person) })
   }
 
   found
 }
 
 pub fn Event.describe(self, family: Family) -> Text {
-  name = family.people[@person].name
+  (homes, people) = (family.homes, family.people)
   match @happening {
-    :born(home) => "{name} is born at {family.homes[home].name}."
-    :joined(home) => "{name} joins the family at {family.homes[home].name}."
-    :moved(home) => "{name} moves to {family.homes[home].name}."
-    :stayed(home) => "{name} is still at {family.homes[home].name}."
-    :gone => "The first year without {name}."
+    :reunion(home) => "Reunion at {homes[home].name}."
+    :born(id, home) => "{people[id].name} is born at {homes[home].name}."
+    :joined(id, home) => "{people[id].name} joins the family at {homes[home].name}."
+    :moved(id, home) => "{people[id].name} moves to {homes[home].name}."
+    :stayed(id, home) => "{people[id].name} is still at {homes[home].name}."
+    :gone(id) => "The first year without {people[id].name}."
   }
 }
 
-// The years to show, which take in every event and the present.
+// The years to show, which take in every event, the present and next year.
 pub fn span(events: [Event], this_year: Year) -> Span {
   claim result.first < result.last and result.first <= this_year <= result.last
+  claim result.last > this_year or this_year == latest_year
   claim every event in events { result.first <= event.year <= result.last }
 
   var first = max(earliest_year, this_year - shortest_span)
-  var last = max(this_year, earliest_year + 1)
+  var last = min(this_year + 1, latest_year)
   for event in events {
     first = min(first, event.year)
     last = max(last, event.year)
@@ -71,7 +96,7 @@ pub fn span(events: [Event], this_year: Year) -> Span {
 
 pub fn eras(family: Family, lifted: PersonId?) -> List<Era> {
   var found = List<Era>()
-  for event in events(family) {
+  for event in life_events(family) {
     if found.last()?.from == event.year { continue }
     crowd = crowd_of(guests_in(family, event.year, lifted))
     var pots = Map<Pot, Spot>()

@@ -14,10 +14,16 @@ test "each kind of event is told in its year" {
   expect news_of(2004).is_empty() and news_of(2005) == ["The first year without Tom."]
 }
 
-test "the years run from the first event to the present, and are never too few" {
-  expect span(events(sample_family()), 2027) == Span { first: 1958, last: 2027 }
+test "a reunion is told first in its year" {
+  expect news_of(2022) == ["Reunion at Millbrook.", "Wren is born at Highfell."]
+}
+
+test "the years run from the first event to next year, and are never too few" {
+  expect span(events(sample_family()), 2027) == Span { first: 1958, last: 2028 }
   expect span(events(sample_family()), 2000) == Span { first: 1958, last: 2024 }
-  expect span([], 2027) == Span { first: 2017, last: 2027 }
+  expect span([], 2027) == Span { first: 2017, last: 2028 }
+  expect span([], 2100) == Span { first: 2090, last: 2100 }
+  expect span([], 1850) == Span { first: 1850, last: 1851 }
 }
 
 test "an era's pots are those of every year in it" {

@@ -53,7 +53,8 @@ test "someone who is dropped on the wrong house and then back keeps their later 
   carry(tab, (150, 468), lark_rise)
   tab.pointer_up()
   tab.type("Year", "2019")
-  expect tab.texts(css("#news")) == ["Rosa moves to Applegarth. Amir moves to Applegarth."]
+  expect tab.texts(css("#news"))
+    == ["Reunion at Millbrook. Rosa moves to Applegarth. Amir moves to Applegarth."]
   tab.type("Year", "2027")
   expect tab.is_visible("Millbrook should host in 2027")
 }

@@ -35,6 +35,9 @@ pub live eras = story.eras(album.family, @lifted)
 pub live gathering = gather(guests_in(album.family, @year, @lifted))
 pub live whole_gathering = gather(guests_in(album.family, @year, none))
 
+// The timeline reaches next year, but the story ends with the present or the last event.
+live last_played: Year = max(@this_year, @events.last()?.year else @this_year)
+
 pub fn go_to(wanted: Int) {
   @is_playing = false
   @chosen_year = wanted.clamp(earliest_year, latest_year)
@@ -43,7 +46,7 @@ pub fn go_to(wanted: Int) {
 pub fn pause() { @is_playing = false }
 
 pub fn toggle_playing() {
-  if not @is_playing and @year == @span.last { @chosen_year = @span.first }
+  if not @is_playing and @year >= @last_played { @chosen_year = @span.first }
   @is_playing = not @is_playing
 }
 
@@ -51,10 +54,10 @@ pub fn toggle_playing() {
 task play {
   run while @is_playing
 
-  while @year < @span.last {
+  while @year < @last_played {
     has_news = @events.any(event => event.year == @year)
     await sleep(if has_news { eventful_year_time } else { quiet_year_time })
-    @chosen_year = min(@year + 1, @span.last)
+    @chosen_year = min(@year + 1, @last_played)
   }
 
   @is_playing = false

@@ -1,4 +1,5 @@
-// The years, as a slider over a stripe for each life, with Play and the news of the year.
+// The years, as a slider over a stripe for each life and a pennant for each reunion, with Play and
+// the news of the year.
 import icons { Icon }
 import ../colors
 import ../rules/family { PersonId }
@@ -40,6 +41,9 @@ pub view Timeline() {
       <div class="track">
         <div class="lives" aria-hidden="true">
           for id, relative in album.family.people key id { <Life id={id} relative={relative}/> }
+          for year, _ in album.family.reunions key year {
+            <span class="reunion" style.left="{percent_at(year)}%"></span>
+          }
         </div>
         // A new key replaces the slider, since the browser would hold its value to the old limits.
         <input
