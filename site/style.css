@@ -38,7 +38,7 @@ aside { display: grid; grid-template-columns: minmax(0, 1fr); gap: 10px }
 .sea { display: grid; grid-template: minmax(50px, auto) auto / minmax(0, 1fr); overflow: hidden; border-radius: 14px; background: var(--sea) }
 
 /* The tables are dense, so that a whole family fits beside the map. */
-#people, #homes { margin-inline: 0 }
+#people, #homes, #reunions, #balances { margin-inline: 0 }
 
 aside table { width: 100%; min-width: 0; font-size: 0.93rem }
 
@@ -55,8 +55,15 @@ aside .name { display: flex; align-items: center; gap: 7px; font-weight: 600 }
   #people table { table-layout: auto }
   #people :is(td, th) { max-width: none; padding-inline: 0 8px }
   #people th:first-child { width: 7rem }
-  #people .whole { white-space: nowrap }
+  :is(#people, #reunions, #balances) .whole { white-space: nowrap }
 }
+
+/* A figure is never broken, so these columns are as wide as theirs. */
+:is(#reunions, #balances) table { table-layout: auto }
+
+:is(#reunions, #balances) :is(td, th) { max-width: none; padding-inline: 0 8px }
+
+:is(#reunions, #balances) .figure { white-space: nowrap }
 
 aside .name i { flex: none; width: 11px; height: 11px; border-radius: 50% }
 
@@ -64,7 +71,11 @@ aside .actions { display: flex; justify-content: end }
 
 .toolbar, .roster-bar { display: flex; align-items: center; gap: 6px }
 
-.roster-bar [role="tablist"] { flex: 1 }
+.roster-bar { flex-wrap: wrap }
+
+.roster-bar [role="tablist"] { flex: 1 0 auto; gap: 12px }
+
+.roster-bar > button { gap: 3px; padding-inline: 7px 9px }
 
 [role="tabpanel"] { margin: 0; padding: 0 }
 

@@ -1,6 +1,6 @@
 // What the page tests share.
 import json
-import test_tabs { BrowserTab, css, open_tab, wait }
+import test_tabs { BrowserTab, css, open_tab, role, wait }
 import ./rules/family { Family }
 
 // Nothing glides in this tab, so what it shows can be read back at once.
@@ -40,3 +40,12 @@ pub fn point_at(tab: BrowserTab, x: Int, y: Int) {
 pub fn show_family(tab: BrowserTab, family: Family) {
   tab.store(:local, "moving-middle", json.encode(family))
 }
+
+// Turns to one of the tables, and gives each row as in "Al | 500 km | −200 km | 0 km".
+pub fn rows_of(tab: BrowserTab, title: Str) -> List<Text> {
+  tab.click(role(:tab, title))
+  columns = [1, 2, 3, 4].map(number => column(tab, number))
+  List.filled_by(columns[3].size, row => columns.map(cells => cells[row]).join(" | "))
+}
+
+pub fn go_to(tab: BrowserTab, year: Int) { tab.type(css(".timeline input"), "{year}") }

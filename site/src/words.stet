@@ -13,6 +13,11 @@ pub fn whole_km(meters: Int) -> Int { (meters + meters_per_km / 2) / meters_per_
 
 pub fn km(meters: Int) -> Text { "{whole_km(meters).with_commas()} km" }
 
+pub fn balance(shown_km: Int) -> Text {
+  sign = if shown_km > 0 { "+" } else if shown_km < 0 { "−" } else { "" }
+  "{sign}{shown_km.abs().with_commas()} km"
+}
+
 pub table title(pot: Pot) -> Str {
   :gold   => "Gold"
   :silver => "Silver"

@@ -11,3 +11,5 @@ test "a place is told from the nearest home" {
   expect whereabouts(family, at_km(70, 190)) == "50 km south-west of Saltby"
   expect whereabouts(family, at_km(60, 149)) == "40 km west of Saltby"
 }
+
+expect [280, -320, 0, -1234].map(balance) == ["+280 km", "−320 km", "0 km", "−1,234 km"]

@@ -1,5 +1,6 @@
 // How the family is being looked at, and what follows from that.
 import locale
+import ../rules/book
 import ../rules/family { PersonId }
 import ../rules/gathering { gather, guests_in }
 import ../rules/person { Name, Year, earliest_year, latest_year }
@@ -34,6 +35,11 @@ pub live next_event = @events.first_where(event => event.year > @year)?.year
 pub live eras = story.eras(album.family, @lifted)
 pub live gathering = gather(guests_in(album.family, @year, @lifted))
 pub live whole_gathering = gather(guests_in(album.family, @year, none))
+
+// Lifting someone changes none of these.
+pub live reunion = album.family.reunions.get(@year)
+pub live visits = book.visits_in(album.family, @year)
+pub live accounts = book.accounts(album.family, @year)
 
 // The timeline reaches next year, but the story ends with the present or the last event.
 live last_played: Year = max(@this_year, @events.last()?.year else @this_year)

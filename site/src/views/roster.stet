@@ -1,15 +1,19 @@
-// The tables of people and homes, and the buttons that add to them.
+// The tables of people, homes, reunions and balances, and the buttons that add a person or a home.
 import icons { Icon }
 import widgets/tabs
 import ../rules/spot { Spot }
 import ../state/album
 import ../state/editing
+import ./balances_table { BalancesTable }
 import ./homes_table { HomesTable }
 import ./people_table { PeopleTable }
+import ./reunions_table { ReunionsTable }
 
 table Section | title: Str {
   people      | "People"
   homes       | "Homes"
+  reunions | "Reunions"
+  balances | "Balances"
 }
 
 pub view Roster() {
@@ -41,6 +45,8 @@ pub view Roster() {
     match @section {
       :people => <PeopleTable/>
       :homes => <HomesTable/>
+      :reunions => <ReunionsTable/>
+      :balances => <BalancesTable/>
     }
   </tabs.Panel>
 }

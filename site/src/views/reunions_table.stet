@@ -1,0 +1,47 @@
+// Every reunion, whichever year is showing.
+import fields
+import extra/data_table
+import ../rules/book
+import ../rules/person { Year }
+import ../rules/spot { in_meters }
+import ../state/album
+import ../words
+
+// The total is in meters.
+data ReunionRow { year: Year, home: Text, came: Int, total: Int }
+ReunionRow is fields.Fields
+
+fn row_of(year: Year) -> ReunionRow {
+  visits = book.visits_in(album.family, year)
+  home = album.family.homes[album.family.reunions[year].home].name
+  ReunionRow { year, home, came: visits.size, total: in_meters(book.total_of(visits)) }
+}
+
+pub view ReunionsTable() {
+  live rows = album.family.reunions.keys().sorted().map(year => row_of(year))
+  live columns = [
+    data_table.column("year", "Year", width: 56),
+    data_table.column("home", "Home"),
+    data_table.column("came", "Came", width: 60, numeric: true),
+    data_table.column("total", "Travel", width: 84, numeric: true),
+  ]
+  live table = data_table.table(@rows, row => "{row.year}", @columns, is_paged: false)
+
+  <data_table.Table
+    table={@table}
+    label="Reunions"
+    empty="No reunion has been recorded yet."
+    cards={false}
+    id="reunions"
+  >
+    view cell(row, field) {
+      match field {
+        "year" => <span class="name figure">"{row.year}"</span>
+        "home" => <span class.whole={words.is_short(row.home)}>{row.home}</span>
+        "came" => "{row.came}"
+        else => <span class="figure">{words.km(row.total)}</span>
+      }
+    }
+  </data_table.Table>
+  <p class="footnote">"Travel is the one-way trips of those who came, added up."</p>
+}
