@@ -51,7 +51,10 @@ test "undoing in the middle of a drag calls the drag off" {
   point_at(tab, 480, 68)
   tab.press("ctrl+z")
   tab.pointer_up()
-  expect tab.texts(css(".host p")) == ["3,151 km in all, 221 km more than at the gold."]
+  expect tab.texts(css(".host p")) == [
+    "3,151 km in all, 221 km more than at the gold.",
+    "Taking turns: Port Ember, for June. 4,999 km in all, 1,848 km more.",
+  ]
   tab.press("ctrl+shift+z")
   expect not column(tab, 1).has("Wren")
 }

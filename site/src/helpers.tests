@@ -49,3 +49,6 @@ pub fn rows_of(tab: BrowserTab, title: Str) -> List<Text> {
 }
 
 pub fn go_to(tab: BrowserTab, year: Int) { tab.type(css(".timeline input"), "{year}") }
+
+// What the card says of the year's reunion or turn, or "" if there's neither.
+pub fn book_note(tab: BrowserTab) -> Text { tab.texts(css("#book-note")).join("") }

@@ -1,6 +1,7 @@
 // Stands in for the host and the pots when nobody is there to meet, and says what to do next.
 import ../state/album
 import ../state/viewing
+import ./book_note { BookNote }
 
 pub view EmptyCard() {
   <section class="empty">
@@ -20,5 +21,6 @@ pub view EmptyCard() {
         }
       </p>
     }
+    <BookNote/>
   </section>
 }

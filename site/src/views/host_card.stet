@@ -6,6 +6,7 @@ import ../rules/spot { in_meters }
 import ../state/album
 import ../state/viewing
 import ../words
+import ./book_note { BookNote }
 
 pub view HostCard(gathering: Gathering) {
   // The totals are rounded first, so that the figures on the page add up.
@@ -30,6 +31,7 @@ pub view HostCard(gathering: Gathering) {
           " It ties with {words.listed(ties.map(venue => words.homes_at(album.family, gathering.guests, venue.spot)))}."
         }
       </p>
+      <BookNote/>
     </div>
   </section>
 }

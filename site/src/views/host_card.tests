@@ -8,8 +8,11 @@ with test_tabs
 
 test "the host changes with the years" {
   tab = open_page()
-  expect tab.texts(css(".host h2, .host p"))
-    == ["Millbrook should host in 2027", "3,151 km in all, 221 km more than at the gold."]
+  expect tab.texts(css(".host h2, .host p")) == [
+    "Millbrook should host in 2027",
+    "3,151 km in all, 221 km more than at the gold.",
+    "Taking turns: Port Ember, for June. 4,999 km in all, 1,848 km more.",
+  ]
   tab.type("Year", "1980")
   expect tab.texts(css(".host h2, .host p"))
     == ["Applegarth should host in 1980", "474 km in all, as little as at the gold."]

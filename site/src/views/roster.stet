@@ -12,8 +12,8 @@ import ./reunions_table { ReunionsTable }
 table Section | title: Str {
   people      | "People"
   homes       | "Homes"
-  reunions | "Reunions"
-  balances | "Balances"
+  reunions    | "Reunions"
+  balances    | "Balances"
 }
 
 pub view Roster() {

@@ -1,0 +1,34 @@
+// Tells of the year's reunion, or else of whose turn it is.
+import ../rules/book
+import ../rules/gathering { Gathering }
+import ../rules/spot { in_meters }
+import ../rules/turn { Turn, whose_turn }
+import ../state/album
+import ../state/viewing
+import ../words
+
+pub view BookNote() {
+  live balances = viewing.accounts.map(account => account.whole_km())
+
+  if viewing.reunion is some(reunion) {
+    total = words.km(in_meters(book.total_of(viewing.visits)))
+    <p id="book-note">
+      <b>"Reunion at {album.family.homes[reunion.home].name}:"</b>
+      " {viewing.visits.size} came, {total} in all."
+    </p>
+  } else if viewing.gathering is some(gathering)
+      and whose_turn(gathering, @balances) is some(turn) {
+    <p id="book-note"><b>"Taking turns:"</b>" {describe(turn, gathering)}"</p>
+  }
+}
+
+fn describe(turn: Turn, gathering: Gathering) -> Text {
+  homes = words.homes_at(album.family, gathering.guests, turn.venue.spot)
+  people = words.listed(turn.people.map(id => album.family.people[id].name))
+  total = in_meters(turn.venue.total_travel)
+
+  // The totals are rounded first, so that the figures on the page add up.
+  excess = words.whole_km(total) - words.whole_km(in_meters(gathering.host.total_travel))
+  more = if excess > 0 { ", {excess.with_commas()} km more" } else { "" }
+  "{homes}, for {people}. {words.km(total)} in all{more}."
+}
