@@ -12,6 +12,7 @@ import ./views/lift_report { LiftReport }
 import ./views/map_view { MapView }
 import ./views/person_form { PersonForm }
 import ./views/pot_cards { PotCards }
+import ./views/reunion_form { ReunionForm }
 import ./views/roster { Roster }
 import ./views/timeline { Timeline }
 import ./views/toolbar { Toolbar }
@@ -57,6 +58,8 @@ view OpenDialog() {
     :home(id) => <HomeForm id={id}/>
     :new_person => <PersonForm/>
     :person(id) => <PersonForm id={id}/>
+    :new_reunion => <ReunionForm/>
+    :reunion(year) => <ReunionForm saved_year={year}/>
     :help => <Help/>
   }
 }

@@ -1,10 +1,10 @@
 // Which dialog is open, if any.
 import ../rules/family { PersonId }
-import ../rules/person { HomeId }
+import ../rules/person { HomeId, Year }
 import ../rules/spot { Spot }
 import ./viewing
 
-pub type Form = new_home(Spot) | home(HomeId) | new_person | person(PersonId) | help
+pub type Form = new_home(Spot) | home(HomeId) | new_person | person(PersonId) | new_reunion | reunion(Year) | help
 
 pub var form: Form? = none
 

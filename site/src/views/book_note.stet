@@ -1,9 +1,11 @@
-// Tells of the year's reunion, or else of whose turn it is.
+// Tells of the year's reunion, or else of whose turn it is, and offers to record one.
+import icons { Icon }
 import ../rules/book
 import ../rules/gathering { Gathering }
 import ../rules/spot { in_meters }
 import ../rules/turn { Turn, whose_turn }
 import ../state/album
+import ../state/editing
 import ../state/viewing
 import ../words
 
@@ -19,6 +21,11 @@ pub view BookNote() {
   } else if viewing.gathering is some(gathering)
       and whose_turn(gathering, @balances) is some(turn) {
     <p id="book-note"><b>"Taking turns:"</b>" {describe(turn, gathering)}"</p>
+  }
+  if not album.family.homes.is_empty() {
+    <button class="small" on.click={editing.open(:new_reunion)}>
+      <Icon name={icons.plus}/>"Record a reunion"
+    </button>
   }
 }
 

@@ -132,7 +132,7 @@ view Life(edit entry: Draft) {
   </div>
 }
 
-view HomePicker(label: Str, edit home: HomeId) {
+pub view HomePicker(label: Str, edit home: HomeId) {
   <select aria-label={label} value={edit @home}>
     for id, choice in album.family.homes key id { <option value="{id}">{choice.name}</option> }
   </select>

@@ -1,10 +1,12 @@
 // Every reunion, whichever year is showing.
 import fields
+import icons { Icon }
 import extra/data_table
 import ../rules/book
 import ../rules/person { Year }
 import ../rules/spot { in_meters }
 import ../state/album
+import ../state/editing
 import ../words
 
 // The total is in meters.
@@ -24,6 +26,7 @@ pub view ReunionsTable() {
     data_table.column("home", "Home"),
     data_table.column("came", "Came", width: 60, numeric: true),
     data_table.column("total", "Travel", width: 84, numeric: true),
+    data_table.actions_column("Actions"),
   ]
   live table = data_table.table(@rows, row => "{row.year}", @columns, is_paged: false)
 
@@ -39,7 +42,17 @@ pub view ReunionsTable() {
         "year" => <span class="name figure">"{row.year}"</span>
         "home" => <span class.whole={words.is_short(row.home)}>{row.home}</span>
         "came" => "{row.came}"
-        else => <span class="figure">{words.km(row.total)}</span>
+        "total" => <span class="figure">{words.km(row.total)}</span>
+        else => <span class="actions">
+          <button
+            class="ghost icon small"
+            aria-label="Edit the reunion of {row.year}"
+            data-tip="Edit"
+            on.click={editing.open(:reunion(row.year))}
+          >
+            <Icon name={icons.pencil}/>
+          </button>
+        </span>
       }
     }
   </data_table.Table>

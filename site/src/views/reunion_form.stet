@@ -1,0 +1,119 @@
+// Records a reunion, or changes or removes one.
+import widgets/dialog
+import ../rules/family { Family, PersonId, Reunion }
+import ../rules/person { HomeId, Year }
+import ../state/album
+import ../state/editing
+import ../state/viewing
+import ../words
+import ./person_form { HomePicker }
+
+// A new reunion has no `saved_year` yet.
+pub view ReunionForm(saved_year: Year? = none) {
+  var original: Family = album.family
+  var year: Year? = saved_year else viewing.year
+  var entry: Reunion = first_entry(saved_year)
+  var problem = ""
+
+  // The entry has ids of homes and people, and any change elsewhere could give those to others.
+  live is_stale = album.family != @original
+
+  fn save() {
+    held = @year else {
+      @problem = "Say which year it’s in."
+      return
+    }
+
+    reunion = copy @entry
+    album.change(it => it.record_reunion(held, reunion, replacing: saved_year)) catch refusal {
+      @problem = words.explain(refusal)
+      return
+    }
+
+    editing.close()
+  }
+
+  // This kind stays open after a click outside, which would lose what was typed.
+  <dialog.AlertDialog role="dialog" aria-labelledby="form-title" on.close={editing.close()}>
+    <form on.submit={save()}>
+      <h2 id="form-title">
+        if saved_year is none { "A new reunion" } else { "Edit this reunion" }
+      </h2>
+      <div class="pair">
+        <label>
+          "Held in" <input autofocus autocomplete="off" inputmode="numeric" value={edit @year}/>
+        </label>
+        <label>"Held at" <HomePicker label="Held at" home={edit @entry.home}/></label>
+      </div>
+      <Marks year={@year} stayed_away={edit @entry.stayed_away}/>
+      <p class="problem" role="alert">
+        if @is_stale { {words.changed_elsewhere} } else { {@problem} }
+      </p>
+      <footer>
+        if saved_year is some(known) {
+          <button
+            type="button"
+            class="ghost danger remove"
+            disabled={@is_stale}
+            on.click={remove(known)}
+          >
+            "Remove"
+          </button>
+        }
+        <button type="button" on.click={editing.close()}>"Cancel"</button>
+        <button class="primary" disabled={@is_stale}>"Save"</button>
+      </footer>
+    </form>
+  </dialog.AlertDialog>
+}
+
+fn first_entry(saved_year: Year?) -> Reunion {
+  if saved_year is some(year) and album.family.reunions.get(year) is some(saved) { return saved }
+  Reunion { home: offered_home() }
+}
+
+// If nobody is there to meet, no home is recommended.
+fn offered_home() -> HomeId {
+  homes = album.family.homes.keys()
+  homes.first_where(id => viewing.gathering?.is_hosted_at(id) else false)
+    else (homes.first() else 0)
+}
+
+fn remove(year: Year) {
+  album.change(it => it.remove_reunion(year))
+  editing.close()
+}
+
+// Someone who isn't present is listed only if they have a mark, so that it can be taken off.
+view Marks(year: Year?, edit stayed_away: Set<PersonId>) {
+  live present = year.map(held => album.family.residents(held).map(guest => guest.person)) else []
+
+  <fieldset tabindex="-1">
+    <legend>"Who stayed away?"</legend>
+    <div class="marks">
+      for id, relative in album.family.people key id {
+        if not @present.has(id) and not @stayed_away.has(id) { continue }
+        <label>
+          <input
+            type="checkbox"
+            checked={@stayed_away.has(id)}
+            on.change={if checked { @stayed_away.add(id) } else { @stayed_away.swap_remove(id) }}
+          />
+          <span>
+            {relative.name}
+            if year is not none and not @present.has(id) {
+              <span class="muted">" (not present)"</span>
+            }
+          </span>
+        </label>
+      }
+    </div>
+    <small class="muted">
+      if year is some(held) and @present.is_empty() {
+        "Nobody is present in {held}."
+      } else {
+        "Everyone else who is present that year came."
+      }
+    </small>
+  </fieldset>
+}
