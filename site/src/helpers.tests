@@ -3,6 +3,9 @@ import json
 import test_tabs { BrowserTab, css, open_tab, role, wait }
 import ./rules/family { Family }
 
+// It hangs 6 km east of a house's door, and 20 km north.
+pub const blue_pennant = "#2f9bff"
+
 // Nothing glides in this tab, so what it shows can be read back at once.
 pub fn open_page() -> BrowserTab {
   tab = open_tab("/")

@@ -1,7 +1,7 @@
 // Whether a scene can be read. The sizes here were measured from the drawings, and aren't shared
 // with the code that lays them out.
 import ../cases
-import ../rules/family { Family, Home }
+import ../rules/family { Family, Home, Reunion }
 import ../rules/gathering { gather, guests_in }
 import ../rules/person { Person, Stay }
 import ../rules/pots { Pot }
@@ -31,6 +31,10 @@ pub fn ink_of(scene: Scene) -> List<Ink> {
     found.push(ink("house {house.id}", house.door, scale, (-7.5, -46.5, 7.5, -38.0)))
     if house.is_host {
       found.push(ink("house {house.id}", house.door, scale, (-42.0, -58.5, -15.0, -41.0)))
+    }
+
+    if house.has_bunting {
+      found.push(ink("house {house.id}", house.door, scale, (-24.4, -28.3, 24.4, -7.0)))
     }
 
     if house.sign is some(sign) {
@@ -88,7 +92,7 @@ test "someone who is lifted from a row floats clear of its sign and the pots" {
   expect flaws(Scene(setting_in(2027, family: cases.shared_address(), lifted: 0))) == []
 }
 
-// One for each of a crowded family's years, with someone lifted in every other.
+// One for each of a crowded family's years, with a reunion, and someone lifted in every other.
 pub fn scenes_of(family: Family) -> List<Scene> {
   setting = setting_in(2000, family: family)
   List.filled_by(8, at => {
@@ -96,7 +100,9 @@ pub fn scenes_of(family: Family) -> List<Scene> {
     present = family.residents(year)
     lifted = if at % 2 == 0 { some(present[at % present.size].person) } else { none }
     gathering = gather(guests_in(family, year, lifted))
-    Scene(Setting { ..setting, year, lifted, gathering, followed: Pot.all[at % 3] })
+    var booked = copy family
+    booked.record_reunion(year, Reunion { home: at % family.homes.size })
+    Scene(Setting { ..setting, family: booked, year, lifted, gathering, followed: Pot.all[at % 3] })
   })
 }
 

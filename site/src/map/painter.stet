@@ -132,6 +132,7 @@ fn paint_house(pen: Pen, house: House, scale: F64) {
     sprites.house(pen, house.is_lived_in)
   })
 
+  if house.has_bunting { stamp(pen, house.door, scale, () => sprites.bunting(pen)) }
   color = if house.is_sign_faint { "#8d7f62" } else { colors.ink }
   if house.sign is some(sign) { paint_label(pen, sign, "italic 600", color) }
 }

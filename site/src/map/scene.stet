@@ -37,6 +37,7 @@ pub data House {
   is_sign_faint: Bool,
   is_lived_in: Bool,
   is_host: Bool,
+  has_bunting: Bool,
 }
 
 // Someone who isn't present has a size of 0, so that they can grow and fade.
@@ -131,6 +132,7 @@ fn Setting.house(self, id: HomeId) -> House {
     is_sign_faint: guests.is_empty(),
     is_lived_in: guests.any(guest => guest.home == id),
     is_host: @gathering is some(gathering) and gathering.is_hosted_at(id),
+    has_bunting: @family.reunions.get(@year)?.home == id,
   }
 }
 

@@ -94,6 +94,21 @@ test "in any family, the flags are on the homes that a plain model would have ho
   }
 }
 
+test "in any family, reunions add bunting to their own houses, and change nothing else" (
+  seed: u32,
+) {
+  plain = Model(seed)
+  (year, lifted) =
+    (model.first_year - 1 + Int(seed % 11), plain.lifts()[Int(seed) % plain.lifts().size])
+  [booked, blank] = [plain, Model { ..plain, parties: [] }].map(version => {
+    Scene(setting_in(year, family: version.family(), lifted: lifted))
+  }) else panic("there are two")
+
+  venue = plain.party_in(year)?.home
+  houses = blank.houses.map(house => House { ..house, has_bunting: venue == Int(house.id) })
+  expect booked == Scene { ..blank, houses } and not blank.houses.any(house => house.has_bunting)
+}
+
 test "in any family, a house is bright just when a guest lives in it" (seed: u32) {
   plain = Model(seed)
   (family, year) = (plain.family(), model.first_year + Int(seed % 10))

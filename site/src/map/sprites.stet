@@ -41,6 +41,17 @@ pub fn flag(pen: Pen) {
   fill_and_ink(pen, "#2f9e63")
 }
 
+// It hangs from the eaves, inside the house's own extent, so it needs no room of its own.
+pub fn bunting(pen: Pen) {
+  for at, color in ["#f0368a", "#ffd21f", "#2f9bff", "#ff8a1f"] {
+    left = -24.0 + 12.0 * F64(at)
+    corners = [left, left + 12.0].map(x => (x, -24.0 - x * x / 150.0))
+    polygon(pen, corners + [(left + 6.0, corners[0].1 / 2.0 + corners[1].1 / 2.0 + 17.0)])
+    fill(pen, color)
+    stroke(pen, colors.ink, 0.8)
+  }
+}
+
 pub fn figure(pen: Pen, color: Str) {
   pen.begin_path()
   pen.move_to(-11, 0)

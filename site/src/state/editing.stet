@@ -4,7 +4,14 @@ import ../rules/person { HomeId, Year }
 import ../rules/spot { Spot }
 import ./viewing
 
-pub type Form = new_home(Spot) | home(HomeId) | new_person | person(PersonId) | new_reunion | reunion(Year) | help
+pub type Form =
+  | new_home(Spot)
+  | home(HomeId)
+  | new_person
+  | person(PersonId)
+  | new_reunion
+  | reunion(Year)
+  | help
 
 pub var form: Form? = none
 

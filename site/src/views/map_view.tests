@@ -1,7 +1,7 @@
 import test_tabs { BrowserTab, css, wait }
 import ../cases
 import ../colors
-import ../helpers { open_page, paint_at, pixel_of, show_family }
+import ../helpers { blue_pennant, open_page, paint_at, pixel_of, show_family }
 import ../map/scene { family_with_neighbors }
 import ../rules/family { Home }
 import ../rules/sample { sample_family }
@@ -89,6 +89,21 @@ test "two homes at the host's address both fly a flag, until one has nobody left
   tab.click("Lift Otto away")
   expect tab.is_visible("Highfell should host in 2027")
   expect [456, 506].map(x => paint_at(tab, x, 40) == "#2f9e63") == [false, true]
+}
+
+// The houses stand 50 km apart, with their doors from (400, 300) on, and Ash has the flag.
+test "bunting is painted in its year, and on nothing but its own house" {
+  set_time_limit(120s)
+  tab = open_page()
+  row = cases.family_of([("Ash", 400, 300, "Al"), ("Barn", 400, 300, ""), ("Cot", 400, 300, "Cy")])
+  around = [424, 476].flat_map(x => [272, 276, 284, 292].map(y => (x, y)))
+    + [428, 444, 456, 472].flat_map(x => [(x, 268), (x, 296)])
+  show_family(tab, cases.with_reunions(row, [(2026, "Barn")]))
+  bare = around.map(((x, y)) => paint_at(tab, x, y))
+  expect paint_at(tab, 456, 280) != blue_pennant
+  tab.type("Year", "2026")
+  expect [406, 456, 506].map(x => paint_at(tab, x, 280) == blue_pennant) == [false, true, false]
+  expect around.map(((x, y)) => paint_at(tab, x, y)) == bare
 }
 
 test "the trail marks where the pot has been, and leaves out someone who is lifted" {
