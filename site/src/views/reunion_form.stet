@@ -12,11 +12,19 @@ import ./person_form { HomePicker }
 pub view ReunionForm(saved_year: Year? = none) {
   var original: Family = album.family
   var year: Year? = saved_year else viewing.year
+  var listed_year: Year = saved_year else viewing.year
   var entry: Reunion = first_entry(saved_year)
   var problem = ""
 
   // The entry has ids of homes and people, and any change elsewhere could give those to others.
   live is_stale = album.family != @original
+
+  // The list of people holds still while a year is half typed.
+  task follow_year {
+    restart on @year
+
+    @listed_year = @year else return
+  }
 
   fn save() {
     held = @year else {
@@ -45,7 +53,7 @@ pub view ReunionForm(saved_year: Year? = none) {
         </label>
         <label>"Held at" <HomePicker label="Held at" home={edit @entry.home}/></label>
       </div>
-      <Marks year={@year} stayed_away={edit @entry.stayed_away}/>
+      <Marks year={@listed_year} stayed_away={edit @entry.stayed_away}/>
       <p class="problem" role="alert">
         if @is_stale { {words.changed_elsewhere} } else { {@problem} }
       </p>
@@ -85,8 +93,8 @@ fn remove(year: Year) {
 }
 
 // Someone who isn't present is listed only if they have a mark, so that it can be taken off.
-view Marks(year: Year?, edit stayed_away: Set<PersonId>) {
-  live present = year.map(held => album.family.residents(held).map(guest => guest.person)) else []
+view Marks(year: Year, edit stayed_away: Set<PersonId>) {
+  live present = album.family.residents(year).map(resident => resident.person)
 
   <fieldset tabindex="-1">
     <legend>"Who stayed away?"</legend>
@@ -101,7 +109,7 @@ view Marks(year: Year?, edit stayed_away: Set<PersonId>) {
           />
           <span>
             {relative.name}
-            if year is not none and not @present.has(id) {
+            if not @present.has(id) {
               <span class="muted">" (not present)"</span>
             }
           </span>
@@ -109,10 +117,10 @@ view Marks(year: Year?, edit stayed_away: Set<PersonId>) {
       }
     </div>
     <small class="muted">
-      if year is some(held) and @present.is_empty() {
-        "Nobody is present in {held}."
+      if @present.is_empty() {
+        "Nobody is present in {year}."
       } else {
-        "Everyone else who is present that year came."
+        "Everyone else who is present in {year} came."
       }
     </small>
   </fieldset>

@@ -10,6 +10,11 @@ test "a new reunion is offered the year that's showing and the recommended host"
   tab.click("Record a reunion")
   expect tab.value("Held in") == "1980"
   expect tab.texts(css(".marks label")) == ["Nell", "Tom", "Rosa", "Felix", "June"]
+  for (typed, listed) in [("196", 5), ("1960", 3), ("", 3), ("1980", 5)] {
+    tab.type("Held in", typed)
+    expect tab.count(css(".marks label")) == listed
+  }
+
   tab.click("Save")
   expect book_note(tab) == "Reunion at Applegarth: 5 came, 474 km in all."
   tab.click("Undo")
