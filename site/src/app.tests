@@ -30,6 +30,12 @@ test "the keys step through the years, choose a pot and put someone back" {
   expect tab.value("Year") == "2025" and tab.count(role(:dialog)) == 0
 }
 
+test "Help explains balances" {
+  tab = open_page()
+  tab.click("Help")
+  expect tab.has_text(role(:dialog), "A balance is someone’s trips less their shares")
+}
+
 test "a stray click beside a form doesn't throw away what was typed, and Escape cancels" {
   tab = open_page()
   tab.click(each("Add a person", "Add a home"))

@@ -27,6 +27,21 @@ pub view Help() {
         " has the least total travel of the homes that someone lives in. All trips are one way, in a straight line."
       </li>
     </ul>
+    <h2>"Taking turns"</h2>
+    <ul>
+      <li>
+        <b>"A reunion"</b>
+        " is recorded from the host card, and edited in the list of reunions. Everyone present that year came, unless you mark them as having stayed away. Its house wears bunting."
+      </li>
+      <li>
+        <b>"A balance"</b>
+        " is someone’s trips less their shares, through the year that’s showing. A share is a reunion’s total travel, divided equally among those who came. Above 0, they’ve traveled more than their share."
+      </li>
+      <li>
+        <b>"The turn"</b>
+        " to stay home goes to whoever is present with the highest balance above 0. It never changes the pots or the recommended host."
+      </li>
+    </ul>
     <h2>"On the map"</h2>
     <ul>
       <li>"Click a person, or drag them off, to lift them away and see how much they matter."</li>
