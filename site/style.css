@@ -12,6 +12,11 @@
   --sea: #c9e2e0;
 }
 
+/* The host card's height changes with the year, and a scrollbar mustn't shift the slider. */
+@media (width >= 62rem) {
+  html { scrollbar-gutter: stable }
+}
+
 body { background: var(--paper) }
 
 .app { max-width: 120rem; margin-inline: auto; padding: 12px 20px 16px }
@@ -55,27 +60,38 @@ aside .name { display: flex; align-items: center; gap: 7px; font-weight: 600 }
   #people table { table-layout: auto }
   #people :is(td, th) { max-width: none; padding-inline: 0 8px }
   #people th:first-child { width: 7rem }
-  :is(#people, #reunions, #balances) .whole { white-space: nowrap }
+  #people .whole { white-space: nowrap }
 }
 
-/* A figure is never broken, so these columns are as wide as theirs. */
+/* A figure is never broken. Its column is as wide as it needs, and the name has the rest. */
 :is(#reunions, #balances) table { table-layout: auto }
 
 :is(#reunions, #balances) :is(td, th) { max-width: none; padding-inline: 0 8px }
 
 :is(#reunions, #balances) .figure { white-space: nowrap }
 
+#reunions { max-height: 70dvh }
+
+@media (width >= 30rem) {
+  :is(#reunions, #balances) :is(td, th):nth-child(n + 3) { padding-left: 8px }
+}
+
+@media (width < 30rem) {
+  #reunions, #balances { padding-inline: 0 }
+}
+
 aside .name i { flex: none; width: 11px; height: 11px; border-radius: 50% }
 
 aside .actions { display: flex; justify-content: end }
 
-.toolbar, .roster-bar { display: flex; align-items: center; gap: 6px }
+.toolbar, .roster-bar, .adders { display: flex; align-items: center; gap: 6px }
 
-.roster-bar { flex-wrap: wrap }
+/* Where they don't all fit, the buttons go above, so that the tabs stay with their table. */
+.roster-bar { flex-wrap: wrap-reverse; justify-content: end }
 
 .roster-bar [role="tablist"] { flex: 1 0 auto; gap: 12px }
 
-.roster-bar > button { gap: 3px; padding-inline: 7px 9px }
+.adders button { gap: 3px; padding-inline: 7px 9px }
 
 [role="tabpanel"] { margin: 0; padding: 0 }
 

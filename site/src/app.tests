@@ -1,9 +1,9 @@
 import json
 import random
 import test_tabs { BrowserTab, css, open_tab, role, wait }
-import ./helpers { column, open_page, point_at, show_family }
+import ./helpers { book_note, column, open_page, point_at, show_family }
 import ./rules/crowd { km }
-import ./rules/family { Family, Home }
+import ./rules/family { Family, Home, Reunion }
 import ./rules/model { Guest, Model }
 import ./rules/person { Person, Stay }
 import ./rules/spot
@@ -203,6 +203,41 @@ test "the fullest family can be shown and lifted" {
   tab.type("Year", "1850")
   expect tab.texts(css(".total b")) == ["0 km", "0 km", "0 km"]
   expect not tab.overflows_horizontally(css("html"))
+}
+
+// It has a reunion in every year, mostly at one home, so that the figures grow long.
+fn fullest_book() -> Family {
+  var family = fullest_family()
+  for year in 1850..=2100 {
+    stayed_away = Set.of(family.people.keys().filter(id => (id + year) % 9 == 0))
+    if year != 2027 {
+      family.record_reunion(year, Reunion { home: year % 2, stayed_away })
+    }
+  }
+
+  family
+}
+
+test "the fullest book fits a phone, and the keyboard reaches its last reunion" {
+  set_time_limit(300s)
+  tab = open_page()
+  tab.resize(360, 740)
+  show_family(tab, fullest_book())
+  expect book_note(tab).starts_with("Taking turns: ")
+  for (title, table) in [("Balances", "#balances"), ("Reunions", "#reunions")] {
+    tab.click(role(:tab, title))
+    expect not tab.overflows_horizontally(css("html"))
+    expect not tab.overflows_horizontally(css(table))
+  }
+
+  // The table only draws the rows that are in view.
+  tab.focus("Edit the reunion of 1850")
+  for _ in 1..250 { tab.press("tab") }
+  expect tab.is_focused("Edit the reunion of 2100")
+  tab.click("Edit the reunion of 2100")
+  expect not tab.overflows_horizontally(role(:dialog))
+  tab.click("Remove")
+  expect tab.count(css(".timeline .reunion")) == 249
 }
 
 test "when the browser's storage is full, the person is told and the change still shows" {

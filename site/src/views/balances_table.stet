@@ -39,9 +39,9 @@ fn trip_this_year(id: PersonId) -> Int? {
 pub view BalancesTable() {
   live columns = [
     data_table.column("name", "Name"),
-    data_table.column("traveled", "Traveled", width: 76, numeric: true),
-    data_table.column("balance", "Balance", width: 84, numeric: true),
-    data_table.column("trip", "Trip", width: 68, numeric: true),
+    data_table.column("traveled", "Traveled", width: 48, numeric: true),
+    data_table.column("balance", "Balance", width: 48, numeric: true),
+    data_table.column("trip", "Trip", width: 48, numeric: true),
   ]
   live table = data_table.table(@rows, row => "{row.id}", @columns, is_paged: false)
 
@@ -54,7 +54,7 @@ pub view BalancesTable() {
   >
     view cell(row, field) {
       match field {
-        "name" => <span class="name" class.whole={words.is_short(row.name)}>
+        "name" => <span class="name">
           <i style.background-color={colors.of_person(row.id)}></i>{row.name}
         </span>
         "traveled" => <span class="figure">{words.km(row.traveled)}</span>

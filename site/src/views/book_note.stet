@@ -13,14 +13,14 @@ pub view BookNote() {
   live balances = viewing.accounts.map(account => account.whole_km())
 
   if viewing.reunion is some(reunion) {
-    total = words.km(in_meters(book.total_of(viewing.visits)))
     <p id="book-note">
       <b>"Reunion at {album.family.homes[reunion.home].name}:"</b>
-      " {viewing.visits.size} came, {total} in all."
+      " {viewing.visits.size} came, "
+      <span>"{words.km(in_meters(book.total_of(viewing.visits)))} in all."</span>
     </p>
   } else if viewing.gathering is some(gathering)
       and whose_turn(gathering, @balances) is some(turn) {
-    <p id="book-note"><b>"Taking turns:"</b>" {describe(turn, gathering)}"</p>
+    <TurnNote turn={turn} gathering={gathering}/>
   }
   if not album.family.homes.is_empty() {
     <button class="small" on.click={editing.open(:new_reunion)}>
@@ -29,13 +29,21 @@ pub view BookNote() {
   }
 }
 
-fn describe(turn: Turn, gathering: Gathering) -> Text {
+view TurnNote(turn: Turn, gathering: Gathering) {
   homes = words.homes_at(album.family, gathering.guests, turn.venue.spot)
   people = words.listed(turn.people.map(id => album.family.people[id].name))
   total = in_meters(turn.venue.total_travel)
 
   // The totals are rounded first, so that the figures on the page add up.
   excess = words.whole_km(total) - words.whole_km(in_meters(gathering.host.total_travel))
-  more = if excess > 0 { ", {excess.with_commas()} km more" } else { "" }
-  "{homes}, for {people}. {words.km(total)} in all{more}."
+
+  <p id="book-note">
+    <b>"Taking turns:"</b>
+    " {homes}, for {people}. "
+    if excess > 0 {
+      <span>"{words.km(total)} in all,"</span>" "<span>"{excess.with_commas()} km more."</span>
+    } else {
+      <span>"{words.km(total)} in all."</span>
+    }
+  </p>
 }

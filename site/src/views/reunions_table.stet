@@ -10,25 +10,31 @@ import ../state/editing
 import ../words
 
 // The total is in meters.
-data ReunionRow { year: Year, home: Text, came: Int, total: Int }
+data ReunionRow { id: Year, year: Text, home: Text, came: Int, total: Int }
 ReunionRow is fields.Fields
 
 fn row_of(year: Year) -> ReunionRow {
   visits = book.visits_in(album.family, year)
   home = album.family.homes[album.family.reunions[year].home].name
-  ReunionRow { year, home, came: visits.size, total: in_meters(book.total_of(visits)) }
+  ReunionRow {
+    id: year,
+    year: "{year}",
+    home,
+    came: visits.size,
+    total: in_meters(book.total_of(visits)),
+  }
 }
 
 pub view ReunionsTable() {
   live rows = album.family.reunions.keys().sorted().map(year => row_of(year))
   live columns = [
-    data_table.column("year", "Year", width: 56),
+    data_table.column("year", "Year", width: 48),
     data_table.column("home", "Home"),
-    data_table.column("came", "Came", width: 60, numeric: true),
+    data_table.column("came", "Came", width: 48, numeric: true),
     data_table.column("total", "Travel", width: 84, numeric: true),
     data_table.actions_column("Actions"),
   ]
-  live table = data_table.table(@rows, row => "{row.year}", @columns, is_paged: false)
+  live table = data_table.table(@rows, row => row.year, @columns, is_paged: false)
 
   <data_table.Table
     table={@table}
@@ -39,8 +45,8 @@ pub view ReunionsTable() {
   >
     view cell(row, field) {
       match field {
-        "year" => <span class="name figure">"{row.year}"</span>
-        "home" => <span class.whole={words.is_short(row.home)}>{row.home}</span>
+        "year" => <span class="name figure">{row.year}</span>
+        "home" => "{row.home}"
         "came" => "{row.came}"
         "total" => <span class="figure">{words.km(row.total)}</span>
         else => <span class="actions">
@@ -48,7 +54,7 @@ pub view ReunionsTable() {
             class="ghost icon small"
             aria-label="Edit the reunion of {row.year}"
             data-tip="Edit"
-            on.click={editing.open(:reunion(row.year))}
+            on.click={editing.open(:reunion(row.id))}
           >
             <Icon name={icons.pencil}/>
           </button>

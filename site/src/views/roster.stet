@@ -29,17 +29,19 @@ pub view Roster() {
     >
       view label(tab) { {tab.title} }
     </tabs.Tabs>
-    <button
-      class="small"
-      aria-label="Add a person"
-      disabled={album.family.homes.is_empty()}
-      on.click={editing.open(:new_person)}
-    >
-      <Icon name={icons.plus}/>"Person"
-    </button>
-    <button class="small" aria-label="Add a home" on.click={editing.open(:new_home(open_land()))}>
-      <Icon name={icons.plus}/>"Home"
-    </button>
+    <div class="adders">
+      <button
+        class="small"
+        aria-label="Add a person"
+        disabled={album.family.homes.is_empty()}
+        on.click={editing.open(:new_person)}
+      >
+        <Icon name={icons.plus}/>"Person"
+      </button>
+      <button class="small" aria-label="Add a home" on.click={editing.open(:new_home(open_land()))}>
+        <Icon name={icons.plus}/>"Home"
+      </button>
+    </div>
   </div>
   <tabs.Panel id="roster">
     match @section {

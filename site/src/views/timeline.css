@@ -21,10 +21,8 @@
 
 .move { position: absolute; z-index: 1; top: 50%; width: 9px; height: 9px; margin: -5px 0 0 -4.5px; border: 2px solid; border-radius: 50%; background: white }
 
-/* A pennant hangs over the stripes, with a thread down through them. */
-.reunion { position: absolute; inset-block: -8px 0; width: 1px; margin-left: -0.5px; background: rgb(61 50 38 / 0.55) }
-
-.reunion::before { content: ""; position: absolute; left: -4.5px; width: 10px; height: 9px; background: #c2255c; clip-path: polygon(0 0, 100% 0, 50% 100%) }
+/* A pennant hangs over the stripes. */
+.reunion { position: absolute; top: -8px; width: 10px; height: 10px; margin-left: -5px; background: #c2255c; clip-path: polygon(0 0, 100% 0, 50% 100%) }
 
 input { position: absolute; z-index: 2; inset: 0; width: 100%; height: 100%; margin: 0; padding: 0; appearance: none; background: none; cursor: ew-resize; clip-path: none; overflow: visible; border-radius: 0 }
 

@@ -25,7 +25,7 @@ test "the timeline reaches next year, and marks each reunion" {
   expect tab.value("Year") == "2028" and tab.texts(css(".years small")) == ["1958", "2028"]
   lives = tab.bounding_box(css(".lives"))
   marks = tab.bounding_boxes(css(".timeline .reunion"))
-  expect marks.map(mark => (1958.0 + 70.0 * (mark.x - lives.x) / lives.width).round())
+  expect marks.map(mark => (1958.0 + 70.0 * (mark.x + 5.0 - lives.x) / lives.width).round())
     == [2015.0, 2019.0, 2022.0]
 }
 
