@@ -44,6 +44,11 @@ pub fn show_family(tab: BrowserTab, family: Family) {
   tab.store(:local, "moving-middle", json.encode(family))
 }
 
+pub fn open_file(tab: BrowserTab, contents: Str) {
+  tab.add_file("family.json", "application/json", contents.bytes)
+  tab.type(css("input[type=file]"), "family.json")
+}
+
 // Turns to one of the tables, and gives each row as in "Al | 500 km | −200 km | 0 km".
 pub fn rows_of(tab: BrowserTab, title: Str) -> List<Text> {
   tab.click(role(:tab, title))

@@ -1,6 +1,6 @@
 import json
 import test_tabs { BrowserTab, css }
-import ../helpers { open_page }
+import ../helpers { open_file, open_page }
 import ../rules/sample { sample_family }
 
 with test_tabs
@@ -8,11 +8,6 @@ with test_tabs
 fn start_my_own(tab: BrowserTab) {
   tab.click("New family")
   tab.click("Start my own")
-}
-
-fn open_file(tab: BrowserTab, contents: Str) {
-  tab.add_file("family.json", "application/json", contents.bytes)
-  tab.type(css("input[type=file]"), "family.json")
 }
 
 test "a family is built up from a blank map, and isn't replaced without asking" {
