@@ -215,8 +215,7 @@ fn expect_book(tab: BrowserTab, plain: Model, year: Int, lifted: PersonId?) {
   accounts = List.filled_by(plain.lives.size, person => plain.account(person, year))
   rounded = accounts.map(account => model.rounded(account.1))
   (party, guests) = (plain.party_in(year), plain.guests(year, lifted))
-  travelers = party.map(held => plain.who_came(held)) else guests
-  venue = party.map(held => plain.addresses[held.home]) else model.host_of(guests)
+  (travelers, venue) = (plain.travelers(year, lifted), plain.destination(year, lifted))
 
   var wanted = List<Text>()
   for person, (traveled, balance) in accounts {

@@ -17,7 +17,7 @@ pub data Visit { person: PersonId, trip: Int }
 // `traveled` is in nanometers, and the balance in parts of one.
 pub data Account { traveled: Int = 0, balance: i128 = 0 }
 
-spec fn has_come(family: Family, year: Year, id: PersonId) -> Bool {
+pub spec fn has_come(family: Family, year: Year, id: PersonId) -> Bool {
   family.reunions.has(year)
     and family.people.get(id)?.home_in(year) is not none
     and not family.has_mark(year, id)

@@ -179,6 +179,14 @@ pub fn Model.who_came(self, party: Party) -> List<Guest> {
   @guests(party.year, none).filter(guest => not party.marked.has(guest.person))
 }
 
+pub fn Model.travelers(self, year: Int, lifted: PersonId?) -> List<Guest> {
+  @party_in(year).map(party => @who_came(party)) else @guests(year, lifted)
+}
+
+pub fn Model.destination(self, year: Int, lifted: PersonId?) -> Spot? {
+  @party_in(year).map(party => @addresses[party.home]) else host_of(@guests(year, lifted))
+}
+
 pub fn km_between(from: Spot, to: Spot) -> F64 { F64(square_km(from, to)).sqrt() }
 
 // How far someone has traveled through that year, and their balance, both in kilometers.

@@ -3,6 +3,7 @@ import locale
 import ../rules/book
 import ../rules/family { PersonId }
 import ../rules/gathering { gather, guests_in }
+import ../rules/outing { outing_in }
 import ../rules/person { Name, Year, earliest_year, latest_year }
 import ../rules/pots { Pot }
 import ../rules/story
@@ -35,6 +36,7 @@ pub live next_event = @events.first_where(event => event.year > @year)?.year
 pub live eras = story.eras(album.family, @lifted)
 pub live gathering = gather(guests_in(album.family, @year, @lifted))
 pub live whole_gathering = gather(guests_in(album.family, @year, none))
+pub live outing = outing_in(album.family, @year, @gathering)
 
 // Lifting someone changes none of these.
 pub live reunion = album.family.reunions.get(@year)

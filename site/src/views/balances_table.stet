@@ -27,13 +27,9 @@ fn row_of(id: PersonId) -> BalanceRow {
 }
 
 fn trip_this_year(id: PersonId) -> Int? {
-  if viewing.reunion is not none {
-    return viewing.visits.first_where(visit => visit.person == id)?.trip
-  }
-
-  gathering = try viewing.gathering
-  guest = try gathering.guests.first_where(other => other.person == id)
-  trip(guest.spot, gathering.host.spot)
+  outing = try viewing.outing
+  traveler = try outing.travelers.first_where(other => other.person == id)
+  trip(traveler.spot, outing.destination)
 }
 
 pub view BalancesTable() {
