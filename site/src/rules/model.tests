@@ -18,6 +18,8 @@ pub data Model { addresses: List<Spot>, lives: List<Life>, parties: List<Party> 
 
 pub data Guest { person: Int, home: Int, address: Spot }
 
+pub data Car { home: Int, riders: Int, km: F64 }
+
 // Half of the maps have a coarse grid, which gives tied hosts. Any may have shared addresses.
 pub fn Model.new(seed: u32) -> Model {
   var rng = random.new(seed), addresses = List<Spot>(), lives = List<Life>()
@@ -92,6 +94,9 @@ pub fn Model.merged(self) -> Model {
 
   Model { ..self, lives }
 }
+
+// Each life is lived by three, so that households often overflow a car.
+pub fn Model.tripled(self) -> Model { Model { ..self, lives: @lives + @lives + @lives } }
 
 // Each of them in turn, and nobody.
 pub fn Model.lifts(self) -> List<PersonId?> {
@@ -188,6 +193,31 @@ pub fn Model.destination(self, year: Int, lifted: PersonId?) -> Spot? {
 }
 
 pub fn km_between(from: Spot, to: Spot) -> F64 { F64(square_km(from, to)).sqrt() }
+
+// One at a time, each traveler takes a free seat at their address, or else another car.
+pub fn Model.cars(self, year: Int, lifted: PersonId?) -> List<Car> {
+  venue = @destination(year, lifted) else return []
+  travelers = @travelers(year, lifted).sorted_by(guest => guest.home)
+  var cars = List<Car>()
+  for guest in travelers {
+    if guest.address == venue { continue }
+    if cars.find_where(car => @addresses[car.home] == guest.address and car.riders < 5) is some(at) {
+      cars[at].riders += 1
+    } else {
+      first = travelers.first_where(other => other.address == guest.address) else guest
+      cars.push(Car { home: first.home, riders: 1, km: km_between(guest.address, venue) })
+    }
+  }
+
+  cars
+}
+
+pub fn Model.cars_by_home(self, year: Int, lifted: PersonId?) -> List<Int?> {
+  (cars, travelers) = (@cars(year, lifted), @travelers(year, lifted))
+  List.filled_by(@addresses.size, home => {
+    if travelers.any(guest => guest.home == home) { some(Int(cars.count(car => car.home == home))) } else { none }
+  })
+}
 
 // How far someone has traveled through that year, and their balance, both in kilometers.
 pub fn Model.account(self, person: Int, through: Int) -> (F64, F64) {
