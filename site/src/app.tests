@@ -60,6 +60,7 @@ test "undoing in the middle of a drag calls the drag off" {
   expect tab.texts(css(".host p")) == [
     "3,151 km in all, 221 km more than at the gold.",
     "Taking turns: Port Ember, for June. 4,999 km in all, 1,848 km more.",
+    "By car to Millbrook: 5 cars, 2,398 km driven.",
   ]
   tab.press("ctrl+shift+z")
   expect not column(tab, 1).has("Wren")

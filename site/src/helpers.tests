@@ -60,3 +60,6 @@ pub fn go_to(tab: BrowserTab, year: Int) { tab.type(css(".timeline input"), "{ye
 
 // What the card says of the year's reunion or turn, or "" if there's neither.
 pub fn book_note(tab: BrowserTab) -> Text { tab.texts(css("#book-note")).join("") }
+
+// What the card says of the cars, or "" if it has no line on them.
+pub fn cars_note(tab: BrowserTab) -> Text { tab.texts(css("#cars-note")).join("") }

@@ -1,7 +1,8 @@
 // How figures and places are put into words.
 import unicode
 import ./rules/family { Family, Refusal, Resident, max_people }
-import ./rules/person { Name, max_homes }
+import ./rules/outing { Outing }
+import ./rules/person { Name, Year, max_homes }
 import ./rules/pots { Pot }
 import ./rules/spot { Spot, distance, meters_per_km }
 
@@ -53,6 +54,12 @@ pub fn names_at(family: Family, guests: [Resident], address: Spot) -> List<Text>
 
 pub fn homes_at(family: Family, guests: [Resident], address: Spot) -> Text {
   together(names_at(family, guests, address))
+}
+
+// A reunion is at its own home, but all the lived-in homes at the host's address would host.
+pub fn destination(family: Family, year: Year, outing: Outing) -> Text {
+  if family.reunions.get(year) is some(reunion) { return family.homes[reunion.home].name }
+  homes_at(family, outing.travelers, outing.destination)
 }
 
 // Gives a place by the nearest home, as in "40 km north of Saltby".

@@ -31,8 +31,11 @@ test "a family is built up from a blank map, and isn't replaced without asking" 
     tab.click("Save")
   }
 
-  expect tab.texts(css(".host h2, .host p"))
-    == ["West should host in 2027", "600 km in all, as little as at the gold. It ties with East."]
+  expect tab.texts(css(".host h2, .host p")) == [
+    "West should host in 2027",
+    "600 km in all, as little as at the gold. It ties with East.",
+    "By car to West: 1 car, 600 km driven.",
+  ]
   expect tab.texts(css(".longest b")) == ["300 km", "300 km", "300 km"]
   expect tab.has_text(css("#who-pulls"), "anywhere on the shaded stretch is as good")
   tab.type("Year", "2026")

@@ -1,6 +1,7 @@
 // How the family is being looked at, and what follows from that.
 import locale
 import ../rules/book
+import ../rules/cars { fleet_for }
 import ../rules/family { PersonId }
 import ../rules/gathering { gather, guests_in }
 import ../rules/outing { outing_in }
@@ -37,6 +38,7 @@ pub live eras = story.eras(album.family, @lifted)
 pub live gathering = gather(guests_in(album.family, @year, @lifted))
 pub live whole_gathering = gather(guests_in(album.family, @year, none))
 pub live outing = outing_in(album.family, @year, @gathering)
+pub live fleet = @outing.map(found => fleet_for(album.family, found))
 
 // Lifting someone changes none of these.
 pub live reunion = album.family.reunions.get(@year)

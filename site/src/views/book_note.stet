@@ -1,4 +1,5 @@
-// Tells of the year's reunion, or else of whose turn it is, and offers to record one.
+// Tells of the year's reunion, or else of whose turn it is, and of the cars. It offers to record
+// a reunion.
 import icons { Icon }
 import ../rules/book
 import ../rules/gathering { Gathering }
@@ -22,6 +23,7 @@ pub view BookNote() {
       and whose_turn(gathering, @balances) is some(turn) {
     <TurnNote turn={turn} gathering={gathering}/>
   }
+  <CarsNote/>
   if not album.family.homes.is_empty() {
     <button class="small" on.click={editing.open(:new_reunion)}>
       <Icon name={icons.plus}/>"Record a reunion"
@@ -46,4 +48,17 @@ view TurnNote(turn: Turn, gathering: Gathering) {
       <span>"{words.km(total)} in all."</span>
     }
   </p>
+}
+
+view CarsNote() {
+  outing = viewing.outing else return
+  fleet = viewing.fleet else return
+
+  if fleet.cars > 0 {
+    <p id="cars-note">
+      <b>"By car to {words.destination(album.family, viewing.year, outing)}:"</b>
+      " "<span>"{fleet.cars.with_noun("car", "cars")},"</span>
+      " "<span>"{words.km(in_meters(fleet.driven))} driven."</span>
+    </p>
+  }
 }

@@ -1,6 +1,6 @@
 import test_tabs { css }
-import ../cases { family_of, oak_elm_and_fir, with_reunions }
-import ../helpers { book_note, go_to, open_page, show_family }
+import ../cases { family_of, oak_elm_and_fir, shared_address, with_reunions }
+import ../helpers { book_note, cars_note, go_to, open_page, show_family }
 import ../rules/family { Reunion }
 
 with test_tabs
@@ -51,4 +51,34 @@ test "a reunion is told even if nobody is there to meet" {
   go_to(tab, 1980)
   expect tab.is_visible("Nobody to meet in 1980") and tab.count(css(".host")) == 0
   expect book_note(tab) == "Reunion at Oak: 0 came, 0 km in all."
+}
+
+test "the cars go to all the hosts at an address, but to just the reunion's home" {
+  tab = open_page()
+  show_family(tab, with_reunions(shared_address(), [(2026, "Cedar")]))
+  expect cars_note(tab) == "By car to Ash, Cedar & Dell: 1 car, 400 km driven."
+  tab.click("Lift Bea away")
+  expect cars_note(tab) == "By car to Ash & Dell: 1 car, 400 km driven."
+  go_to(tab, 2026)
+  expect cars_note(tab) == "By car to Cedar: 1 car, 400 km driven."
+}
+
+// Each of the four drives 1.41 km.
+test "only the cars' total is rounded" {
+  tab = open_page()
+  show_family(tab, family_of([
+    ("Hub", 1, 1, "Al"), ("A", 0, 0, "Bo"), ("B", 2, 0, "Cy"), ("C", 0, 2, "Di"), ("D", 2, 2, "Ed"),
+  ]))
+  expect cars_note(tab) == "By car to Hub: 4 cars, 6 km driven."
+}
+
+test "the only person there still drives to a reunion when they're lifted" {
+  tab = open_page()
+  family = family_of([("Oak", 100, 100, "Al"), ("Barn", 100, 500, "")])
+  show_family(tab, with_reunions(family, [(2026, "Barn")]))
+  tab.click("Lift Al away")
+  expect tab.is_visible("Nobody to meet in 2027") and cars_note(tab) == ""
+  go_to(tab, 2026)
+  expect tab.is_visible("Nobody to meet in 2026")
+  expect cars_note(tab) == "By car to Barn: 1 car, 400 km driven."
 }
