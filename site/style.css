@@ -64,20 +64,21 @@ aside .name { display: flex; align-items: center; gap: 7px; font-weight: 600 }
 }
 
 /* A figure is never broken. Its column is as wide as it needs, and the name has the rest. */
-:is(#reunions, #balances) table { table-layout: auto }
+:is(#homes, #reunions, #balances) table { table-layout: auto }
 
-:is(#reunions, #balances) :is(td, th) { max-width: none; padding-inline: 0 8px }
+:is(#homes, #reunions, #balances) :is(td, th) { max-width: none; padding-inline: 0 8px }
 
-:is(#reunions, #balances) .figure { white-space: nowrap }
+:is(#homes, #reunions, #balances) .figure { white-space: nowrap }
 
 #reunions { max-height: 70dvh }
 
 @media (width >= 30rem) {
-  :is(#reunions, #balances) :is(td, th):nth-child(n + 3) { padding-left: 8px }
+  :is(#homes, #reunions, #balances) :is(td, th):nth-child(n + 3) { padding-left: 8px }
 }
 
 @media (width < 30rem) {
-  #reunions, #balances { padding-inline: 0 }
+  #homes, #reunions, #balances { padding-inline: 0 }
+  #homes :is(td, th):last-child { width: 2rem; padding-inline: 0 }
 }
 
 aside .name i { flex: none; width: 11px; height: 11px; border-radius: 50% }

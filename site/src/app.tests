@@ -225,7 +225,9 @@ test "the fullest book fits a phone, and the keyboard reaches its last reunion" 
   tab.resize(360, 740)
   show_family(tab, fullest_book())
   expect book_note(tab).starts_with("Taking turns: ")
-  for (title, table) in [("Balances", "#balances"), ("Reunions", "#reunions")] {
+  for (title, table) in [
+    ("Homes", "#homes"), ("Balances", "#balances"), ("Reunions", "#reunions"),
+  ] {
     tab.click(role(:tab, title))
     expect not tab.overflows_horizontally(css("html"))
     expect not tab.overflows_horizontally(css(table))

@@ -63,3 +63,9 @@ pub fn book_note(tab: BrowserTab) -> Text { tab.texts(css("#book-note")).join(""
 
 // What the card says of the cars, or "" if it has no line on them.
 pub fn cars_note(tab: BrowserTab) -> Text { tab.texts(css("#cars-note")).join("") }
+
+// Turns to the homes, and gives their cars by name, as in "Barn -, Elm 1". A dash is for a blank.
+pub fn cars_listed(tab: BrowserTab) -> Text {
+  rows = rows_of(tab, "Homes").map(row => row.split_text(" | "))
+  rows.map(cells => "{cells[0]} {if cells[3] == "" { "-" } else { cells[3] }}").sorted().join(", ")
+}

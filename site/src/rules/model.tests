@@ -201,7 +201,8 @@ pub fn Model.cars(self, year: Int, lifted: PersonId?) -> List<Car> {
   var cars = List<Car>()
   for guest in travelers {
     if guest.address == venue { continue }
-    if cars.find_where(car => @addresses[car.home] == guest.address and car.riders < 5) is some(at) {
+    if cars.find_where(car => @addresses[car.home] == guest.address and car.riders < 5)
+        is some(at) {
       cars[at].riders += 1
     } else {
       first = travelers.first_where(other => other.address == guest.address) else guest
@@ -215,7 +216,11 @@ pub fn Model.cars(self, year: Int, lifted: PersonId?) -> List<Car> {
 pub fn Model.cars_by_home(self, year: Int, lifted: PersonId?) -> List<Int?> {
   (cars, travelers) = (@cars(year, lifted), @travelers(year, lifted))
   List.filled_by(@addresses.size, home => {
-    if travelers.any(guest => guest.home == home) { some(Int(cars.count(car => car.home == home))) } else { none }
+    if travelers.any(guest => guest.home == home) {
+      some(Int(cars.count(car => car.home == home)))
+    } else {
+      none
+    }
   })
 }
 

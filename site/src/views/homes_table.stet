@@ -1,4 +1,4 @@
-// Every home, and what it would cost the family to meet there in this year.
+// Every home, what it would cost the family to meet there in this year, and the cars that leave it.
 import fields
 import icons { Icon }
 import extra/data_table
@@ -12,7 +12,7 @@ import ../state/viewing
 import ../words
 
 // A home that nobody lives in can't host, so it has no total. That's in meters.
-data HomeRow { id: HomeId, name: Text, people: Int, total: Int? }
+data HomeRow { id: HomeId, name: Text, people: Int, total: Int?, cars: Int? }
 HomeRow is fields.Fields
 
 live ranking = viewing.gathering.map(gathering => hosts.ranking(gathering.crowd)) else []
@@ -21,7 +21,13 @@ live rows = album.family.homes.map((id, home) => row_of(id, home)).sorted_by(row
 fn row_of(id: HomeId, home: Home) -> HomeRow {
   people = viewing.gathering?.guests.count(guest => guest.home == id) else 0
   venue = @ranking.first_where(venue => people > 0 and venue.spot == home.spot)
-  HomeRow { id, name: home.name, people, total: venue.map(found => in_meters(found.total_travel)) }
+  HomeRow {
+    id,
+    name: home.name,
+    people,
+    total: venue.map(found => in_meters(found.total_travel)),
+    cars: viewing.fleet?.cars_from(id),
+  }
 }
 
 fn rank(row: HomeRow) -> Int {
@@ -32,8 +38,9 @@ fn rank(row: HomeRow) -> Int {
 pub view HomesTable() {
   live columns = [
     data_table.column("name", "Home"),
-    data_table.column("people", "People", width: 84, numeric: true),
-    data_table.column("total", "Travel", width: 100, numeric: true),
+    data_table.column("people", "People", width: 48, numeric: true),
+    data_table.column("total", "Travel", width: 84, numeric: true),
+    data_table.column("cars", "Cars", width: 48, numeric: true),
     data_table.actions_column("Actions"),
   ]
   live table = data_table.table(@rows, row => "{row.id}", @columns, is_paged: false)
@@ -49,7 +56,8 @@ pub view HomesTable() {
       match field {
         "name" => <span class="name" class.muted={row.people == 0}>{row.name}</span>
         "people" => "{row.people}"
-        "total" => if row.total is some(meters) { {words.km(meters)} }
+        "total" => if row.total is some(meters) { <span class="figure">{words.km(meters)}</span> }
+        "cars" => if row.cars is some(cars) { "{cars}" }
         else => <span class="actions">
           <button
             class="ghost icon small"
@@ -65,5 +73,21 @@ pub view HomesTable() {
   </data_table.Table>
   <p class="footnote">
     "Travel is everyone’s one-way trip to that home, added up. An empty home can’t host."
+    <WhereCarsGo/>
   </p>
+}
+
+view WhereCarsGo() {
+  outing = viewing.outing else return
+  fleet = viewing.fleet else return
+  place = words.destination(album.family, viewing.year, outing)
+
+  if viewing.reunion is none {
+    " Cars go to the recommended host, {place}."
+  } else {
+    " Cars go to the reunion at {place}."
+  }
+  if fleet.departures.any(from => from.cars == 0 and from.spot != outing.destination) {
+    " Homes at one address share their cars, which are listed under one of them."
+  }
 }
