@@ -30,10 +30,11 @@ test "the keys step through the years, choose a pot and put someone back" {
   expect tab.value("Year") == "2025" and tab.count(role(:dialog)) == 0
 }
 
-test "Help explains balances" {
+test "Help explains balances and cars" {
   tab = open_page()
   tab.click("Help")
   expect tab.has_text(role(:dialog), "A balance is someone’s trips less their shares")
+  expect tab.has_text(role(:dialog), "in as few five-seat cars as will hold those who come")
 }
 
 test "a stray click beside a form doesn't throw away what was typed, and Escape cancels" {

@@ -42,6 +42,15 @@ pub view Help() {
         " to stay home goes to whoever is present with the highest balance above 0. It never changes the pots or the recommended host."
       </li>
     </ul>
+    <h2>"Cars"</h2>
+    <ul>
+      <li>
+        "Each household drives to the year’s reunion, or else to the recommended host, in as few five-seat cars as will hold those who come."
+      </li>
+      <li>
+        "Homes at one address share their cars, nobody is picked up on the way, and those already there need none."
+      </li>
+    </ul>
     <h2>"On the map"</h2>
     <ul>
       <li>"Click a person, or drag them off, to lift them away and see how much they matter."</li>
