@@ -58,6 +58,18 @@ pub fn rows_of(tab: BrowserTab, title: Str) -> List<Text> {
 
 pub fn go_to(tab: BrowserTab, year: Int) { tab.type(css(".timeline input"), "{year}") }
 
+pub fn record(tab: BrowserTab, year: Int, home: Str) {
+  tab.click("Record a reunion")
+  tab.type("Held in", "{year}")
+  tab.type("Held at", home)
+  tab.click("Save")
+}
+
+pub fn edit_from(tab: BrowserTab, table: Str, what: Str) {
+  tab.click(role(:tab, table))
+  tab.click("Edit {what}")
+}
+
 // What the card says of the year's reunion or turn, or "" if there's neither.
 pub fn book_note(tab: BrowserTab) -> Text { tab.texts(css("#book-note")).join("") }
 

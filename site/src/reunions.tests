@@ -2,7 +2,8 @@
 import test_tabs { BrowserTab, css, role }
 import ./cases { family_of, oak_elm_and_fir, with_reunions }
 import ./helpers {
-  blue_pennant, book_note, go_to, open_file, open_page, paint_at, point_at, rows_of, show_family,
+  blue_pennant, book_note, edit_from, go_to, open_file, open_page, paint_at, point_at, record,
+  rows_of, show_family,
 }
 import ./rules/family { PersonId }
 import ./rules/model { Model }
@@ -22,18 +23,6 @@ const old_file = """
   [3,\{"name":"Di","arrival":"born","stays":[\{"from":1990,"home":1}]}],
   [4,\{"name":"Ed","arrival":"born","stays":[\{"from":1990,"home":2}]}]]}
   """
-
-fn record(tab: BrowserTab, year: Int, home: Str) {
-  tab.click("Record a reunion")
-  tab.type("Held in", "{year}")
-  tab.type("Held at", home)
-  tab.click("Save")
-}
-
-fn edit_from(tab: BrowserTab, table: Str, what: Str) {
-  tab.click(role(:tab, table))
-  tab.click("Edit {what}")
-}
 
 // From the highest down, as in "Ed +340 km, Di +140 km".
 fn balances(tab: BrowserTab) -> Text {
