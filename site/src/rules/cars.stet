@@ -46,10 +46,27 @@ pub fn fleet_for(family: Family, outing: Outing) -> Fleet {
 
   var departures = List<Departure>()
   for id, home in family.homes {
+    invariant every address: Spot {
+      cars_at(departures, address)
+        == if departures.any(departure => departure.spot == address) {
+          cars_needed(outing, address)
+        } else {
+          0
+        }
+    }
+
     if not outing.travelers.any(traveler => traveler.home == id) { continue }
     is_counted = departures.any(departure => departure.spot == home.spot)
     cars = if is_counted { 0 } else { cars_needed(outing, home.spot) }
     departures.push(Departure { home: id, spot: home.spot, cars })
+  }
+
+  prove every traveler in outing.travelers {
+    departures.any(departure => departure.home == traveler.home)
+  }
+
+  prove every traveler in outing.travelers {
+    departures.any(departure => departure.spot == traveler.spot)
   }
 
   Fleet {
@@ -66,5 +83,10 @@ fn cars_needed(outing: Outing, address: Spot) -> Int {
 
 // It's none if nobody comes from that home.
 pub fn Fleet.cars_from(self, home: HomeId) -> Int? {
+  claim (result is none) == every departure in @departures { departure.home != home }
+  claim if result is some(cars) {
+    any departure in @departures { departure.home == home and departure.cars == cars }
+  }
+
   @departures.first_where(departure => departure.home == home)?.cars
 }
