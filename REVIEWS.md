@@ -32,3 +32,40 @@ README.md names each of these, so they aren't bugs, but each could hurt someone.
 - **Is room for 24 people enough?** It counts the dead too. With 24 people whose last year was 1950, nobody living can be added.
 - **Should an unreadable family be harder to lose?** Under its notice, **Start my own** saves over it without asking. After a reload the notice is gone, and only the browser's tools can reach the text.
 - **May names break mid-word on a phone?** At 360 px, People shows the sample's "Applega/rth" and "Millbroo/k". README.md allows that for People alone, but Homes also breaks "Southampton" and "Christchurch" at that width, and "Millbrook" at 320 px.
+
+## 2027-01-09, a second look, at d69de70
+
+Three small bugs: one in the person's form that can change the host, and two in what the page says. The rules gave no wrong figure, and I found no panic or slow case. The code hasn't changed since the review above, so its bug is still open.
+
+### What I tried
+
+I looked where that review didn't. All but the crowded map was on the built page, in Chromium.
+
+- **Where the pots are,** against a separate model: 300 families, scattered, on a grid, almost on a line, in two far clusters or on a ring. Each pot's distance and direction from its nearest home, about 6,000 sways, the shifts in the lift report and who pulls on copper all agreed.
+- **The crowded map,** through a test that isn't committed, with the project's measured sizes: 1,200 new families of 8 homes and 12 people present, in 12 years each, with and without someone lifted. Nothing overlapped or left the sheet, and each house and person was picked where it's drawn.
+- **The person's form:** 70 random runs of adding, removing and retyping moves and last years, compared with what was saved. That found bug 1.
+- **Other controls:** sorting each column, focus after a form, Play from 1958 to 2027 with a lift on the way, Escape and a right click during a drag, and a double click whose second half lands on **Remove** (it's ignored).
+- **Files and storage:** a repeated id or reunion year, deep nesting, 60,000 stays, an empty file and random bytes are turned away. A byte order mark and CRLF are accepted. Blocked storage warns.
+- **Screens and names:** dark mode, a small laptop, long forms on a phone held sideways, and broad, Hebrew and Arabic names.
+- **The largest family, crowded into one district:** it opened in under a second.
+
+### Bugs
+
+1. **Adding or removing a move erases a mistyped last year, and the person is then saved as still here.**
+   - Input: in the sample, edit Nell, whose last year is 2016. Type `217` for 2017 in **Last year present**, press **Remove move 1**, and then **Save**. **Add a move** does the same, and so does a new relative's form.
+   - Right: the field keeps `217`, and Save is refused until it's corrected, as it is when no move is added or removed. Nobody said that she's still here. With `2017`, Millbrook still hosts in 2027, with 3,151 km in all.
+   - Seen: the field goes blank, and Save is accepted. Nell has no last year, so she pulls in 2027, and the card says "Applegarth should host in 2027", with 3,438 km in all. There is a warning, at the foot of the window: "This page has changed, and your text may not have been saved. You had typed: “217”". It names neither the field nor what a blank there means. Undo brings her last year back, until a reload.
+   - A mistyped first year or year of a move is erased too, but Save then asks for it.
+2. **A Hebrew or Arabic name scrambles the figures on the host card.**
+   - Input: in the ticket's family, rename Oak to `חיפה`, record a reunion there in 2026, and show that year.
+   - Right: from the left, "By car to", the name, and then ": 2 cars, 800 km driven.", as the ticket has it.
+   - Seen: from the left, "By car to 2 :", the name, and then "cars, 800 km driven." The reunion's line is likewise "Reunion at 5 :", the name, and "came". If the turn is for someone with such a name, its total can be drawn before that name, apart from its "km". The page's text is in the right order, so this shows only in a picture.
+3. **A year or a place that's out of range is refused without giving the range.**
+   - Input: add a person born in `1845`. Or record a reunion in `2101`, or put a home `700` km from the north.
+   - Right: the messages that the program has for these, "Enter a year from 1850 to 2100." and "Enter a whole number from 0 to 600." Neither the forms nor Help give the range of years, so someone who enters an ancestor can't tell what's wrong.
+   - Seen: only "This isn't valid."
+
+### For the owner to decide
+
+- **Should a swipe on a phone's map move a house?** The map doesn't scroll the page. At 412 px wide, a 105 px swipe up that began on Millbrook moved it 311 km north in every year, and that was saved with no message. Undo puts it back, until a reload.
+- **Should namesakes be told apart in a reunion's form?** README.md allows two people with one name. **Who stayed away?** then lists "John" and "John", with no color or home, and marking the wrong one changes the balances and the cars.
