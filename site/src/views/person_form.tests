@@ -75,3 +75,43 @@ test "a form can't save over a person who was removed in another tab" {
   second.click("Remove")
   expect first.is_disabled("Save") and first.is_disabled("Remove")
 }
+
+fn host_and_total(tab: BrowserTab) -> Text {
+  "{tab.texts(css(".host h2"))[0]}: {tab.texts(css(".host p"))[0].cut_text(" in all").0}"
+}
+
+test "a mistyped last year outlasts a change to the moves, and only a blank one is still here" {
+  tab = open_page()
+  tab.click("Edit Nell")
+  tab.type("Last year present", "217")
+  for button in ["Add a move", "Remove move 2", "Remove move 1", "Save"] {
+    tab.click(button)
+    expect tab.value("Last year present") == "217"
+  }
+
+  expect column(tab, 2).has("until 2016") and tab.is_disabled("Undo")
+  tab.type("Last year present", "2017")
+  tab.click("Save")
+  expect home_of(tab, "Nell", 2027) == "until 2017"
+  expect host_and_total(tab) == "Millbrook should host in 2027: 3,151 km"
+  tab.click("Edit Nell")
+  tab.type("Last year present", "")
+  tab.click("Save")
+  expect host_and_total(tab) == "Applegarth should host in 2027: 3,438 km"
+}
+
+// The sample's homes are numbered from Applegarth, and Lark Rise is the fifth.
+test "a move's mistyped year stays with that move, and goes with it" {
+  tab = open_page()
+  tab.click("Edit Rosa")
+  tab.type("Year of move 2", "198")
+  tab.click("Remove move 1")
+  tab.click("Save")
+  expect [1, 2].flat_map(at => [tab.value("Year of move {at}"), tab.value("Home of move {at}")])
+    == ["198", "4", "2019", "0"]
+  tab.click("Remove move 1")
+  expect [tab.value("Year of move 1"), tab.value("Home of move 1")] == ["2019", "0"]
+  tab.click("Save")
+  expect [2018, 2019].map(year => home_of(tab, "Rosa", year)) == ["Applegarth", "Applegarth"]
+  expect tab.has_text(css("#news"), "Rosa is still at Applegarth.")
+}
