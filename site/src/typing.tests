@@ -1,0 +1,129 @@
+// A form saves just what its fields show, or else refuses and says why, and a change to one part of
+// it never erases another.
+import json
+import random
+import test_tabs { BrowserTab, css, role }
+import ./helpers { edit_from, open_page, show_family }
+import ./rules/family { Family }
+import ./rules/sample { sample_family }
+
+with test_tabs
+
+// None of these is a year or a place.
+const slips: List<Text> = ["2101", "20177", "-3", "19.5", "199o", "soon"]
+
+fn saved_family(tab: BrowserTab) -> Family {
+  json.decode<Family>(tab.stored(:local, "moving-middle") else panic("a family is kept"))
+}
+
+// A home is given by its id, as its select gives it.
+data LifeShown { name: Text, stays: List<(Text, Text)>, last_year: Text }
+
+fn fields_of_stay(at: Int) -> (Text, Text) {
+  if at == 0 { ("First year", "First home") } else { ("Year of move {at}", "Home of move {at}") }
+}
+
+fn life_shown(tab: BrowserTab) -> LifeShown {
+  fields = List.filled_by(tab.count(css(".step")), at => fields_of_stay(at))
+  LifeShown {
+    name: tab.value("Name"),
+    stays: fields.map(((year, home)) => (tab.value(year), tab.value(home))),
+    last_year: tab.value("Last year present"),
+  }
+}
+
+fn some_year(edit rng: random.Rng, around: Int) -> Text {
+  match rng.below(5) {
+    0 => ""
+    1 | 2 => slips[rng.below(slips.size)]
+    else => "{around + rng.below(10)}"
+  }
+}
+
+// Changes one part of a person's form, and gives what the whole form should then show.
+fn change_a_part(tab: BrowserTab, take wanted: LifeShown, edit rng: random.Rng) -> LifeShown {
+  at = rng.below(wanted.stays.size)
+  match rng.below(6) {
+    0 => {
+      wanted.stays[at].0 = some_year(edit rng, 1950 + 20 * at)
+      tab.type(fields_of_stay(at).0, wanted.stays[at].0)
+    }
+    1 => {
+      wanted.last_year = some_year(edit rng, 2030)
+      tab.type("Last year present", wanted.last_year)
+    }
+    2 => {
+      home = rng.below(7)
+      wanted.stays[at].1 = "{home}"
+      tab.type(fields_of_stay(at).1, sample_family().homes[home].name)
+    }
+    3 | 4 if at > 0 => {
+      _ = wanted.stays.remove(at)
+      tab.click("Remove move {at}")
+    }
+    else => {
+      tab.click("Add a move")
+      (year, home) = fields_of_stay(wanted.stays.size)
+      wanted.stays.push((tab.value(year), tab.value(home)))
+    }
+  }
+
+  wanted
+}
+
+test "whatever is done in a person's form, it keeps the rest, and saves that or nothing" {
+  set_time_limit(300s)
+  tab = open_page()
+  var saves = 0, refusals = 0
+  for seed in 0..14 {
+    var rng = random.new(seed)
+    show_family(tab, sample_family())
+    id = [0, 2, 7][seed % 3]
+    tab.click("Edit {sample_family().people[id].name}")
+    var wanted = life_shown(tab)
+    for _ in 0..4 {
+      wanted = change_a_part(tab, wanted, edit rng)
+      expect life_shown(tab) == wanted
+    }
+
+    tab.click("Save")
+    if tab.count(role(:dialog)) == 1 {
+      refusals += 1
+      expect life_shown(tab) == wanted and saved_family(tab) == sample_family()
+      expect tab.texts(css("dialog [role=alert]")).join("") != ""
+      tab.click("Cancel")
+    } else {
+      saves += 1
+      saved = saved_family(tab).people[id]
+      expect saved.name == wanted.name
+      expect saved.stays.map(stay => ("{stay.from}", "{stay.home}")) == wanted.stays.sorted()
+      expect (saved.last_year.map(year => "{year}") else "") == wanted.last_year
+    }
+  }
+
+  expect saves >= 3 and refusals >= 3
+}
+
+test "a slip in a home's or a reunion's form outlasts a change to any other part of it" {
+  set_time_limit(180s)
+  tab = open_page()
+  for at, slip in slips {
+    edit_from(tab, "Reunions", "the reunion of 2022")
+    tab.type("Held in", slip)
+    tab.click("Kit")
+    tab.type("Held at", "Saltby")
+    tab.click("Save")
+    expect tab.value("Held in") == slip and tab.is_checked("Kit") and tab.value("Held at") == "1"
+    tab.click("Cancel")
+
+    places = ["Km from the west", "Km from the north"]
+    edit_from(tab, "Homes", "Lark Rise")
+    tab.type(places[at % 2], slip)
+    tab.type(places[1 - at % 2], "50")
+    for button in ["Remove", "Save"] { tab.click(button) }
+    expect tab.value(places[at % 2]) == slip and tab.value(places[1 - at % 2]) == "50"
+    tab.click("Cancel")
+  }
+
+  expect tab.is_disabled("Undo")
+}
