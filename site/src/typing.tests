@@ -6,6 +6,7 @@ import test_tabs { BrowserTab, css, role }
 import ./helpers { edit_from, open_page, show_family }
 import ./rules/family { Family }
 import ./rules/sample { sample_family }
+import ./rules/spot { at_km }
 
 with test_tabs
 
@@ -126,4 +127,38 @@ test "a slip in a home's or a reunion's form outlasts a change to any other part
   }
 
   expect tab.is_disabled("Undo")
+}
+
+const year_range = "Enter a year from 1850 to 2100."
+const west_range = "Enter a whole number from 0 to 1000."
+const north_range = "Enter a whole number from 0 to 600."
+
+// All that the form says once Save is pressed, or "saved" if it closes.
+fn answer_to(tab: BrowserTab, field: Str, typed: Str) -> Text {
+  tab.type(field, typed)
+  tab.click("Save")
+  if tab.count(role(:dialog)) == 0 { return "saved" }
+  tab.texts(css("dialog [role=alert]")).join("")
+}
+
+test "a year that's out of range is refused with the range" {
+  tab = open_page()
+  tab.click("Add a person")
+  tab.type("Name", "Gus")
+  expect ["1845", "1849", "2101", "abc", "1850"].map(year => answer_to(tab, "First year", year))
+    == [year_range, year_range, year_range, year_range, "saved"]
+  tab.click("Record a reunion")
+  expect ["2101", "2100"].map(year => answer_to(tab, "Held in", year)) == [year_range, "saved"]
+  tab.click("Edit Nell")
+  expect answer_to(tab, "Last year present", "217") == year_range
+}
+
+test "a place that's off the map is refused with its own range" {
+  tab = open_page()
+  edit_from(tab, "Homes", "Saltby")
+  expect answer_to(tab, "Km from the north", "700") == north_range
+  tab.type("Km from the north", "600")
+  expect ["1001", "12.5", "1000"].map(km => answer_to(tab, "Km from the west", km))
+    == [west_range, west_range, "saved"]
+  expect saved_family(tab).homes[1].spot == at_km(1000, 600)
 }
