@@ -162,3 +162,36 @@ test "a place that's off the map is refused with its own range" {
     == [west_range, west_range, "saved"]
   expect saved_family(tab).homes[1].spot == at_km(1000, 600)
 }
+
+// It finds the fields on the page, so one that's added later is tried too.
+test "a slip in any field for a number gets that field's range, just under it" {
+  set_time_limit(300s)
+  (table, what) = each(("People", "Rosa"), ("Homes", "Saltby"), ("Reunions", "the reunion of 2022"))
+  tab = open_page()
+  edit_from(tab, table, what)
+  names = tab.screen()
+    .lines()
+    .flat_map(line => line.split('<').list()[1..].map(field => Text(field.cut(':').0)))
+  numeric = names.filter(name => tab.attribute(role(:field, name), "inputmode") == "numeric")
+  expect numeric.size == tab.count(css("dialog [inputmode=numeric]")) and numeric.size > 0
+  for field in numeric {
+    (range, too_low, too_high) = match field {
+      "Km from the west" => (west_range, "-1", "1001")
+      "Km from the north" => (north_range, "-1", "601")
+      else => (year_range, "1849", "2101")
+    }
+
+    before = tab.value(field)
+    for slip in [too_low, too_high, "1990.5", "9x", "99999999999999999999"] {
+      expect answer_to(tab, field, slip) == range
+      expect tab.is_focused(field) and tab.name_of(css("[aria-invalid=true]")) == field
+    }
+
+    (box, note) = (tab.bounding_box(field), tab.bounding_box(css("dialog p", text: range)))
+    expect 0.0 <= note.y - (box.y + box.height) < 16.0 and note.x <= box.x < note.x + note.width
+    tab.type(field, before)
+    expect tab.count(css("[aria-invalid=true]")) == 0 and not tab.is_visible(range)
+  }
+
+  expect tab.is_disabled("Undo")
+}
