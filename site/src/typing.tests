@@ -72,10 +72,24 @@ fn change_a_part(tab: BrowserTab, take wanted: LifeShown, edit rng: random.Rng) 
   wanted
 }
 
+// Gives each stay a year that fits, and leaves the last year as it is unless that's a slip.
+fn put_right(tab: BrowserTab, take wanted: LifeShown) -> LifeShown {
+  for at, edit stay in wanted.stays {
+    stay.0 = "{1950 + at}"
+    tab.type(fields_of_stay(at).0, stay.0)
+  }
+
+  if slips.has(wanted.last_year) {
+    wanted.last_year = "2030"
+    tab.type("Last year present", wanted.last_year)
+  }
+
+  wanted
+}
+
 test "whatever is done in a person's form, it keeps the rest, and saves that or nothing" {
   set_time_limit(300s)
   tab = open_page()
-  var saves = 0, refusals = 0
   for seed in 0..14 {
     var rng = random.new(seed)
     show_family(tab, sample_family())
@@ -89,20 +103,17 @@ test "whatever is done in a person's form, it keeps the rest, and saves that or 
 
     tab.click("Save")
     if tab.count(role(:dialog)) == 1 {
-      refusals += 1
       expect life_shown(tab) == wanted and saved_family(tab) == sample_family()
       expect tab.texts(css("dialog [role=alert]")).join("") != ""
-      tab.click("Cancel")
-    } else {
-      saves += 1
-      saved = saved_family(tab).people[id]
-      expect saved.name == wanted.name
-      expect saved.stays.map(stay => ("{stay.from}", "{stay.home}")) == wanted.stays.sorted()
-      expect (saved.last_year.map(year => "{year}") else "") == wanted.last_year
+      wanted = put_right(tab, wanted)
+      tab.click("Save")
     }
-  }
 
-  expect saves >= 3 and refusals >= 3
+    saved = saved_family(tab).people[id]
+    expect saved.name == wanted.name and tab.count(role(:dialog)) == 0
+    expect saved.stays.map(stay => ("{stay.from}", "{stay.home}")) == wanted.stays.sorted()
+    expect (saved.last_year.map(year => "{year}") else "") == wanted.last_year
+  }
 }
 
 test "a slip in a home's or a reunion's form outlasts a change to any other part of it" {

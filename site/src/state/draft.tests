@@ -5,11 +5,10 @@ test "a draft that isn't touched gives back the same person" {
 }
 
 test "a new move is only offered a year that can be right" {
-  var draft = Draft { first_year: 1990, first_home: 0 }
+  var draft = Draft(Stay { from: 1990, home: 0 })
   draft.add_move(2000, [0, 1])
   draft.add_move(2000, [0, 1])
-  expect draft.moves
-    == [DraftMove { number: 1, year: 2000, home: 1 }, DraftMove { number: 2, year: none, home: 0 }]
+  expect draft.moves == [DraftMove(1, 2000, 1), DraftMove(2, none, 0)]
 }
 
 // It picks one of six years, so that two rows often have the same one.
@@ -22,17 +21,17 @@ test "a draft is accepted just when it's whole and its years agree" (
   last: Tick?,
 ) {
   year_of = [1850, 1851, 1990, 1991, 2099, 2100]
-  var draft = Draft { name: " Gus ", first_year: year_of[first], first_home: 0 }
-  draft.last_year = last.map(at => year_of[at])
+  var draft = Draft(Stay { from: year_of[first], home: 0 }, last_year: last.map(at => year_of[at]))
+  draft.name = " Gus "
   for number, (tick, home) in rows {
-    draft.moves.push(DraftMove { number, year: tick.map(at => year_of[at]), home })
+    draft.moves.push(DraftMove(number, tick.map(at => year_of[at]), home))
   }
 
   ticks = rows.filter_map(row => row.0) + [first]
   is_possible =
     Set.of(ticks).size == rows.size + 1 and ticks.all(tick => first <= tick <= (last else 5))
   if not is_possible {
-    expect draft.finish() fails Unfinished { .. }
+    expect draft.finish() fails Problem { .. }
     return
   }
 

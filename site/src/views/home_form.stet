@@ -5,27 +5,30 @@ import ../rules/person { HomeId, Name, max_name_length }
 import ../rules/spot { Spot, map_height_km, map_width_km }
 import ../state/album
 import ../state/editing
+import ../state/typed
 import ../words
-
-type KmEast = Int where 0 <= it <= map_width_km, "Enter a whole number from 0 to 1000."
-type KmSouth = Int where 0 <= it <= map_height_km, "Enter a whole number from 0 to 600."
 
 // A new home has no id yet, and starts at `place`.
 pub view HomeForm(id: HomeId? = none, place: Spot = spot.at_km(0, 0)) {
   var original: Home? = if id is some(known) { album.family.homes.get(known) } else { none }
   var name: Text = @original?.name else ""
-  var east: KmEast? = KmEast.of(words.whole_km((@original?.spot else place).x))
-  var south: KmSouth? = KmSouth.of(words.whole_km((@original?.spot else place).y))
+  var east = typed.of_number("km-east", words.whole_km((@original?.spot else place).x))
+  var south = typed.of_number("km-south", words.whole_km((@original?.spot else place).y))
   var problem = ""
   live is_stale = id is some(known) and album.family.homes.get(known) != @original
 
   fn save() {
+    given = (@east.km(map_width_km), @south.km(map_height_km)) catch slip {
+      @problem = slip.advice
+      return
+    }
+
     title = words.tidy_name(@name) else {
       @problem = "Give the home a name."
       return
     }
 
-    (some(x), some(y)) = (@east, @south) else {
+    (some(x), some(y)) = given else {
       @problem = "Say where the home is."
       return
     }
@@ -67,8 +70,8 @@ pub view HomeForm(id: HomeId? = none, place: Spot = spot.at_km(0, 0)) {
         "Name" <input autofocus autocomplete="off" maxlength={max_name_length} value={edit @name}/>
       </label>
       <div class="pair">
-        <label>"Km from the west" <input inputmode="numeric" value={edit @east}/></label>
-        <label>"Km from the north" <input inputmode="numeric" value={edit @south}/></label>
+        <label>"Km from the west" <input inputmode="numeric" value={edit @east.text}/></label>
+        <label>"Km from the north" <input inputmode="numeric" value={edit @south.text}/></label>
       </div>
       <p class="problem" role="alert">
         if @is_stale { {words.changed_elsewhere} } else { {@problem} }

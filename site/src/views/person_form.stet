@@ -2,7 +2,7 @@
 import icons { Icon }
 import widgets/dialog
 import ../rules/family { PersonId }
-import ../rules/person { HomeId, Person, max_name_length }
+import ../rules/person { HomeId, Person, Stay, max_name_length }
 import ../state/album
 import ../state/draft { Draft, DraftMove }
 import ../state/editing
@@ -52,7 +52,7 @@ pub view PersonForm(id: PersonId? = none) {
         <input
           inputmode="numeric"
           placeholder="Leave blank if they’re still here"
-          value={edit @entry.last_year}
+          value={edit @entry.last_year.text}
         />
       </label>
       <p class="problem" role="alert">
@@ -77,7 +77,7 @@ pub view PersonForm(id: PersonId? = none) {
 }
 
 fn newcomer() -> Draft {
-  Draft { first_year: viewing.year, first_home: album.family.homes.keys().first() else 0 }
+  Draft(Stay { from: viewing.year, home: album.family.homes.keys().first() else 0 })
 }
 
 fn remove(id: PersonId) {
@@ -96,7 +96,7 @@ view Life(edit entry: Draft) {
         aria-label="First year"
         inputmode="numeric"
         placeholder="Year"
-        value={edit @entry.first_year}
+        value={edit @entry.first_year.text}
       />
       "at"
       <HomePicker label="First home" home={edit @entry.first_home}/>
@@ -108,7 +108,7 @@ view Life(edit entry: Draft) {
           aria-label="Year of move {index + 1}"
           inputmode="numeric"
           placeholder="Year"
-          value={edit @entry.moves[index].year}
+          value={edit @entry.moves[index].year.text}
         />
         "to"
         <HomePicker label="Home of move {index + 1}" home={edit @entry.moves[index].home}/>

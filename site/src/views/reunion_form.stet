@@ -4,6 +4,7 @@ import ../rules/family { Family, PersonId, Reunion }
 import ../rules/person { HomeId, Year }
 import ../state/album
 import ../state/editing
+import ../state/typed
 import ../state/viewing
 import ../words
 import ./person_form { HomePicker }
@@ -11,7 +12,7 @@ import ./person_form { HomePicker }
 // A new reunion has no `saved_year` yet.
 pub view ReunionForm(saved_year: Year? = none) {
   var original: Family = album.family
-  var year: Year? = saved_year else viewing.year
+  var year = typed.of_number("held-in", saved_year else viewing.year)
   var listed_year: Year = saved_year else viewing.year
   var entry: Reunion = first_entry(saved_year)
   var problem = ""
@@ -23,11 +24,16 @@ pub view ReunionForm(saved_year: Year? = none) {
   task follow_year {
     restart on @year
 
-    @listed_year = @year else return
+    @listed_year = @year.year_so_far() else return
   }
 
   fn save() {
-    held = @year else {
+    given = @year.year() catch slip {
+      @problem = slip.advice
+      return
+    }
+
+    held = given else {
       @problem = "Say which year it’s in."
       return
     }
@@ -49,7 +55,8 @@ pub view ReunionForm(saved_year: Year? = none) {
       </h2>
       <div class="pair">
         <label>
-          "Held in" <input autofocus autocomplete="off" inputmode="numeric" value={edit @year}/>
+          "Held in"
+          <input autofocus autocomplete="off" inputmode="numeric" value={edit @year.text}/>
         </label>
         <label>"Held at" <HomePicker label="Held at" home={edit @entry.home}/></label>
       </div>
