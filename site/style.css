@@ -106,6 +106,11 @@ dialog .problem { color: var(--destructive) }
 
 dialog .problem:empty { display: none }
 
+#slip { margin-top: 6px }
+
+/* A field that's scrolled to brings its note into view too. */
+dialog [aria-invalid="true"] { scroll-margin-bottom: 5rem }
+
 dialog footer { justify-content: end }
 
 dialog .remove { margin-right: auto }

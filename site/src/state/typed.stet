@@ -3,7 +3,7 @@
 import unicode
 import ../rules/person { Year, earliest_year, latest_year }
 
-// `field` is the id of the field that shows it.
+// `field` tells it from the others in its form.
 pub data Typed { field: Text, text: Text = "" }
 
 // Why a form wasn't saved. It has the `slip` if it's about a number that was mistyped.

@@ -5,8 +5,9 @@ import ../rules/person { HomeId, Name, max_name_length }
 import ../rules/spot { Spot, map_height_km, map_width_km }
 import ../state/album
 import ../state/editing
-import ../state/typed
+import ../state/typed { Problem }
 import ../words
+import ./number_field { FormNote, NumberField, SlipNote, focus_slip }
 
 // A new home has no id yet, and starts at `place`.
 pub view HomeForm(id: HomeId? = none, place: Spot = spot.at_km(0, 0)) {
@@ -14,27 +15,28 @@ pub view HomeForm(id: HomeId? = none, place: Spot = spot.at_km(0, 0)) {
   var name: Text = @original?.name else ""
   var east = typed.of_number("km-east", words.whole_km((@original?.spot else place).x))
   var south = typed.of_number("km-south", words.whole_km((@original?.spot else place).y))
-  var problem = ""
+  var problem: Problem? = none
   live is_stale = id is some(known) and album.family.homes.get(known) != @original
 
   fn save() {
-    given = (@east.km(map_width_km), @south.km(map_height_km)) catch slip {
-      @problem = slip.advice
+    given = (@east.km(map_width_km), @south.km(map_height_km)) catch found {
+      @problem = found
+      focus_slip(found)
       return
     }
 
     title = words.tidy_name(@name) else {
-      @problem = "Give the home a name."
+      @problem = Problem { advice: "Give the home a name." }
       return
     }
 
     (some(x), some(y)) = given else {
-      @problem = "Say where the home is."
+      @problem = Problem { advice: "Say where the home is." }
       return
     }
 
     if is_name_taken(title, id) {
-      @problem = "Another home is called {title}."
+      @problem = Problem { advice: "Another home is called {title}." }
       return
     }
 
@@ -44,7 +46,7 @@ pub view HomeForm(id: HomeId? = none, place: Spot = spot.at_km(0, 0)) {
     } else {
       _ = it.add_home(home)
     }) catch refusal {
-      @problem = words.explain(refusal)
+      @problem = Problem { advice: words.explain(refusal) }
       return
     }
 
@@ -53,7 +55,7 @@ pub view HomeForm(id: HomeId? = none, place: Spot = spot.at_km(0, 0)) {
 
   fn remove(known: HomeId) {
     album.change(it => it.remove_home(known)) catch refusal {
-      @problem = words.explain(refusal)
+      @problem = Problem { advice: words.explain(refusal) }
       return
     }
 
@@ -70,12 +72,16 @@ pub view HomeForm(id: HomeId? = none, place: Spot = spot.at_km(0, 0)) {
         "Name" <input autofocus autocomplete="off" maxlength={max_name_length} value={edit @name}/>
       </label>
       <div class="pair">
-        <label>"Km from the west" <input inputmode="numeric" value={edit @east.text}/></label>
-        <label>"Km from the north" <input inputmode="numeric" value={edit @south.text}/></label>
+        <div>
+          <label>"Km from the west" <NumberField entry={edit @east} problem={@problem}/></label>
+          <SlipNote entry={@east} problem={@problem}/>
+        </div>
+        <div>
+          <label>"Km from the north" <NumberField entry={edit @south} problem={@problem}/></label>
+          <SlipNote entry={@south} problem={@problem}/>
+        </div>
       </div>
-      <p class="problem" role="alert">
-        if @is_stale { {words.changed_elsewhere} } else { {@problem} }
-      </p>
+      <FormNote problem={@problem} is_stale={@is_stale}/>
       <footer>
         if id is some(known) {
           <button

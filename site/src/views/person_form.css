@@ -8,7 +8,10 @@
   width: 100%;
 }
 
-.step :is(input, select) { width: 100%; min-width: 0 }
+.step :global(:is(input, select)) { width: 100%; min-width: 0 }
+
+/* It has the row under the year, even where the home has a row of its own. */
+.step :global(#slip) { grid-area: 2 / 1 / auto / -1; margin: 0 }
 
 .step span { padding-left: 12px }
 

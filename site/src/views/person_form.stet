@@ -6,19 +6,22 @@ import ../rules/person { HomeId, Person, Stay, max_name_length }
 import ../state/album
 import ../state/draft { Draft, DraftMove }
 import ../state/editing
+import ../state/typed { Problem }
 import ../state/viewing
 import ../words
+import ./number_field { FormNote, NumberField, SlipNote, focus_slip }
 
 // A new person has no id yet.
 pub view PersonForm(id: PersonId? = none) {
   var original: Person? = if id is some(known) { album.family.people.get(known) } else { none }
   var entry: Draft = @original.map(relative => draft.of_person(relative)) else newcomer()
-  var problem = ""
+  var problem: Problem? = none
   live is_stale = id is some(known) and album.family.people.get(known) != @original
 
   fn save() {
-    relative = @entry.finish() catch unfinished {
-      @problem = unfinished.advice
+    relative = @entry.finish() catch found {
+      @problem = found
+      focus_slip(found)
       return
     }
 
@@ -27,7 +30,7 @@ pub view PersonForm(id: PersonId? = none) {
     } else {
       _ = it.add_person(relative)
     }) catch refusal {
-      @problem = words.explain(refusal)
+      @problem = Problem { advice: words.explain(refusal) }
       return
     }
 
@@ -46,18 +49,19 @@ pub view PersonForm(id: PersonId? = none) {
         "Name"
         <input autofocus autocomplete="off" maxlength={max_name_length} value={edit @entry.name}/>
       </label>
-      <Life entry={edit @entry}/>
-      <label>
-        "Last year present"
-        <input
-          inputmode="numeric"
-          placeholder="Leave blank if they’re still here"
-          value={edit @entry.last_year.text}
-        />
-      </label>
-      <p class="problem" role="alert">
-        if @is_stale { {words.changed_elsewhere} } else { {@problem} }
-      </p>
+      <Life entry={edit @entry} problem={@problem}/>
+      <div>
+        <label>
+          "Last year present"
+          <NumberField
+            placeholder="Leave blank if they’re still here"
+            entry={edit @entry.last_year}
+            problem={@problem}
+          />
+        </label>
+        <SlipNote entry={@entry.last_year} problem={@problem}/>
+      </div>
+      <FormNote problem={@problem} is_stale={@is_stale}/>
       <footer>
         if id is some(known) {
           <button
@@ -85,30 +89,31 @@ fn remove(id: PersonId) {
   editing.close()
 }
 
-view Life(edit entry: Draft) {
+view Life(edit entry: Draft, problem: Problem?) {
   <div class="life" role="group" aria-label="Where they live" tabindex="-1">
     <div class="step">
       <select aria-label="How they arrive" value={edit @entry.arrival}>
         <option value="born">"Born in"</option>
         <option value="joined">"Joins in"</option>
       </select>
-      <input
+      <NumberField
         aria-label="First year"
-        inputmode="numeric"
         placeholder="Year"
-        value={edit @entry.first_year.text}
+        entry={edit @entry.first_year}
+        problem={problem}
       />
       "at"
       <HomePicker label="First home" home={edit @entry.first_home}/>
+      <SlipNote entry={@entry.first_year} problem={problem}/>
     </div>
     for index, move in @entry.moves {
       <div class="step">
         <span>"Moves in"</span>
-        <input
+        <NumberField
           aria-label="Year of move {index + 1}"
-          inputmode="numeric"
           placeholder="Year"
-          value={edit @entry.moves[index].year.text}
+          entry={edit @entry.moves[index].year}
+          problem={problem}
         />
         "to"
         <HomePicker label="Home of move {index + 1}" home={edit @entry.moves[index].home}/>
@@ -120,6 +125,7 @@ view Life(edit entry: Draft) {
         >
           <Icon name={icons.x}/>
         </button>
+        <SlipNote entry={move.year} problem={problem}/>
       </div>
     }
     <button

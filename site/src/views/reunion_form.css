@@ -4,4 +4,4 @@ fieldset { min-width: 0; outline: none }
 
 .marks span { min-width: 0; overflow-wrap: anywhere }
 
-.pair :global(select), .pair input { width: 100%; min-width: 0 }
+.pair :global(:is(select, input)) { width: 100%; min-width: 0 }

@@ -4,9 +4,10 @@ import ../rules/family { Family, PersonId, Reunion }
 import ../rules/person { HomeId, Year }
 import ../state/album
 import ../state/editing
-import ../state/typed
+import ../state/typed { Problem }
 import ../state/viewing
 import ../words
+import ./number_field { FormNote, NumberField, SlipNote, focus_slip }
 import ./person_form { HomePicker }
 
 // A new reunion has no `saved_year` yet.
@@ -15,7 +16,7 @@ pub view ReunionForm(saved_year: Year? = none) {
   var year = typed.of_number("held-in", saved_year else viewing.year)
   var listed_year: Year = saved_year else viewing.year
   var entry: Reunion = first_entry(saved_year)
-  var problem = ""
+  var problem: Problem? = none
 
   // The entry has ids of homes and people, and any change elsewhere could give those to others.
   live is_stale = album.family != @original
@@ -28,19 +29,20 @@ pub view ReunionForm(saved_year: Year? = none) {
   }
 
   fn save() {
-    given = @year.year() catch slip {
-      @problem = slip.advice
+    given = @year.year() catch found {
+      @problem = found
+      focus_slip(found)
       return
     }
 
     held = given else {
-      @problem = "Say which year it’s in."
+      @problem = Problem { advice: "Say which year it’s in." }
       return
     }
 
     reunion = copy @entry
     album.change(it => it.record_reunion(held, reunion, replacing: saved_year)) catch refusal {
-      @problem = words.explain(refusal)
+      @problem = Problem { advice: words.explain(refusal) }
       return
     }
 
@@ -54,16 +56,17 @@ pub view ReunionForm(saved_year: Year? = none) {
         if saved_year is none { "A new reunion" } else { "Edit this reunion" }
       </h2>
       <div class="pair">
-        <label>
-          "Held in"
-          <input autofocus autocomplete="off" inputmode="numeric" value={edit @year.text}/>
-        </label>
+        <div>
+          <label>
+            "Held in"
+            <NumberField autofocus autocomplete="off" entry={edit @year} problem={@problem}/>
+          </label>
+          <SlipNote entry={@year} problem={@problem}/>
+        </div>
         <label>"Held at" <HomePicker label="Held at" home={edit @entry.home}/></label>
       </div>
       <Marks year={@listed_year} stayed_away={edit @entry.stayed_away}/>
-      <p class="problem" role="alert">
-        if @is_stale { {words.changed_elsewhere} } else { {@problem} }
-      </p>
+      <FormNote problem={@problem} is_stale={@is_stale}/>
       <footer>
         if saved_year is some(known) {
           <button
