@@ -1,6 +1,6 @@
 // What the page tests share.
 import json
-import test_tabs { BrowserTab, css, open_tab, role, wait }
+import test_tabs { BrowserTab, css, open_blank_tab, open_tab, role, wait }
 import ./rules/family { Family }
 
 // It hangs 6 km east of a house's door, and 20 km north.
@@ -80,4 +80,15 @@ pub fn cars_note(tab: BrowserTab) -> Text { tab.texts(css("#cars-note")).join(""
 pub fn cars_listed(tab: BrowserTab) -> Text {
   rows = rows_of(tab, "Homes").map(row => row.split_text(" | "))
   rows.map(cells => "{cells[0]} {if cells[3] == "" { "-" } else { cells[3] }}").sorted().join(", ")
+}
+
+// As `open_page`, on a touch screen.
+pub fn open_phone(width: Int, height: Int) -> BrowserTab {
+  tab = open_blank_tab()
+  tab.add_touch_screen()
+  tab.resize(width, height)
+  tab.visit("/")
+  tab.set_reduced_motion(true)
+  wait(50ms)
+  tab
 }

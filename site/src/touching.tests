@@ -1,0 +1,68 @@
+// A finger on the map.
+import json
+import test_tabs { BrowserTab, css, role, wait }
+import ./helpers { open_phone, pixel_of }
+import ./rules/family { Family }
+import ./rules/spot { at_km }
+
+with test_tabs
+
+// These are where things are drawn on a phone, in kilometers.
+const millbrook = (430, 510)
+const highfell = (480, 60)
+const mei = (465, 605)
+const open_land = (250, 250)
+
+fn put_finger(tab: BrowserTab, place: (Int, Int)) -> (F64, F64) {
+  (x, y) = pixel_of(tab, place.0, place.1)
+  tab.finger_down(css("#map"), x, y)
+  (x, y)
+}
+
+fn scrolled(tab: BrowserTab) -> F64 { -tab.bounding_box(css("html")).y }
+
+fn is_untouched(tab: BrowserTab) -> Bool {
+  tab.is_disabled("Undo")
+    and tab.stored(:local, "moving-middle") is none
+    and tab.count(css(".report, dialog")) == 0
+}
+
+test "a swipe up from a house, a person or open land scrolls the page, and does nothing else" {
+  tab = open_phone(412, 800)
+  (x, y) = put_finger(tab, each(millbrook, mei, open_land))
+  tab.finger_move(css("#map"), x, y - 100.0)
+  tab.finger_up()
+  wait(1s)
+  expect is_untouched(tab)
+  expect scrolled(tab) > 50.0
+}
+
+test "a finger that rests first drags a person or a house, and the page holds still" {
+  tab = open_phone(412, 800)
+  _ = put_finger(tab, mei)
+  wait(1s)
+  (across, down) = pixel_of(tab, highfell.0, highfell.1)
+  tab.finger_move(css("#map"), across, down)
+  tab.finger_up()
+  expect scrolled(tab) == 0.0 and tab.is_visible("Highfell should host in 2027")
+  expect tab.texts(css(".host p"))[0].starts_with("2,844 km in all")
+  tab.tap("Undo")
+
+  (x, y) = put_finger(tab, millbrook)
+  wait(1s)
+  tab.finger_move(css("#map"), x, y - 100.0)
+  tab.finger_up()
+  kept = json.decode<Family>(tab.stored(:local, "moving-middle") else "")
+  expect scrolled(tab) == 0.0 and kept.homes[2].spot == at_km(430, 244)
+}
+
+test "a tap lifts a person or opens a house's form" {
+  tab = open_phone(412, 800)
+  _ = put_finger(tab, mei)
+  tab.finger_up()
+  expect tab.texts(css(".report strong")) == ["Without Mei,"]
+  wait(1s)
+  _ = put_finger(tab, millbrook)
+  tab.finger_up()
+  expect tab.count(role(:dialog)) == 1 and tab.value("Name") == "Millbrook"
+}
