@@ -1,8 +1,13 @@
 // A finger on the map.
 import json
+import random
 import test_tabs { BrowserTab, css, role, wait }
 import ./helpers { open_phone, pixel_of }
+import ./map/plan { Plan }
+import ./map/scene { Scene, Setting, setting_in }
+import ./map/sheet
 import ./rules/family { Family }
+import ./rules/sample { sample_family }
 import ./rules/spot { at_km }
 
 with test_tabs
@@ -65,4 +70,46 @@ test "a tap lifts a person or opens a house's form" {
   _ = put_finger(tab, millbrook)
   tab.finger_up()
   expect tab.count(role(:dialog)) == 1 and tab.value("Name") == "Millbrook"
+}
+
+// The middle of every house, person and pot that a phone shows, and some land and sea.
+fn places_to_touch() -> List<(Int, Int)> {
+  plan = Plan(sample_family(), sheet.sprite_scales(392.0, 7))
+  shown = Scene(Setting { ..setting_in(2027), plan })
+  feet = shown.houses.map(house => house.door)
+    + shown.figures.filter(figure => figure.size > 0.0).map(figure => figure.feet)
+    + shown.markers.map(marker => marker.base)
+  feet.map(at => ((at.x - 80.0).to_int_clamped(), (at.y - 130.0).to_int_clamped()))
+    + [open_land, (-60, 300)]
+}
+
+// Each swipe starts in under half a second. It goes any way, at any pace, and may stop for a while
+// on its way or come back to where it began.
+test "a finger that doesn't rest first never changes the family, lifts anyone or opens a form" {
+  set_time_limit(300s)
+  tab = open_phone(412, 800)
+  var rng = random.new(1)
+  for place in places_to_touch() {
+    for (right, down) in [
+      (0.0, -1.0),
+      [(1.0, 0.0), (-1.0, 0.2), (0.3, 1.0), (0.5, -1.0)][rng.below(4)],
+    ] {
+      (x, y) = put_finger(tab, place)
+      wait([0ms, 200ms, 450ms][rng.below(3)])
+      first = [10.0, 14.0, 40.0, 90.0][rng.below(4)]
+      tab.finger_move(css("#map"), x + right * first, y + down * first)
+      wait([0ms, 700ms][rng.below(2)])
+      expect is_untouched(tab)
+      then = [0.0, first, 100.0][rng.below(3)]
+      if then != first {
+        tab.finger_move(css("#map"), x + right * then, y + down * then)
+      }
+
+      tab.finger_up()
+      expect is_untouched(tab)
+      if right == 0.0 and then >= 40.0 { expect scrolled(tab) > 0.0 }
+      if scrolled(tab) > 0.0 { tab.scroll_by(css("#map"), 0.0, -1000.0) }
+      expect scrolled(tab) == 0.0
+    }
+  }
 }
