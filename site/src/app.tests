@@ -30,11 +30,12 @@ test "the keys step through the years, choose a pot and put someone back" {
   expect tab.value("Year") == "2025" and tab.count(role(:dialog)) == 0
 }
 
-test "Help explains balances and cars" {
+test "Help explains balances, cars and dragging by finger" {
   tab = open_page()
   tab.click("Help")
   expect tab.has_text(role(:dialog), "A balance is someone’s trips less their shares")
   expect tab.has_text(role(:dialog), "in as few five-seat cars as will hold those who come")
+  expect tab.has_text(role(:dialog), "rest on a house or a person for half a second")
 }
 
 test "a stray click beside a form doesn't throw away what was typed, and Escape cancels" {

@@ -2,7 +2,8 @@
 import json
 import random
 import test_tabs { BrowserTab, css, role, wait }
-import ./helpers { open_phone, pixel_of }
+import ./colors
+import ./helpers { open_phone, pixel_of, point_at }
 import ./map/plan { Plan }
 import ./map/scene { Scene, Setting, setting_in }
 import ./map/sheet
@@ -59,6 +60,65 @@ test "a finger that rests first drags a person or a house, and the page holds st
   tab.finger_up()
   kept = json.decode<Family>(tab.stored(:local, "moving-middle") else "")
   expect scrolled(tab) == 0.0 and kept.homes[2].spot == at_km(430, 244)
+}
+
+// The ring is 36 pixels from the middle of what it's around.
+fn ring_color(tab: BrowserTab, x: F64, y: F64) -> Text {
+  color = tab.color_at(css("#map"), x + 36.0, y)
+  "#{color.r.hex(2)}{color.g.hex(2)}{color.b.hex(2)}"
+}
+
+test "a ring shows after half a second, and letting go without a drag does nothing" {
+  (place, color) = each((millbrook, colors.ink), (mei, colors.of_person(7)))
+  tab = open_phone(412, 800)
+  (x, y) = put_finger(tab, place)
+  tab.finger_move(css("#map"), x + 4.0, y - 4.0)
+  wait(450ms)
+  expect ring_color(tab, x, y) != color
+  wait(100ms)
+  expect ring_color(tab, x, y) == color
+  tab.finger_move(css("#map"), x - 4.0, y + 4.0)
+  tab.finger_up()
+  wait(50ms)
+  expect ring_color(tab, x, y) != color and is_untouched(tab)
+}
+
+test "resting on open land picks nothing up, and a tap's time doesn't count for the next touch" {
+  tab = open_phone(412, 800)
+  _ = put_finger(tab, (-60, 300))
+  tab.finger_up()
+  wait(300ms)
+  (place, rest) = each((millbrook, 300ms), (open_land, 1s))
+  (x, y) = put_finger(tab, place)
+  wait(rest)
+  tab.finger_move(css("#map"), x, y - 100.0)
+  tab.finger_up()
+  expect is_untouched(tab) and scrolled(tab) > 50.0
+}
+
+test "a second finger doesn't scroll the page under a drag, wherever it is" {
+  tab = open_phone(412, 800)
+  (x, y) = put_finger(tab, millbrook)
+  wait(1s)
+  other = css(each("#map", "hgroup"))
+  tab.finger_down(other, 150.0, 70.0, finger: 2)
+  tab.finger_move(other, 150.0, -5.0, finger: 2)
+  tab.finger_up(finger: 2)
+  tab.finger_move(css("#map"), x, y - 100.0)
+  tab.finger_up()
+  expect scrolled(tab) == 0.0 and tab.is_enabled("Undo")
+}
+
+test "a mouse drags with no wait, even on a touch screen" {
+  tab = open_phone(412, 800)
+  for (from, to) in [(mei, highfell), (millbrook, open_land)] {
+    point_at(tab, from.0, from.1)
+    tab.pointer_down()
+    point_at(tab, to.0, to.1)
+    tab.pointer_up()
+    expect tab.is_enabled("Undo")
+    tab.click("Undo")
+  }
 }
 
 test "a tap lifts a person or opens a house's form" {

@@ -5,7 +5,11 @@ import ./strokes { Pen, fill, fill_and_ink, oval, path, stamp, stroke, stroke_da
 import ./lettering { Label }
 import ./picking
 import ./scene { Figure, House, Lead, Marker, Scene }
+import ./sheet
 import ./sprites
+
+// In the screen's pixels. A ring this large shows around a fingertip.
+const finger_ring_radius = 36.0
 
 pub fn paint(pen: Pen, scene: Scene) {
   paint_trail(pen, scene)
@@ -22,6 +26,7 @@ pub fn paint(pen: Pen, scene: Scene) {
   for marker in reverse scene.markers { paint_pot(pen, marker, scene) }
   for figure in scene.figures { paint_figure(pen, figure, scene.scale) }
   paint_welcome(pen, scene)
+  paint_finger_ring(pen, scene)
 }
 
 // The way that the pot has come is dotted, and the way ahead is faint.
@@ -124,6 +129,23 @@ fn paint_welcome(pen: Pen, scene: Scene) {
     style: "600",
     color: "#1d6b41",
   )
+}
+
+// It has the color of the person that the finger has picked up, or is dark for a house.
+fn paint_finger_ring(pen: Pen, scene: Scene) {
+  (foot, color) = match scene.picked_up {
+    some(:person(id)) =>
+      (scene.figures.first_where(figure => figure.person == id)?.feet, colors.of_person(id))
+    some(:house(id)) => (scene.houses.first_where(house => house.id == id)?.door, colors.ink)
+    else => return
+  }
+
+  middle = (foot else return).shifted(0.0, -20.0 * scene.scale)
+  stamp(pen, middle, sheet.width / F64(pen.canvas.client_width), () => {
+    oval(pen, 0.0, 0.0, finger_ring_radius, finger_ring_radius)
+    stroke(pen, "white", 8.0)
+    stroke(pen, color, 4.0)
+  })
 }
 
 fn paint_house(pen: Pen, house: House, scale: F64) {

@@ -6,6 +6,7 @@ import ../rules/median
 import ../rules/pots { Pot }
 import ../rules/story { Era }
 import ./lettering { Label }
+import ./picking { Target }
 import ./plan { Plan, terrace_at }
 import ./rainbow { Band }
 import ./room { Rect }
@@ -22,6 +23,8 @@ pub data Setting {
   eras: List<Era>,
   followed: Pot = :gold,
   lifted: PersonId? = none,
+  // What a resting finger has picked up.
+  picked_up: Target? = none,
   // Where the pointer is, if it's carrying the person who is lifted.
   carried_to: Point? = none,
   whole_gathering: Gathering? = none,
@@ -90,6 +93,7 @@ pub data Scene {
   bands: List<Band>,
   trail: List<Stop>,
   tied_stretch: List<Point>,
+  picked_up: Target?,
   carried_to: Point?,
 }
 
@@ -117,6 +121,7 @@ pub fn Scene.new(setting: Setting) -> Scene {
     ) else [],
     trail: setting.trail(),
     tied_stretch: setting.tied_stretch(),
+    picked_up: setting.picked_up,
     carried_to: setting.carried_to,
   }
 }

@@ -14,13 +14,23 @@ import ./viewing
 // A press that wanders less than this is a click.
 const drag_threshold = 9.0
 
+// No finger is quite still, so it has this many of the screen's pixels, however small the map is.
+const finger_threshold = 8.0
+
+// A swipe and a drag look alike, so a finger has to rest for this long to pick anything up.
+const resting_time = 500ms
+
+// A mouse or a pen starts as `pressed`, and a finger as `resting`, which can't become a drag.
+pub type Stage = pressed | resting | picked_up | dragging
+
 pub data Grip {
   pointer: Int,
   target: Target,
   start: Point,
   now: Point,
+  threshold: F64,
   lifted_before: PersonId?,
-  is_dragging: Bool = false,
+  stage: Stage,
 }
 
 var grip: Grip? = none
@@ -28,7 +38,11 @@ var grip: Grip? = none
 // It waits for the browser's click, or a finger's would land on the form that it had just opened.
 var tapped: Grip? = none
 
-pub live is_dragging = @grip?.is_dragging else false
+pub live is_dragging = @grip?.stage is some(:dragging)
+pub live holds_page_still = @grip is some(held) and held.stage != :resting
+
+// What a finger has picked up, until it starts to drag that.
+pub live picked_up: Target? = if @grip?.stage is some(:picked_up) { @grip?.target } else { none }
 
 pub live carried_to: Point? = if @is_dragging and @grip?.target is some(:person(_)) {
   @grip?.now
@@ -37,21 +51,54 @@ pub live carried_to: Point? = if @is_dragging and @grip?.target is some(:person(
 }
 
 // A second finger is ignored.
-pub fn press(pointer: Int, point: Point, scene: Scene) {
-  if @grip is some(held) and held.pointer != pointer { return }
+pub fn press(event: PointerEvent, point: Point, scene: Scene) {
+  if @grip is some(held) and held.pointer != event.id { return }
   cancel()
-  target = picking.target_at(scene, point)
-  @grip = Grip { pointer, target, start: point, now: point, lifted_before: viewing.lifted }
+  (stage, threshold) = if event.touch {
+    (Stage.resting, finger_threshold * sheet.width / event.width)
+  } else {
+    (Stage.pressed, drag_threshold * scene.scale)
+  }
+
+  @grip = Grip {
+    pointer: event.id,
+    target: picking.target_at(scene, point),
+    start: point,
+    now: point,
+    threshold,
+    lifted_before: viewing.lifted,
+    stage,
+  }
+
+  pick_up_after_resting()
+}
+
+action pick_up_after_resting() {
+  restart if running
+
+  await sleep(resting_time)
+
+  // A busy page may not have heard yet that the finger moved, and hears that before its next frame.
+  _ = await Window.next_frame()
+  held = copy @grip else return
+  if held.stage == :resting and held.target is :person(_) | :house(_) {
+    @grip = Grip { ..held, stage: :picked_up }
+    viewing.pause()
+  }
 }
 
 pub fn drag(pointer: Int, point: Point, layout: Plan) {
   held = copy @grip else return
   if held.pointer != pointer { return }
-  if not held.is_dragging and held.start.distance_to(point) < drag_threshold * layout.scale {
+  if held.stage != :dragging and held.start.distance_to(point) < held.threshold { return }
+
+  // It's a swipe, which is left to the browser.
+  if held.stage == :resting {
+    @grip = none
     return
   }
 
-  @grip = Grip { ..held, now: point, is_dragging: true }
+  @grip = Grip { ..held, now: point, stage: :dragging }
   viewing.pause()
   match held.target {
     :person(id) => viewing.lift(id)
@@ -72,7 +119,8 @@ pub fn release(pointer: Int, scene: Scene) {
   if held.pointer != pointer { return }
   @grip = none
   match held.target {
-    _ if not held.is_dragging => @tapped = held
+    _ if held.stage == :picked_up => {}
+    _ if held.stage != :dragging => @tapped = held
     :person(id) => if picking.house_at(scene, held.now) is some(home) { move_in(id, home) }
     :house(_) => album.keep_trial()
     else => {}

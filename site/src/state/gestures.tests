@@ -1,7 +1,7 @@
-import test_tabs { BrowserTab, css, open_blank_tab, role, wait }
+import test_tabs { BrowserTab, css, role, wait }
 import ../cases
 import ../colors
-import ../helpers { column, open_page, paint_at, pixel_of, point_at, show_family }
+import ../helpers { column, open_page, open_phone, paint_at, pixel_of, point_at, show_family }
 import ../map/scene { family_with_neighbors, setting_in }
 
 with test_tabs
@@ -131,17 +131,14 @@ test "Escape calls off a drag" {
 }
 
 test "a second finger is ignored, a canceled touch changes nothing, and a tap opens a form" {
-  tab = open_blank_tab()
-  tab.add_touch_screen()
-  tab.resize(1400, 900)
-  tab.visit("/")
-  wait(50ms)
+  tab = open_phone(1400, 900)
   (from, to, other) = (
     pixel_of(tab, otto.0, otto.1),
     pixel_of(tab, lark_rise.0, lark_rise.1),
     pixel_of(tab, saltby.0, saltby.1),
   )
   tab.finger_down(css("#map"), from.0, from.1)
+  wait(1s)
   tab.finger_move(css("#map"), to.0, to.1)
   tab.finger_down(css("#map"), other.0, other.1, finger: 2)
   tab.finger_up(finger: 2)

@@ -56,6 +56,9 @@ pub view Help() {
       <li>"Click a person, or drag them off, to lift them away and see how much they matter."</li>
       <li>"Drop a person on a house to move them there, from the year that’s showing."</li>
       <li>"Click open land to mark a home. Drag a house to correct its place in every year."</li>
+      <li>
+        "With a finger, rest on a house or a person for half a second, until a ring shows, and then drag. Any other swipe up or down scrolls the page."
+      </li>
       <li>"Click a pot to see its arcs and its trail. A broader arc is a harder pull."</li>
     </ul>
     <h2>"Keys"</h2>

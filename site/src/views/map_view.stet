@@ -29,6 +29,7 @@ live target = Scene(Setting {
   eras: viewing.eras,
   followed: viewing.followed,
   lifted: viewing.lifted,
+  picked_up: gestures.picked_up,
   carried_to: gestures.carried_to,
   whole_gathering: viewing.whole_gathering,
   plan: @layout,
@@ -68,6 +69,15 @@ fn animate(canvas: HTMLCanvasElement) {
   }
 }
 
+// The style lets a finger scroll the page, and no change to it counts once a touch has begun. So a
+// drag refuses the scrolling itself, even of a second finger that's off the map.
+fn hold_page_still_for_drags() {
+  document.on_touchmove(
+    event => if gestures.holds_page_still and event.cancelable { event.prevent_default() },
+    passive: false,
+  )
+}
+
 fn glide_fraction(elapsed_ms: F64) -> F64 {
   if Window.matches_media("(prefers-reduced-motion: reduce)") { return 1.0 }
   1.0 - (-elapsed_ms / glide_ms).exp()
@@ -96,7 +106,7 @@ pub view MapView() {
       aria-label="The family’s map in {viewing.year}"
       style.cursor={if gestures.is_dragging { "grabbing" } else { cursor_over(@hovered) }}
       on.pointerdown={
-        if event.button == 0 { gestures.press(event.id, point_under(event), @target) }
+        if event.button == 0 { gestures.press(event, point_under(event), @target) }
       }
       on.pointermove={
         @hovered = picking.target_at(@target, point_under(event))
@@ -105,7 +115,11 @@ pub view MapView() {
       on.pointerup={gestures.release(event.id, @target)}
       on.pointercancel={gestures.cancel()}
       on.click={gestures.click()}
-      on.mount={await animate(element)}
+      on.contextmenu={if event.touch { event.prevent_default() }}
+      on.mount={
+        hold_page_still_for_drags()
+        await animate(element)
+      }
     ></canvas>
   </div>
 }
