@@ -1,11 +1,9 @@
 import json
-import random
 import test_tabs { BrowserTab, css, open_tab, role, wait }
+import ./cases { fullest_book, fullest_family }
 import ./helpers { book_note, column, open_page, point_at, show_family }
 import ./rules/crowd { km }
-import ./rules/family { Family, Home, Reunion }
 import ./rules/model { Guest, Model }
-import ./rules/person { Person, Stay }
 import ./rules/spot
 
 with test_tabs
@@ -179,24 +177,6 @@ test "random steps never break the page" {
   tab.run_random_steps(80)
 }
 
-// It has every home and person that there's room for, long names, and a move in most years.
-fn fullest_family() -> Family {
-  var family = Family(), rng = random.new(7)
-  for number in 0..24 {
-    place = spot.at_km(rng.below(1001), rng.below(601))
-    _ = family.add_home(Home { name: "Nether Long Sutton No {number}", spot: place })
-  }
-
-  for number in 0..24 {
-    moves = List.filled_by(8, step => Stay { from: 1852 + 20 * step + number, home: rng.below(24) })
-    _ = family.add_person(
-      Person("Bartholomew the {number}th", Stay { from: 1850, home: 0 }, moves: moves)
-    )
-  }
-
-  family
-}
-
 test "the fullest family can be shown and lifted" {
   set_time_limit(120s)
   tab = open_page()
@@ -206,19 +186,6 @@ test "the fullest family can be shown and lifted" {
   tab.type("Year", "1850")
   expect tab.texts(css(".total b")) == ["0 km", "0 km", "0 km"]
   expect not tab.overflows_horizontally(css("html"))
-}
-
-// It has a reunion in every year, mostly at one home, so that the figures grow long.
-fn fullest_book() -> Family {
-  var family = fullest_family()
-  for year in 1850..=2100 {
-    stayed_away = Set.of(family.people.keys().filter(id => (id + year) % 9 == 0))
-    if year != 2027 {
-      family.record_reunion(year, Reunion { home: year % 2, stayed_away })
-    }
-  }
-
-  family
 }
 
 test "the fullest book fits a phone, and the keyboard reaches its last reunion" {

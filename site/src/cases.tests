@@ -110,3 +110,34 @@ pub fn crowded(seed: u32) -> Family {
 
   family
 }
+
+// It has every home and person that there's room for, long names, and a move in most years.
+pub fn fullest_family() -> Family {
+  var family = Family(), rng = random.new(7)
+  for number in 0..24 {
+    place = at_km(rng.below(1001), rng.below(601))
+    _ = family.add_home(Home { name: "Nether Long Sutton No {number}", spot: place })
+  }
+
+  for number in 0..24 {
+    moves = List.filled_by(8, step => Stay { from: 1852 + 20 * step + number, home: rng.below(24) })
+    _ = family.add_person(
+      Person("Bartholomew the {number}th", Stay { from: 1850, home: 0 }, moves: moves)
+    )
+  }
+
+  family
+}
+
+// It has a reunion in every year, mostly at one home, so that the figures grow long.
+pub fn fullest_book() -> Family {
+  var family = fullest_family()
+  for year in 1850..=2100 {
+    stayed_away = Set.of(family.people.keys().filter(id => (id + year) % 9 == 0))
+    if year != 2027 {
+      family.record_reunion(year, Reunion { home: year % 2, stayed_away })
+    }
+  }
+
+  family
+}

@@ -1,6 +1,9 @@
 // The page on narrow touch screens.
 import test_tabs { BrowserTab, css, role }
-import ./helpers { open_phone }
+import ./cases { fullest_book }
+import ./helpers { edit_from, open_phone, show_family }
+import ./rules/family { Family, Home }
+import ./rules/person { Person }
 
 with test_tabs
 
@@ -28,4 +31,65 @@ test "a narrow phone shows all of New family, and doesn't slide sideways" {
   tab.tap("Edit Rosa")
   expect_no_slide(tab, width)
   expect is_within(tab, role(:dialog), width) and not tab.overflows_horizontally(role(:dialog))
+}
+
+// The broadest name there can be, with nowhere to break it.
+fn broad(id: Int) -> Text { "{"W".repeat(22)}{id.zero_pad(2)}" }
+
+// It has the longest figures too.
+fn broadest_family() -> Family {
+  var family = fullest_book()
+  for id, home in copy family.homes { family.replace_home(id, Home { ..home, name: broad(id) }) }
+  for id, relative in copy family.people {
+    family.set_person(id, Person(broad(id), relative.stays[0], moves: relative.stays[1..]))
+  }
+
+  family
+}
+
+// Nothing spills out, is cut off or has to be scrolled to, and no button has shrunk to make room.
+fn expect_fit(tab: BrowserTab, width: Int) {
+  boxes = "html, .sea, .report, .notice, section, #news, .pot, aside [id]:has(table), dialog"
+  for box in boxes.split_text(", ") {
+    if tab.count(css(box)) > 0 {
+      expect (box, tab.overflows_horizontally(css(box))) == (box, false)
+    }
+  }
+
+  expect is_within(tab, css("button, input:not([type=file]), select, dialog, [role=menu]"), width)
+  for (buttons, least) in [(".toolbar button, footer button", 44.0), ("button:not(th *)", 36.0)] {
+    expect tab.bounding_boxes(css(buttons)).filter(box => min(box.width, box.height) < least) == []
+  }
+}
+
+// The widths are the narrowest, and those where the styles change.
+test "every table, form and message fits a touch screen, with the broadest names and figures" {
+  set_time_limit(300s)
+  width = each(320, 480, 768)
+  tab = open_phone(width, 740)
+  tab.store(:local, "moving-middle", "\{broken")
+  show_family(tab, broadest_family())
+  tab.tap("Lift {broad(0)} away")
+  expect tab.count(css(".notice, .report")) == 2
+  for title in ["Homes", "Reunions", "Balances", "People"] {
+    tab.tap(role(:tab, title))
+    expect_fit(tab, width)
+  }
+
+  for (table, what, field, slip) in [
+    ("People", broad(0), "Year of move 1", "19"),
+    ("Homes", broad(0), "Name", broad(1)),
+    ("Reunions", "the reunion of 1850", "Held in", "19"),
+  ] {
+    edit_from(tab, table, what)
+    tab.type(field, slip)
+    tab.tap("Save")
+    expect_fit(tab, width)
+    tab.tap("Cancel")
+  }
+
+  for button in ["Help", "Close", "New family", "Start my own", "Replace"] {
+    tab.tap(button)
+    expect_fit(tab, width)
+  }
 }
