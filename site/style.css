@@ -32,6 +32,9 @@ body { background: var(--paper) }
 
 h1, h2, p { margin: 0 }
 
+/* Any sentence may have a name in it that's wider than a phone. */
+h2, p { overflow-wrap: anywhere }
+
 h1 { font-size: 1.6rem; line-height: 1.15 }
 
 main { display: grid; grid-template-columns: minmax(0, 1fr) 25rem; align-items: start; gap: 20px }
@@ -55,20 +58,18 @@ aside .actions [aria-pressed="true"] { background: #ffe9a8 }
 
 aside .name { display: flex; align-items: center; gap: 7px; font-weight: 600 }
 
-/* The columns give way to a short name, except on a phone, which has no room to give. */
+/* The columns give way to a short name, except on a phone, which may have no room to give. */
 @media (width >= 30rem) {
-  #people table { table-layout: auto }
-  #people :is(td, th) { max-width: none; padding-inline: 0 8px }
   #people th:first-child { width: 7rem }
   #people .whole { white-space: nowrap }
 }
 
 /* A figure is never broken. Its column is as wide as it needs, and the name has the rest. */
-:is(#homes, #reunions, #balances) table { table-layout: auto }
+:is(#people, #homes, #reunions, #balances) table { table-layout: auto }
 
-:is(#homes, #reunions, #balances) :is(td, th) { max-width: none; padding-inline: 0 8px }
+:is(#people, #homes, #reunions, #balances) :is(td, th) { max-width: none; padding-inline: 0 8px }
 
-:is(#homes, #reunions, #balances) .figure { white-space: nowrap }
+aside .figure { white-space: nowrap }
 
 #reunions { max-height: 70dvh }
 
@@ -77,8 +78,12 @@ aside .name { display: flex; align-items: center; gap: 7px; font-weight: 600 }
 }
 
 @media (width < 30rem) {
-  #homes, #reunions, #balances { padding-inline: 0 }
-  #homes :is(td, th):last-child { width: 2rem; padding-inline: 0 }
+  #people, #homes, #reunions, #balances { padding-inline: 0 }
+  :is(#people, #homes, #reunions) :is(td, th):last-child { width: 2rem; padding-inline: 0 }
+}
+
+@media (width < 22.5rem) {
+  :is(#people, #homes, #reunions, #balances) :is(td, th):not(:last-child) { padding-right: 4px }
 }
 
 aside .name i { flex: none; width: 11px; height: 11px; border-radius: 50% }
@@ -86,6 +91,13 @@ aside .name i { flex: none; width: 11px; height: 11px; border-radius: 50% }
 aside .actions { display: flex; justify-content: end }
 
 .toolbar, .roster-bar, .adders { display: flex; align-items: center; gap: 6px }
+
+/* A finger's buttons keep their size, so they close up, and then take a second row. */
+.toolbar { flex-wrap: wrap }
+
+@media (width < 25rem) {
+  .toolbar { column-gap: 0 }
+}
 
 /* Where they don't all fit, the buttons go above, so that the tabs stay with their table. */
 .roster-bar { flex-wrap: wrap-reverse; justify-content: end }

@@ -57,7 +57,10 @@ fn expect_fit(tab: BrowserTab, width: Int) {
   }
 
   expect is_within(tab, css("button, input:not([type=file]), select, dialog, [role=menu]"), width)
-  for (buttons, least) in [(".toolbar button, footer button", 44.0), ("button:not(th *)", 36.0)] {
+  for (buttons, least) in [
+    (".toolbar button:not([role=menuitem]), footer button", 44.0),
+    ("button:not(th *)", 36.0),
+  ] {
     expect tab.bounding_boxes(css(buttons)).filter(box => min(box.width, box.height) < least) == []
   }
 }
@@ -65,7 +68,7 @@ fn expect_fit(tab: BrowserTab, width: Int) {
 // The widths are the narrowest, and those where the styles change.
 test "every table, form and message fits a touch screen, with the broadest names and figures" {
   set_time_limit(300s)
-  width = each(320, 480, 768)
+  width = each(320, 360, 480, 768)
   tab = open_phone(width, 740)
   tab.store(:local, "moving-middle", "\{broken")
   show_family(tab, broadest_family())

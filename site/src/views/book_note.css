@@ -1,4 +1,4 @@
-p { margin-top: 4px; font-size: 0.93rem; overflow-wrap: anywhere }
+p { margin-top: 4px; font-size: 0.93rem }
 
 span { white-space: nowrap }
 

@@ -2,6 +2,6 @@
 
 .host > :global(svg) { flex: none; width: 26px; height: 26px; margin: 6px 4px 0 2px; fill: #2f9e63 }
 
-h2 { font: 700 1.3rem var(--font-heading); color: inherit; overflow-wrap: anywhere }
+h2 { font: 700 1.3rem var(--font-heading); color: inherit }
 
 p { font-size: 0.93rem }

@@ -61,7 +61,7 @@ pub view PeopleTable() {
         "home" => <span class.muted={not row.is_present} class.whole={words.is_short(row.home)}>
           {row.home}
         </span>
-        "sway" => if row.sway is some(meters) { <span class="whole">{words.km(meters)}</span> }
+        "sway" => if row.sway is some(meters) { <span class="figure">{words.km(meters)}</span> }
         else => <Actions row={row}/>
       }
     }
