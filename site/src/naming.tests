@@ -1,7 +1,10 @@
 // Names that are written from right to left.
-import test_tabs { BrowserTab, css }
+import json
+import test_tabs { BrowserTab, css, role }
 import ./cases { family_of, with_reunions }
-import ./helpers { go_to, open_page, show_family }
+import ./helpers { edit_from, go_to, open_page, show_family }
+import ./rules/family { Family, Reunion }
+import ./rules/person { Person, Stay }
 
 with test_tabs
 
@@ -26,4 +29,73 @@ test "a Hebrew or Arabic name leaves the host card's figures in their places" {
   expect runs_left_to_right(tab, "#book-note > *")
   go_to(tab, 2026)
   expect runs_left_to_right(tab, "#book-note > *") and runs_left_to_right(tab, "#cars-note > *")
+}
+
+// Between these two marks, as in a <bdi>, text has its own direction and can't move what's outside.
+fn set_apart(name: Str) -> Text { "\u{2068}{name}\u{2069}" }
+
+const homes_named: List<Text> = ["חיפה", "حيفا 2", "12 הרצל", "עכו!"]
+const people_named: List<Text> = ["דוד", "سلمى", "רות (א)", "نور", "גל"]
+
+// It has a shared address, a tie for the host and for the turn, and each kind of news.
+fn family_with_such_names() -> Family {
+  var family =
+    family_of([0, 1, 2, 3].map(at => (homes_named[at][..], [100, 100, 700, 400][at], 100, "")))
+  for at, name in people_named[..4] {
+    _ = family.add_person(Person(name, Stay { from: 2020, home: [0, 1, 2, 2][at] }))
+  }
+
+  moves = [Stay { from: 2022, home: 3 }, Stay { from: 2023, home: 3 }]
+  first = Stay { from: 2021, home: 0 }
+  _ = family.add_person(
+    Person(people_named[4], first, moves: moves, last_year: 2024, arrival: :joined)
+  )
+  family.record_reunion(2026, Reunion { home: 2, stayed_away: Set.of([4]) })
+  family
+}
+
+// It reads all of the page's text, so it covers a sentence that's added later.
+fn expect_names_set_apart(tab: BrowserTab) {
+  var text = tab.texts(css("body")).join("")
+  alone = tab.texts(css("bdi"))
+  for name in homes_named + people_named {
+    text = text.replace(set_apart(name), "NAME")
+    expect (name, text.split_text(name).size - 1) == (name, alone.count(shown => shown == name))
+  }
+
+  expect tab.count(css("option:not([dir=auto], [value=born], [value=joined])")) == 0
+}
+
+test "wherever the page shows a name that runs from right to left, that's set apart" {
+  set_time_limit(180s)
+  tab = open_page()
+  show_family(tab, family_with_such_names())
+  for year in 2020..=2027 {
+    go_to(tab, year)
+    expect_names_set_apart(tab)
+  }
+
+  for name in [people_named[0], people_named[2]] {
+    tab.click("Lift {name} away")
+    expect_names_set_apart(tab)
+  }
+
+  for (table, what) in [("Reunions", "the reunion of 2026"), ("Homes", homes_named[0])] {
+    edit_from(tab, table, what)
+    expect_names_set_apart(tab)
+    tab.click("Cancel")
+  }
+
+  tab.click(role(:tab, "Balances"))
+  expect_names_set_apart(tab)
+  edit_from(tab, "Homes", homes_named[0])
+  tab.type("Name", homes_named[1])
+  tab.click("Save")
+  expect tab.has_text(css(".problem"), "Another home is called ")
+  expect_names_set_apart(tab)
+
+  // It's saved just as it was typed.
+  tab.type("Name", "צפת")
+  tab.click("Save")
+  expect json.decode<Family>(tab.stored(:local, "moving-middle") else "").homes[0].name == "צפת"
 }
