@@ -2,7 +2,7 @@
 import json
 import test_tabs { BrowserTab, css, role }
 import ./cases { family_of, with_reunions }
-import ./helpers { edit_from, go_to, open_page, show_family }
+import ./helpers { book_note, cars_note, edit_from, go_to, open_page, show_family }
 import ./rules/family { Family, Reunion }
 import ./rules/person { Person, Stay }
 
@@ -26,8 +26,12 @@ test "a Hebrew or Arabic name leaves the host card's figures in their places" {
   tab = open_page()
   tab.resize(900, 900)  // The card is wide enough here for each note to take one line.
   show_family(tab, with_reunions(family_of(homes, since: 1990), [(2026, home)]))
+  expect book_note(tab)
+    == "Taking turns: Fir, for {set_apart("דוד")}. 1,900 km in all, 1,100 km more."
   expect runs_left_to_right(tab, "#book-note > *")
   go_to(tab, 2026)
+  expect book_note(tab) == "Reunion at {set_apart(home)}: 5 came, 800 km in all."
+  expect cars_note(tab) == "By car to {set_apart(home)}: 2 cars, 800 km driven."
   expect runs_left_to_right(tab, "#book-note > *") and runs_left_to_right(tab, "#cars-note > *")
 }
 
@@ -57,13 +61,13 @@ fn family_with_such_names() -> Family {
 // It reads all of the page's text, so it covers a sentence that's added later.
 fn expect_names_set_apart(tab: BrowserTab) {
   var text = tab.texts(css("body")).join("")
-  alone = tab.texts(css("bdi"))
+  alone = tab.texts(css("bdi, dialog select"))
   for name in homes_named + people_named {
     text = text.replace(set_apart(name), "NAME")
     expect (name, text.split_text(name).size - 1) == (name, alone.count(shown => shown == name))
   }
 
-  expect tab.count(css("option:not([dir=auto], [value=born], [value=joined])")) == 0
+  expect tab.count(css("dialog option:not([dir=auto], [value=born], [value=joined])")) == 0
 }
 
 test "wherever the page shows a name that runs from right to left, that's set apart" {

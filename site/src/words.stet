@@ -1,5 +1,6 @@
 // How figures and places are put into words.
 import unicode
+import ./direction { isolated }
 import ./rules/family { Family, Refusal, Resident, max_people }
 import ./rules/outing { Outing }
 import ./rules/person { Name, Year, max_homes }
@@ -43,7 +44,7 @@ pub fn listed(names: [Text], last_joint: Str = "and") -> Text {
 }
 
 // Names the homes that share an address, as in "Ash, Cedar & Dell".
-pub fn together(names: [Text]) -> Text { listed(names, last_joint: "&") }
+pub fn together(names: [Text]) -> Text { listed(names.map(name => isolated(name)), last_joint: "&") }
 
 // The homes at an address that these guests live in.
 pub fn names_at(family: Family, guests: [Resident], address: Spot) -> List<Text> {
@@ -58,7 +59,7 @@ pub fn homes_at(family: Family, guests: [Resident], address: Spot) -> Text {
 
 // A reunion is at its own home, but all the lived-in homes at the host's address would host.
 pub fn destination(family: Family, year: Year, outing: Outing) -> Text {
-  if family.reunions.get(year) is some(reunion) { return family.homes[reunion.home].name }
+  if family.reunions.get(year) is some(reunion) { return isolated(family.homes[reunion.home].name) }
   homes_at(family, outing.travelers, outing.destination)
 }
 
@@ -66,9 +67,10 @@ pub fn destination(family: Family, year: Year, outing: Outing) -> Text {
 pub fn whereabouts(family: Family, place: Spot) -> Text {
   home = family.homes.values().min_by(home => distance(home.spot, place)) else return ""
   away = distance(home.spot, place)
-  if whole_km(away) == 0 { return "at {home.name}" }
+  name = isolated(home.name)
+  if whole_km(away) == 0 { return "at {name}" }
   degrees = F64(place.y - home.spot.y).atan2(F64(place.x - home.spot.x)).to_degrees()
-  "{km(away)} {compass[(degrees / 45.0).round().to_int_clamped().floor_mod(8)]} of {home.name}"
+  "{km(away)} {compass[(degrees / 45.0).round().to_int_clamped().floor_mod(8)]} of {name}"
 }
 
 pub const changed_elsewhere = "This was just changed in another tab. Cancel, and open it again."

@@ -1,5 +1,6 @@
 // The words on the map, and the room that each is given.
 import unicode
+import ../direction
 import ../words
 import ./room { Rect }
 import ./sheet { Point }
@@ -38,6 +39,8 @@ fn wrap(sign: Str) -> List<Text> {
   for word in sign.split(' ') {
     if lines.last() is some(line) and sign_width("{line} {word}") <= widest_sign {
       lines[lines.size - 1].add(" {word}")
+    } else if lines.last() is some(line) and direction.is_left_open(line) {
+      lines.push("{direction.opening}{word}")
     } else {
       lines.push(word)
     }
@@ -48,7 +51,7 @@ fn wrap(sign: Str) -> List<Text> {
 
 pub fn tag_under(feet: Point, name: Str, scale: F64) -> Label {
   Label {
-    lines: [tag(name)],
+    lines: [direction.isolated(tag(name))],
     at: feet.shifted(0.0, 17.0 * scale),
     size: tag_size * scale,
     width: tag_width(name) * scale,
@@ -72,6 +75,7 @@ fn width(line: Str, size: F64) -> F64 {
 }
 
 fn ems_of(letter: Str) -> F64 {
+  if letter == direction.opening or letter == direction.closing { return 0.0 }
   match letter[0] {
     'f' | 'i' | 'j' | 'l' | 'r' | 't' | 'I' | ' ' | '.' | ',' | '-' | '\'' => 0.33
     'm' | 'w' => 0.8
@@ -88,4 +92,13 @@ expect [tag("Émilienne"), tag("Marie-Émilienne")] == ["Émilienne", "Marie-Ém
 test "any name of up to 12 letters is shown whole" (name: Text) {
   short = unicode.first_graphemes(name, 12)
   expect tag(short) == short
+}
+
+test "each name on a sign is isolated, even over two lines, and takes no more room for that" {
+  names: List<Text> = ["כפר סבא הירוקה", "רמת השרון הצפונית", "קרית שמונה על ההר"]
+  sign = sign_over(Point { x: 500.0, y: 300.0 }, names, false, 1.0)
+  expect sign.lines.map(
+    line => line.replace(direction.opening, "<").replace(direction.closing, ">")
+  ) == ["<{names[0]}>, <{names[1]}> & <קרית", "<שמונה על ההר>"]
+  expect sign.width == sign_width("{names[0]}, {names[1]} & קרית")
 }

@@ -51,7 +51,7 @@ pub view BalancesTable() {
     view cell(row, field) {
       match field {
         "name" => <span class="name">
-          <i style.background-color={colors.of_person(row.id)}></i>{row.name}
+          <i style.background-color={colors.of_person(row.id)}></i><bdi>{row.name}</bdi>
         </span>
         "traveled" => <span class="figure">{words.km(row.traveled)}</span>
         "balance" => <b class="figure">{words.balance(row.balance)}</b>

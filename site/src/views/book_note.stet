@@ -1,6 +1,7 @@
 // Tells of the year's reunion, or else of whose turn it is, and of the cars. It offers to record
 // a reunion.
 import icons { Icon }
+import ../direction { isolated }
 import ../rules/book
 import ../rules/gathering { Gathering }
 import ../rules/spot { in_meters }
@@ -15,7 +16,7 @@ pub view BookNote() {
 
   if viewing.reunion is some(reunion) {
     <p id="book-note">
-      <b>"Reunion at {album.family.homes[reunion.home].name}:"</b>
+      <b>"Reunion at {isolated(album.family.homes[reunion.home].name)}:"</b>
       " {viewing.visits.size} came, "
       <span>"{words.km(in_meters(book.total_of(viewing.visits)))} in all."</span>
     </p>
@@ -33,7 +34,7 @@ pub view BookNote() {
 
 view TurnNote(turn: Turn, gathering: Gathering) {
   homes = words.homes_at(album.family, gathering.guests, turn.venue.spot)
-  people = words.listed(turn.people.map(id => album.family.people[id].name))
+  people = words.listed(turn.people.map(id => isolated(album.family.people[id].name)))
   total = in_meters(turn.venue.total_travel)
 
   // The totals are rounded first, so that the figures on the page add up.

@@ -1,5 +1,6 @@
 // Adds a home, or renames, moves or removes one.
 import widgets/dialog
+import ../direction { isolated }
 import ../rules/family { Home, Refusal }
 import ../rules/person { HomeId, Name, max_name_length }
 import ../rules/spot { Spot, map_height_km, map_width_km }
@@ -36,7 +37,7 @@ pub view HomeForm(id: HomeId? = none, place: Spot = spot.at_km(0, 0)) {
     }
 
     if is_name_taken(title, id) {
-      @problem = Problem { advice: "Another home is called {title}." }
+      @problem = Problem { advice: "Another home is called {isolated(title)}." }
       return
     }
 
@@ -69,7 +70,7 @@ pub view HomeForm(id: HomeId? = none, place: Spot = spot.at_km(0, 0)) {
         if id is none { "A new home" } else { "Edit this home" }
       </h2>
       <label>
-        "Name" <input autofocus autocomplete="off" maxlength={max_name_length} value={edit @name}/>
+        "Name" <input autofocus dir="auto" autocomplete="off" maxlength={max_name_length} value={edit @name}/>
       </label>
       <div class="pair">
         <div>

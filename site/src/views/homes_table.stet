@@ -54,7 +54,7 @@ pub view HomesTable() {
   >
     view cell(row, field) {
       match field {
-        "name" => <span class="name" class.muted={row.people == 0}>{row.name}</span>
+        "name" => <span class="name" class.muted={row.people == 0}><bdi>{row.name}</bdi></span>
         "people" => "{row.people}"
         "total" => if row.total is some(meters) { <span class="figure">{words.km(meters)}</span> }
         "cars" => if row.cars is some(cars) { "{cars}" }

@@ -56,10 +56,10 @@ pub view PeopleTable() {
     view cell(row, field) {
       match field {
         "name" => <span class="name" class.whole={words.is_short(row.name)}>
-          <i style.background-color={colors.of_person(row.id)}></i>{row.name}
+          <i style.background-color={colors.of_person(row.id)}></i><bdi>{row.name}</bdi>
         </span>
         "home" => <span class.muted={not row.is_present} class.whole={words.is_short(row.home)}>
-          {row.home}
+          <bdi>{row.home}</bdi>
         </span>
         "sway" => if row.sway is some(meters) { <span class="figure">{words.km(meters)}</span> }
         else => <Actions row={row}/>

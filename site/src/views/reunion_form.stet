@@ -118,7 +118,7 @@ view Marks(year: Year, edit stayed_away: Set<PersonId>) {
             on.change={if checked { @stayed_away.add(id) } else { @stayed_away.swap_remove(id) }}
           />
           <span>
-            {relative.name}
+            <bdi>{relative.name}</bdi>
             if not @present.has(id) {
               <span class="muted">" (not present)"</span>
             }

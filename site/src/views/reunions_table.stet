@@ -46,7 +46,7 @@ pub view ReunionsTable() {
     view cell(row, field) {
       match field {
         "year" => <span class="name figure">{row.year}</span>
-        "home" => "{row.home}"
+        "home" => <bdi>{row.home}</bdi>
         "came" => "{row.came}"
         "total" => <span class="figure">{words.km(row.total)}</span>
         else => <span class="actions">
