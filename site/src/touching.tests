@@ -96,6 +96,19 @@ test "resting on open land picks nothing up, and a tap's time doesn't count for 
   expect is_untouched(tab) and scrolled(tab) > 50.0
 }
 
+test "a slow swipe isn't a rest" {
+  tab = open_phone(412, 800)
+  (x, y) = put_finger(tab, millbrook)
+  for pixels in 1..=10 {
+    tab.finger_move(css("#map"), x, y - F64(pixels))
+    wait(65ms)
+  }
+
+  tab.finger_move(css("#map"), x, y - 100.0)
+  tab.finger_up()
+  expect is_untouched(tab) and scrolled(tab) > 50.0
+}
+
 test "a second finger doesn't scroll the page under a drag, wherever it is" {
   tab = open_phone(412, 800)
   (x, y) = put_finger(tab, millbrook)

@@ -15,10 +15,11 @@ import ./viewing
 const drag_threshold = 9.0
 
 // No finger is quite still, so it has this many of the screen's pixels, however small the map is.
-const finger_threshold = 8.0
+const finger_threshold = 6.0
 
 // A swipe and a drag look alike, so a finger has to rest for this long to pick anything up.
 const resting_time = 500ms
+const time_to_catch_up = 50ms
 
 // A mouse or a pen starts as `pressed`, and a finger as `resting`, which can't become a drag.
 pub type Stage = pressed | resting | picked_up | dragging
@@ -76,10 +77,10 @@ pub fn press(event: PointerEvent, point: Point, scene: Scene) {
 action pick_up_after_resting() {
   restart if running
 
-  await sleep(resting_time)
-
-  // A busy page may not have heard yet that the finger moved, and hears that before its next frame.
-  _ = await Window.next_frame()
+  // A page that has been busy runs its overdue timers before it hears that the finger moved, so the
+  // last of the wait has a timer of its own.
+  await sleep(resting_time - time_to_catch_up)
+  await sleep(time_to_catch_up)
   held = copy @grip else return
   if held.stage == :resting and held.target is :person(_) | :house(_) {
     @grip = Grip { ..held, stage: :picked_up }
