@@ -44,7 +44,9 @@ pub fn listed(names: [Text], last_joint: Str = "and") -> Text {
 }
 
 // Names the homes that share an address, as in "Ash, Cedar & Dell".
-pub fn together(names: [Text]) -> Text { listed(names.map(name => isolated(name)), last_joint: "&") }
+pub fn together(names: [Text]) -> Text {
+  listed(names.map(name => isolated(name)), last_joint: "&")
+}
 
 // The homes at an address that these guests live in.
 pub fn names_at(family: Family, guests: [Resident], address: Spot) -> List<Text> {

@@ -70,7 +70,14 @@ pub view HomeForm(id: HomeId? = none, place: Spot = spot.at_km(0, 0)) {
         if id is none { "A new home" } else { "Edit this home" }
       </h2>
       <label>
-        "Name" <input autofocus dir="auto" autocomplete="off" maxlength={max_name_length} value={edit @name}/>
+        "Name"
+        <input
+          autofocus
+          dir="auto"
+          autocomplete="off"
+          maxlength={max_name_length}
+          value={edit @name}
+        />
       </label>
       <div class="pair">
         <div>

@@ -105,9 +105,7 @@ pub view MapView() {
       role="img"
       aria-label="The family’s map in {viewing.year}"
       style.cursor={if gestures.is_dragging { "grabbing" } else { cursor_over(@hovered) }}
-      on.pointerdown={
-        if event.button == 0 { gestures.press(event, point_under(event), @target) }
-      }
+      on.pointerdown={if event.button == 0 { gestures.press(event, point_under(event), @target) }}
       on.pointermove={
         @hovered = picking.target_at(@target, point_under(event))
         gestures.drag(event.id, point_under(event), @layout)

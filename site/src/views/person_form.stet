@@ -47,7 +47,13 @@ pub view PersonForm(id: PersonId? = none) {
       </h2>
       <label>
         "Name"
-        <input autofocus dir="auto" autocomplete="off" maxlength={max_name_length} value={edit @entry.name}/>
+        <input
+          autofocus
+          dir="auto"
+          autocomplete="off"
+          maxlength={max_name_length}
+          value={edit @entry.name}
+        />
       </label>
       <Life entry={edit @entry} problem={@problem}/>
       <div>
@@ -140,6 +146,8 @@ view Life(edit entry: Draft, problem: Problem?) {
 
 pub view HomePicker(label: Str, edit home: HomeId) {
   <select aria-label={label} value={edit @home}>
-    for id, choice in album.family.homes key id { <option value="{id}" dir="auto">{choice.name}</option> }
+    for id, choice in album.family.homes key id {
+      <option value="{id}" dir="auto">{choice.name}</option>
+    }
   </select>
 }
