@@ -3,7 +3,8 @@
 import json
 import random
 import test_tabs { BrowserTab, css, role }
-import ./helpers { edit_from, open_page, show_family }
+import ./cases { fullest_family }
+import ./helpers { column, edit_from, open_page, show_family }
 import ./rules/family { Family }
 import ./rules/sample { sample_family }
 import ./rules/spot { at_km }
@@ -205,4 +206,73 @@ test "a slip in any field for a number gets that field's range, just under it" {
   }
 
   expect tab.is_disabled("Undo")
+}
+
+test "a person's form tells of a slip, then of a blank name, and then of a blank year" {
+  tab = open_page()
+  tab.click("Add a person")
+  tab.type("First year", "")
+  expect answer_to(tab, "Last year present", "217") == year_range
+  expect answer_to(tab, "Last year present", "") == "Give them a name."
+  expect answer_to(tab, "Name", "Gus") == "Say which year they arrive in."
+  expect answer_to(tab, "First year", "2000") == "saved" and column(tab, 1).has("Gus")
+}
+
+test "a home's form tells of a slip, then of each blank, and then of a name that's taken" {
+  tab = open_page()
+  tab.click("Add a home")
+  expect [tab.value("Km from the west"), tab.value("Km from the north")] == ["400", "300"]
+  tab.type("Km from the west", "")
+  expect answer_to(tab, "Km from the north", "700") == north_range
+  expect answer_to(tab, "Km from the north", "300") == "Give the home a name."
+  expect answer_to(tab, "Name", "Saltby") == "Say where the home is."
+  expect answer_to(tab, "Km from the west", "1,000") == "Another home is called Saltby."
+  expect answer_to(tab, "Name", "Fern") == "saved"
+  expect saved_family(tab).homes[7].spot == at_km(1000, 300)
+}
+
+test "a reunion's form tells of a blank year, and of one that's taken" {
+  tab = open_page()
+  tab.click("Record a reunion")
+  expect answer_to(tab, "Held in", "") == "Say which year it’s in."
+  expect answer_to(tab, "Held in", "2022") == "There’s already a reunion in 2022."
+}
+
+test "a full map refuses another person or home, and the form keeps the name" {
+  set_time_limit(120s)
+  tab = open_page()
+  show_family(tab, fullest_family())
+  for (button, name, refusal) in [
+    ("Add a person", "Gus", "The map has room for 24 people."),
+    ("Add a home", "Fern", "The map has room for 24 homes."),
+  ] {
+    tab.click(button)
+    expect tab.texts(css("dialog [role=alert]")).join("") == ""
+    expect answer_to(tab, "Name", name) == refusal and tab.value("Name") == name
+    tab.click("Cancel")
+  }
+}
+
+fn rename_kit(tab: BrowserTab) {
+  tab.click("Edit Kit")
+  expect answer_to(tab, "Name", "Kat") == "saved"
+}
+
+test "a person's form still saves after another tab has changed someone else" {
+  set_time_limit(120s)
+  (first, second) = (open_page(), open_page())
+  first.click("Edit Rosa")
+  rename_kit(second)
+  expect answer_to(first, "Name", "Rose") == "saved"
+  expect ["Rose", "Kat"].all(name => column(first, 1).has(name) and column(second, 1).has(name))
+}
+
+test "a reunion's form doesn't save after any change in another tab" {
+  set_time_limit(120s)
+  (first, second) = (open_page(), open_page())
+  first.click("Record a reunion")
+  rename_kit(second)
+  expect first.is_disabled("Save")
+  expect first.texts(css(".problem"))
+    == ["This was just changed in another tab. Cancel, and open it again."]
 }

@@ -1,6 +1,6 @@
 import test_tabs { css }
 import ../cases
-import ../helpers { open_page, show_family }
+import ../helpers { open_page, point_at, show_family }
 import ../map/scene { Scene, setting_in }
 
 with test_tabs
@@ -41,4 +41,38 @@ test "any number of homes at one address read well, on their sign, the card and 
   expect tab.texts(css(".host p"))[0].ends_with(" It ties with {row}.")
   tab.click("Lift Ed away")
   expect tab.texts(css(".report p"))[0].ends_with(". {row} {verb} instead of Far.")
+}
+
+// README.md has this as its example.
+test "without Mei, the report and the card both turn to Highfell" {
+  tab = open_page()
+  expect tab.texts(css(".host h2")) == ["Millbrook should host in 2027"]
+  expect tab.texts(css(".host p"))[0].starts_with("3,151 km in all")
+  tab.click("Lift Mei away")
+  expect tab.texts(css(".report p")) == [
+    "Without Mei, gold moves 85 km, silver moves 27 km and copper stays put. Highfell hosts instead of Millbrook.",
+  ]
+  expect tab.texts(css(".host h2, .host p")) == [
+    "Highfell should host in 2027",
+    "2,844 km in all, 144 km more than at the gold.",
+    "Taking turns: Far Skerry, for Kit. 4,465 km in all, 1,621 km more.",
+    "By car to Highfell: 5 cars, 2,370 km driven.",
+  ]
+}
+
+test "a lift outlasts a drag that's called off, but not a change of name" {
+  tab = open_page()
+  tab.click("Lift Mei away")
+  point_at(tab, 100, 188)
+  tab.pointer_down()
+  point_at(tab, 250, 300)
+  expect tab.texts(css(".report strong")) == ["Without Otto,"]
+  tab.press("escape")
+  tab.pointer_up()
+  expect tab.texts(css(".report strong")) == ["Without Mei,"]
+  expect tab.is_visible("Highfell should host in 2027") and tab.is_disabled("Undo")
+  tab.click("Edit Mei")
+  tab.type("Name", "May")
+  tab.click("Save")
+  expect tab.count(css(".report")) == 0 and tab.is_visible("Millbrook should host in 2027")
 }
