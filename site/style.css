@@ -112,20 +112,7 @@ aside .empty { border: 1px dashed #cdbf9d; border-radius: var(--radius) }
 
 aside .empty h2, dialog h2 { font: 700 1.4rem var(--font-heading) }
 
-dialog .pair { display: grid; grid-template-columns: 1fr 1fr; align-items: start; gap: 12px }
-
-dialog .problem { color: var(--destructive) }
-
-dialog .problem:empty { display: none }
-
-#slip { margin-top: 6px }
-
-/* A field that's scrolled to brings its note into view too. */
-dialog [aria-invalid="true"] { scroll-margin-bottom: 5rem }
-
 dialog footer { justify-content: end }
-
-dialog .remove { margin-right: auto }
 
 .footnote { margin-top: 8px; color: var(--muted-foreground); font-size: 0.9rem }
 

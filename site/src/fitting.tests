@@ -96,3 +96,14 @@ test "every table, form and message fits a touch screen, with the broadest names
     expect_fit(tab, width)
   }
 }
+
+test "on a phone, a move's home has a row of its own, under the year and any note on that" {
+  tab = open_phone(360, 740)
+  tab.tap("Edit Rosa")
+  tab.type("Year of move 1", "19")
+  tab.tap("Save")
+  (year, note) = (tab.bounding_box("Year of move 1"), tab.bounding_box(css("#slip")))
+  home = tab.bounding_box("Home of move 1")
+  expect year.y + year.height <= note.y and note.y + note.height <= home.y
+  expect home.x < year.x and home.x + home.width >= year.x + year.width
+}

@@ -6,7 +6,7 @@ pub const latest_year = 2100
 pub const max_homes = 24
 pub const max_name_length = 24
 
-pub type Year = Int where earliest_year <= it <= latest_year, "Enter a year from 1850 to 2100."
+pub type Year = Int where earliest_year <= it <= latest_year
 pub type HomeId = Int where 0 <= it < max_homes
 pub type Name = Text where not it.is_blank() and it.char_count() <= max_name_length
 

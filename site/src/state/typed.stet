@@ -13,6 +13,9 @@ pub fn of_number(field: Text, number: Int?) -> Typed {
   Typed { field, text: number.map(known => "{known}") else "" }
 }
 
+// The id of its field on the page.
+pub fn Typed.element_id(self) -> HtmlName { "number-{@field}" }
+
 // A keyboard may have digits of its own, and pasted text may have marks that don't show.
 fn respelled(text: Str) -> Text {
   var plain = ""

@@ -17,5 +17,5 @@
 
 @media (width < 30rem) {
   .step { grid-template-columns: 6.2rem minmax(0, 1fr) 1.8rem }
-  .step select:nth-child(n + 3) { grid-column: 1 / 3 }
+  .step :global(select:not(:first-child)) { grid-column: 1 / 3 }
 }

@@ -1,14 +1,11 @@
 // Records a reunion, or changes or removes one.
-import widgets/dialog
 import ../rules/family { Family, PersonId, Reunion }
 import ../rules/person { HomeId, Year }
 import ../state/album
 import ../state/editing
 import ../state/typed { Problem }
 import ../state/viewing
-import ../words
-import ./number_field { FormNote, NumberField, SlipNote, focus_slip }
-import ./person_form { HomePicker }
+import ./form { FormDialog, HomePicker, NumberField, Pair }
 
 // A new reunion has no `saved_year` yet.
 pub view ReunionForm(saved_year: Year? = none) {
@@ -16,7 +13,6 @@ pub view ReunionForm(saved_year: Year? = none) {
   var year = typed.of_number("held-in", saved_year else viewing.year)
   var listed_year: Year = saved_year else viewing.year
   var entry: Reunion = first_entry(saved_year)
-  var problem: Problem? = none
 
   // The entry has ids of homes and people, and any change elsewhere could give those to others.
   live is_stale = album.family != @original
@@ -29,60 +25,28 @@ pub view ReunionForm(saved_year: Year? = none) {
   }
 
   fn save() {
-    given = @year.year() catch found {
-      @problem = found
-      focus_slip(found)
-      return
-    }
-
-    held = given else {
-      @problem = Problem { advice: "Say which year it’s in." }
-      return
-    }
-
+    held = @year.year() else fail Problem { advice: "Say which year it’s in." }
     reunion = copy @entry
-    album.change(it => it.record_reunion(held, reunion, replacing: saved_year)) catch refusal {
-      @problem = Problem { advice: words.explain(refusal) }
-      return
-    }
-
-    editing.close()
+    album.change(it => it.record_reunion(held, reunion, replacing: saved_year))
   }
 
-  // This kind stays open after a click outside, which would lose what was typed.
-  <dialog.AlertDialog role="dialog" aria-labelledby="form-title" on.close={editing.close()}>
-    <form on.submit={save()}>
-      <h2 id="form-title">
-        if saved_year is none { "A new reunion" } else { "Edit this reunion" }
-      </h2>
-      <div class="pair">
-        <div>
-          <label>
-            "Held in"
-            <NumberField autofocus autocomplete="off" entry={edit @year} problem={@problem}/>
-          </label>
-          <SlipNote entry={@year} problem={@problem}/>
-        </div>
-        <label>"Held at" <HomePicker label="Held at" home={edit @entry.home}/></label>
-      </div>
-      <Marks year={@listed_year} stayed_away={edit @entry.stayed_away}/>
-      <FormNote problem={@problem} is_stale={@is_stale}/>
-      <footer>
-        if saved_year is some(known) {
-          <button
-            type="button"
-            class="ghost danger remove"
-            disabled={@is_stale}
-            on.click={remove(known)}
-          >
-            "Remove"
-          </button>
-        }
-        <button type="button" on.click={editing.close()}>"Cancel"</button>
-        <button class="primary" disabled={@is_stale}>"Save"</button>
-      </footer>
-    </form>
-  </dialog.AlertDialog>
+  fn remove() {
+    album.change(it => it.remove_reunion(saved_year else return))
+  }
+
+  <FormDialog
+    what="reunion"
+    is_new={saved_year is none}
+    is_stale={@is_stale}
+    on.save={editing.submit(save)}
+    on.remove={editing.submit(remove)}
+  >
+    <Pair>
+      <NumberField label="Held in" autofocus autocomplete="off" entry={edit @year}/>
+      <label>"Held at" <HomePicker label="Held at" home={edit @entry.home}/></label>
+    </Pair>
+    <Marks year={@listed_year} stayed_away={edit @entry.stayed_away}/>
+  </FormDialog>
 }
 
 fn first_entry(saved_year: Year?) -> Reunion {
@@ -95,11 +59,6 @@ fn offered_home() -> HomeId {
   homes = album.family.homes.keys()
   homes.first_where(id => viewing.gathering?.is_hosted_at(id) else false)
     else (homes.first() else 0)
-}
-
-fn remove(year: Year) {
-  album.change(it => it.remove_reunion(year))
-  editing.close()
 }
 
 // Someone who isn't present is listed only if they have a mark, so that it can be taken off.
