@@ -1,7 +1,9 @@
 import json
 import test_tabs { BrowserTab, css, open_tab, role, wait }
 import ./cases { fullest_book, fullest_family }
-import ./helpers { book_note, column, open_page, point_at, show_family }
+import ./helpers {
+  book_note, carry, column, go_to, open_page, set_kept_text, show_family, storage_key,
+}
 import ./rules/crowd { km }
 import ./rules/model { Guest, Model }
 import ./rules/spot
@@ -52,9 +54,7 @@ test "undoing in the middle of a drag calls the drag off" {
   tab = open_page()
   tab.click("Edit Wren")
   tab.click("Remove")
-  point_at(tab, 100, 128)
-  tab.pointer_down()
-  point_at(tab, 480, 68)
+  carry(tab, (100, 128), (480, 68))
   tab.press("ctrl+z")
   tab.pointer_up()
   expect tab.texts(css(".host p")) == [
@@ -68,12 +68,12 @@ test "undoing in the middle of a drag calls the drag off" {
 
 test "a saved family that can't be read is set aside, and the sample shows" {
   tab = open_page()
-  tab.store(:local, "moving-middle", "\{broken")
+  set_kept_text(tab, "\{broken")
   tab.reload()
   expect tab.is_visible("Millbrook should host in 2027")
   tab.click("Edit Wren")
   tab.click("Remove")
-  expect tab.stored(:local, "moving-middle.unread") == "\{broken"
+  expect tab.stored(:local, "{storage_key}.unread") == "\{broken"
 }
 
 const cut_short = `{"homes":[[0,{"name":"Gran`
@@ -84,7 +84,7 @@ fn has_notice(tab: BrowserTab) -> Bool {
 
 fn open_with_kept(text: Str) -> BrowserTab {
   tab = open_page()
-  tab.store(:local, "moving-middle", text)
+  set_kept_text(tab, text)
   tab.reload()
   tab
 }
@@ -97,7 +97,7 @@ test "a kept family that can't be read has a notice on each visit, and no other 
   tab.reload()
   expect has_notice(tab)
 
-  tab.store(:local, "moving-middle", none)
+  set_kept_text(tab, none)
   tab.reload()
   expect not has_notice(tab)
   show_family(tab, Model(1).family())
@@ -135,7 +135,7 @@ test "whenever and however the kept family turns unreadable, a notice offers its
   tab = open_page()
   var has_read_a_family = false
   for text in unreadable_texts() {
-    tab.store(:local, "moving-middle", text)
+    set_kept_text(tab, text)
     if is_found_on_opening { tab.reload() }
     if has_read_a_family and not is_found_on_opening {
       expect tab.is_visible("Person 0")
@@ -180,10 +180,10 @@ test "random steps never break the page" {
 test "the fullest family can be shown and lifted" {
   set_time_limit(120s)
   tab = open_page()
-  tab.store(:local, "moving-middle", json.encode(fullest_family()))
+  show_family(tab, fullest_family())
   tab.click("Lift Bartholomew the 5th away")
   expect tab.has_text(css(".report"), "Without Bartholomew the 5th")
-  tab.type("Year", "1850")
+  go_to(tab, 1850)
   expect tab.texts(css(".total b")) == ["0 km", "0 km", "0 km"]
   expect not tab.overflows_horizontally(css("html"))
 }
@@ -255,7 +255,7 @@ test "the page gives a plain model's host and totals for made-up families" {
   for seed in 0..8 {
     plain = Model(u32(seed))
     show_family(tab, plain.family())
-    tab.type("Year", "2017")
+    go_to(tab, 2017)
     tab.click(role(:tab, "Homes"))
     guests = plain.guests(2017, none)
     expect_host_and_homes(tab, plain, guests, 2017)

@@ -2,8 +2,8 @@
 import test_tabs { BrowserTab, css, role }
 import ./cases { oak_elm_and_fir }
 import ./helpers {
-  book_note, cars_listed, cars_note, edit_from, go_to, open_page, point_at, record, rows_of,
-  show_family,
+  add_person, book_note, cars_listed, cars_note, drag_and_drop, edit_from, go_to, lift, open_page,
+  record, rows_of, show_family,
 }
 import ./rules/family { PersonId }
 import ./rules/model { Model }
@@ -13,11 +13,6 @@ with test_tabs
 fn expect_cars(tab: BrowserTab, on_card: Str, listed: Str) {
   expect cars_note(tab) == on_card
   expect cars_listed(tab) == listed
-}
-
-fn lift(tab: BrowserTab, name: Str) {
-  tab.click(role(:tab, "People"))
-  tab.click("Lift {name} away")
 }
 
 fn mark_away(tab: BrowserTab, names: [Str]) {
@@ -90,20 +85,12 @@ test "in a reunion's year the cars go there, and lifting Di changes none" {
   expect_two_cars_to_oak(tab)
 }
 
-fn add_at_oak(tab: BrowserTab, name: Str) {
-  tab.click("Add a person")
-  tab.type("Name", name)
-  tab.type("First year", "2000")
-  tab.type("First home", "Oak")
-  tab.click("Save")
-}
-
 test "Oak's sixth needs another car, unless he stays away" {
   set_time_limit(120s)
   tab = open_at_firs_reunion()
-  for name in ["Flo", "Gus"] { add_at_oak(tab, name) }
+  for name in ["Flo", "Gus"] { add_person(tab, name, 2000, "Oak") }
   expect_two_cars_to_fir(tab)
-  add_at_oak(tab, "Hal")
+  add_person(tab, "Hal", 2000, "Oak")
   expect_cars(tab, "By car to Fir: 3 cars, 1,400 km driven.", "Barn -, Elm 1, Fir 0, Oak 2")
   mark_away(tab, ["Hal"])
   expect_two_cars_to_fir(tab)
@@ -113,10 +100,7 @@ test "Di rides with Oak once she's dropped there, until that's undone" {
   set_time_limit(120s)
   tab = open_at_firs_reunion()
   go_to(tab, 2025)
-  point_at(tab, 400, 138)
-  tab.pointer_down()
-  point_at(tab, 100, 78)
-  tab.pointer_up()
+  drag_and_drop(tab, (400, 138), (100, 78))
   go_to(tab, 2026)
   expect_cars(tab, "By car to Fir: 1 car, 500 km driven.", "Barn -, Elm -, Fir 0, Oak 1")
   tab.click("Undo")

@@ -1,7 +1,7 @@
 // The page on narrow touch screens.
 import test_tabs { BrowserTab, css, role }
 import ./cases { fullest_book }
-import ./helpers { edit_from, open_phone, show_family }
+import ./helpers { edit_from, open_phone, set_kept_text, show_family }
 import ./rules/family { Family, Home }
 import ./rules/person { Person }
 
@@ -70,7 +70,7 @@ test "every table, form and message fits a touch screen, with the broadest names
   set_time_limit(300s)
   width = each(320, 360, 480, 768)
   tab = open_phone(width, 740)
-  tab.store(:local, "moving-middle", "\{broken")
+  set_kept_text(tab, "\{broken")
   show_family(tab, broadest_family())
   tab.tap("Lift {broad(0)} away")
   expect tab.count(css(".notice, .report")) == 2

@@ -1,8 +1,7 @@
 // Names that are written from right to left.
-import json
 import test_tabs { BrowserTab, css, role }
 import ./cases { family_of, with_reunions }
-import ./helpers { book_note, cars_note, edit_from, go_to, open_page, show_family }
+import ./helpers { book_note, cars_note, edit_from, go_to, kept_family, open_page, show_family }
 import ./rules/family { Family, Reunion }
 import ./rules/person { Person, Stay }
 
@@ -101,5 +100,5 @@ test "wherever the page shows a name that runs from right to left, that's set ap
   // It's saved just as it was typed.
   tab.type("Name", "צפת")
   tab.click("Save")
-  expect json.decode<Family>(tab.stored(:local, "moving-middle") else "").homes[0].name == "צפת"
+  expect kept_family(tab).homes[0].name == "צפת"
 }

@@ -2,8 +2,8 @@
 import test_tabs { BrowserTab, css, role }
 import ./cases { family_of, oak_elm_and_fir, with_reunions }
 import ./helpers {
-  blue_pennant, book_note, edit_from, go_to, open_file, open_page, paint_at, point_at, record,
-  rows_of, show_family,
+  add_person, blue_pennant, book_note, drag_and_drop, edit_from, go_to, lift, open_file, open_page,
+  paint_at, record, rows_of, set_kept_text, show_family,
 }
 import ./rules/family { PersonId }
 import ./rules/model { Model }
@@ -91,7 +91,7 @@ test "a reunion at Fir evens things out, and outlasts a reload and a trip throug
   tab.reload()
   expect_three_reunions(tab)
   tab.click("Save to a file")
-  tab.store(:local, "moving-middle", none)
+  set_kept_text(tab, none)
   expect tab.is_visible("Millbrook should host in 2026")
   open_file(tab, tab.downloads()[0].text())
   expect_three_reunions(tab)
@@ -105,10 +105,7 @@ test "lifting Di passes the turn on and changes no balance, but moving her does"
   expect balances(tab) == "Di +300 km, Ed +300 km, {oaks_three("−200 km")}"
   tab.click("Put back")
   go_to(tab, 2025)
-  point_at(tab, 400, 138)
-  tab.pointer_down()
-  point_at(tab, 400, 478)
-  tab.pointer_up()
+  drag_and_drop(tab, (400, 138), (400, 478))
   go_to(tab, 2027)
   expect balances(tab) == "Ed +340 km, Di +140 km, {oaks_three("−160 km")}"
 }
@@ -125,11 +122,7 @@ test "Ed's mark goes when he does, doesn't pass to Flo, and comes back with him"
 
   edit_from(tab, "People", "Ed")
   tab.click("Remove")
-  tab.click("Add a person")
-  tab.type("Name", "Flo")
-  tab.type("First year", "1990")
-  tab.type("First home", "Fir")
-  tab.click("Save")
+  add_person(tab, "Flo", 1990, "Fir")
   expect rows_of(tab, "Reunions")
     == ["2024 | Oak | 5 | 800 km", "2025 | Oak | 5 | 800 km", "2026 | Fir | 5 | 1,900 km"]
   expect balances(tab) == "Di +300 km, Flo +300 km, {oaks_three("−200 km")}"
@@ -236,8 +229,7 @@ test "the page gives a plain model's balances, trips and turns for made-up famil
     expect_book(tab, plain, 2017, none)
     lifted = (plain.guests(2018, none).last() else continue).person
     go_to(tab, 2018)
-    tab.click(role(:tab, "People"))
-    tab.click("Lift Person {lifted} away")
+    lift(tab, "Person {lifted}")
     expect_book(tab, plain, 2018, PersonId.of(lifted))
     tab.click("Put back")
   }

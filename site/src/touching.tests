@@ -1,9 +1,8 @@
 // A finger on the map.
-import json
 import random
 import test_tabs { BrowserTab, css, role, wait }
 import ./colors
-import ./helpers { open_phone, pixel_of, point_at }
+import ./helpers { drag_and_drop, kept_family, kept_text, open_phone, paint_at_pixel, pixel_of }
 import ./map/plan { Plan }
 import ./map/scene { Scene, Setting, setting_in }
 import ./map/sheet
@@ -28,9 +27,7 @@ fn put_finger(tab: BrowserTab, place: (Int, Int)) -> (F64, F64) {
 fn scrolled(tab: BrowserTab) -> F64 { -tab.bounding_box(css("html")).y }
 
 fn is_untouched(tab: BrowserTab) -> Bool {
-  tab.is_disabled("Undo")
-    and tab.stored(:local, "moving-middle") is none
-    and tab.count(css(".report, dialog")) == 0
+  tab.is_disabled("Undo") and kept_text(tab) is none and tab.count(css(".report, dialog")) == 0
 }
 
 test "a swipe up from a house, a person or open land scrolls the page, and does nothing else" {
@@ -58,15 +55,12 @@ test "a finger that rests first drags a person or a house, and the page holds st
   wait(1s)
   tab.finger_move(css("#map"), x, y - 100.0)
   tab.finger_up()
-  kept = json.decode<Family>(tab.stored(:local, "moving-middle") else "")
+  kept = kept_family(tab)
   expect scrolled(tab) == 0.0 and kept.homes[2].spot == at_km(430, 244)
 }
 
-// The ring is 36 pixels from the middle of what it's around.
-fn ring_color(tab: BrowserTab, x: F64, y: F64) -> Text {
-  color = tab.color_at(css("#map"), x + 36.0, y)
-  "#{color.r.hex(2)}{color.g.hex(2)}{color.b.hex(2)}"
-}
+// The ring is this many pixels from the middle of what it's around.
+const ring_radius = 36.0
 
 test "a ring shows after half a second, and letting go without a drag does nothing" {
   (place, color) = each((millbrook, colors.ink), (mei, colors.of_person(7)))
@@ -74,13 +68,13 @@ test "a ring shows after half a second, and letting go without a drag does nothi
   (x, y) = put_finger(tab, place)
   tab.finger_move(css("#map"), x + 4.0, y - 4.0)
   wait(450ms)
-  expect ring_color(tab, x, y) != color
+  expect paint_at_pixel(tab, x + ring_radius, y) != color
   wait(100ms)
-  expect ring_color(tab, x, y) == color
+  expect paint_at_pixel(tab, x + ring_radius, y) == color
   tab.finger_move(css("#map"), x - 4.0, y + 4.0)
   tab.finger_up()
   wait(50ms)
-  expect ring_color(tab, x, y) != color and is_untouched(tab)
+  expect paint_at_pixel(tab, x + ring_radius, y) != color and is_untouched(tab)
 }
 
 test "resting on open land picks nothing up, and a tap's time doesn't count for the next touch" {
@@ -125,10 +119,7 @@ test "a second finger doesn't scroll the page under a drag, wherever it is" {
 test "a mouse drags with no wait, even on a touch screen" {
   tab = open_phone(412, 800)
   for (from, to) in [(mei, highfell), (millbrook, open_land)] {
-    point_at(tab, from.0, from.1)
-    tab.pointer_down()
-    point_at(tab, to.0, to.1)
-    tab.pointer_up()
+    drag_and_drop(tab, from, to)
     expect tab.is_enabled("Undo")
     tab.click("Undo")
   }

@@ -1,10 +1,9 @@
 // A form saves just what its fields show, or else refuses and says why, and a change to one part of
 // it never erases another.
-import json
 import random
 import test_tabs { BrowserTab, css, role }
 import ./cases { fullest_family }
-import ./helpers { column, edit_from, open_page, show_family }
+import ./helpers { answer_to, column, edit_from, kept_family, open_page, show_family }
 import ./rules/family { Family }
 import ./rules/sample { sample_family }
 import ./rules/spot { at_km }
@@ -13,10 +12,6 @@ with test_tabs
 
 // None of these is a year or a place.
 const slips: List<Text> = ["2101", "20177", "-3", "19.5", "199o", "soon"]
-
-fn saved_family(tab: BrowserTab) -> Family {
-  json.decode<Family>(tab.stored(:local, "moving-middle") else panic("a family is kept"))
-}
 
 // A home is given by its id, as its select gives it.
 data LifeShown { name: Text, stays: List<(Text, Text)>, last_year: Text }
@@ -104,13 +99,13 @@ test "whatever is done in a person's form, it keeps the rest, and saves that or 
 
     tab.click("Save")
     if tab.count(role(:dialog)) == 1 {
-      expect life_shown(tab) == wanted and saved_family(tab) == sample_family()
+      expect life_shown(tab) == wanted and kept_family(tab) == sample_family()
       expect tab.texts(css("dialog [role=alert]")).join("") != ""
       wanted = put_right(tab, wanted)
       tab.click("Save")
     }
 
-    saved = saved_family(tab).people[id]
+    saved = kept_family(tab).people[id]
     expect saved.name == wanted.name and tab.count(role(:dialog)) == 0
     expect saved.stays.map(stay => ("{stay.from}", "{stay.home}")) == wanted.stays.sorted()
     expect (saved.last_year.map(year => "{year}") else "") == wanted.last_year
@@ -145,14 +140,6 @@ const year_range = "Enter a year from 1850 to 2100."
 const west_range = "Enter a whole number from 0 to 1000."
 const north_range = "Enter a whole number from 0 to 600."
 
-// All that the form says once Save is pressed, or "saved" if it closes.
-fn answer_to(tab: BrowserTab, field: Str, typed: Str) -> Text {
-  tab.type(field, typed)
-  tab.click("Save")
-  if tab.count(role(:dialog)) == 0 { return "saved" }
-  tab.texts(css("dialog [role=alert]")).join("")
-}
-
 test "a year that's out of range is refused with the range" {
   tab = open_page()
   tab.click("Add a person")
@@ -172,7 +159,7 @@ test "a place that's off the map is refused with its own range" {
   tab.type("Km from the north", "600")
   expect ["1001", "12.5", "1000"].map(km => answer_to(tab, "Km from the west", km))
     == [west_range, west_range, "saved"]
-  expect saved_family(tab).homes[1].spot == at_km(1000, 600)
+  expect kept_family(tab).homes[1].spot == at_km(1000, 600)
 }
 
 // It finds the fields on the page, so one that's added later is tried too.
@@ -228,7 +215,7 @@ test "a home's form tells of a slip, then of each blank, and then of a name that
   expect answer_to(tab, "Name", "Saltby") == "Say where the home is."
   expect answer_to(tab, "Km from the west", "1,000") == "Another home is called Saltby."
   expect answer_to(tab, "Name", "Fern") == "saved"
-  expect saved_family(tab).homes[7].spot == at_km(1000, 300)
+  expect kept_family(tab).homes[7].spot == at_km(1000, 300)
 }
 
 test "a reunion's form tells of a blank year, and of one that's taken" {

@@ -1,6 +1,6 @@
 import json
 import test_tabs { BrowserTab, css }
-import ../helpers { open_file, open_page }
+import ../helpers { go_to, open_file, open_page }
 import ../rules/sample { sample_family }
 
 with test_tabs
@@ -38,7 +38,7 @@ test "a family is built up from a blank map, and isn't replaced without asking" 
   ]
   expect tab.texts(css(".longest b")) == ["300 km", "300 km", "300 km"]
   expect tab.has_text(css("#who-pulls"), "anywhere on the shaded stretch is as good")
-  tab.type("Year", "2026")
+  go_to(tab, 2026)
   expect tab.is_visible("Nobody to meet in 2026")
 
   start_my_own(tab)

@@ -1,7 +1,10 @@
 import test_tabs { BrowserTab, css, role, wait }
 import ../cases
 import ../colors
-import ../helpers { column, open_page, open_phone, paint_at, pixel_of, point_at, show_family }
+import ../helpers {
+  carry, click_at, column, drag_and_drop, go_to, home_of, host_and_total, kept_text, open_page,
+  open_phone, paint_at, pixel_of, point_at, show_family,
+}
 import ../map/scene { family_with_neighbors, setting_in }
 
 with test_tabs
@@ -13,59 +16,38 @@ const saltby = (100, 128)
 const lark_rise = (720, 308)
 const open_land = (250, 300)
 
-fn carry(tab: BrowserTab, from: (Int, Int), to: (Int, Int)) {
-  point_at(tab, from.0, from.1)
-  tab.pointer_down()
-  point_at(tab, to.0, to.1)
-}
-
-fn click_at(tab: BrowserTab, place: (Int, Int)) {
-  carry(tab, place, place)
-  tab.pointer_up()
-}
-
-fn ottos_home(tab: BrowserTab) -> Text {
-  column(tab, 2)[column(tab, 1).find("Otto") else return ""]
-}
-
 test "dropping someone on a house moves them there from this year on" {
   tab = open_page()
-  tab.type("Year", "2020")
+  go_to(tab, 2020)
   carry(tab, otto, lark_rise)
   expect tab.has_text(css(".report"), "Without Otto")
   tab.pointer_up()
   expect tab.texts(css("#news")) == ["Otto moves to Lark Rise."] and tab.count(css(".report")) == 0
-  tab.type("Year", "2019")
-  expect ottos_home(tab) == "Saltby"
-  tab.type("Year", "2027")
-  expect ottos_home(tab) == "Lark Rise"
+  expect home_of(tab, "Otto", 2019) == "Saltby"
+  expect home_of(tab, "Otto", 2027) == "Lark Rise"
   tab.click("Undo")
-  expect ottos_home(tab) == "Saltby"
+  expect home_of(tab, "Otto", 2027) == "Saltby"
 }
 
 // In 2010 Rosa stands before Lark Rise, and she's to move to Applegarth in 2019.
 test "someone who is dropped on the wrong house and then back keeps their later moves" {
   tab = open_page()
-  tab.type("Year", "2010")
-  carry(tab, (698, 368), (150, 408))
-  tab.pointer_up()
+  go_to(tab, 2010)
+  drag_and_drop(tab, (698, 368), (150, 408))
   expect tab.texts(css("#news")) == ["Rosa moves to Applegarth."]
-  carry(tab, (150, 468), lark_rise)
-  tab.pointer_up()
-  tab.type("Year", "2019")
+  drag_and_drop(tab, (150, 468), lark_rise)
+  go_to(tab, 2019)
   expect tab.texts(css("#news"))
     == ["Reunion at Millbrook. Rosa moves to Applegarth. Amir moves to Applegarth."]
-  tab.type("Year", "2027")
+  go_to(tab, 2027)
   expect tab.is_visible("Millbrook should host in 2027")
 }
 
 test "someone who is let go over open land stays lifted, and at their own house is put back" {
   tab = open_page()
-  carry(tab, otto, open_land)
-  tab.pointer_up()
+  drag_and_drop(tab, otto, open_land)
   expect tab.has_text(css(".report"), "Without Otto") and tab.count(role(:dialog)) == 0
-  carry(tab, otto_aloft, saltby)
-  tab.pointer_up()
+  drag_and_drop(tab, otto_aloft, saltby)
   expect tab.count(css(".report")) == 0 and tab.is_disabled("Undo")
 }
 
@@ -88,7 +70,7 @@ test "a click lifts a person, follows a pot, edits a house or builds one" {
 test "a house that's dragged near another shares its address, in one step" {
   tab = open_page()
   carry(tab, saltby, open_land)
-  point_at(tab, 488, 75)
+  point_at(tab, (488, 75))
   expect tab.is_visible("Saltby & Highfell should host in 2027") and tab.is_disabled("Undo")
   tab.pointer_up()
   expect tab.is_visible("Saltby & Highfell should host in 2027")
@@ -101,18 +83,16 @@ test "a house that's second in its row can be dropped on, and follows the pointe
   tab = open_page()
   show_family(tab, family_with_neighbors())
   highfell = (530, 68)
-  carry(tab, (930, 98), highfell)
-  tab.pointer_up()
+  drag_and_drop(tab, (930, 98), highfell)
   expect tab.is_visible("Saltby, Highfell & Far Skerry should host in 2027")
   tab.click("Undo")
 
   carry(tab, highfell, open_land)
-  point_at(tab, highfell.0, highfell.1)
+  point_at(tab, highfell)
   tab.pointer_up()
   expect tab.is_visible("Saltby & Highfell should host in 2027") and tab.is_disabled("Undo")
 
-  carry(tab, highfell, lark_rise)
-  tab.pointer_up()
+  drag_and_drop(tab, highfell, lark_rise)
   click_at(tab, lark_rise)
   expect ["Name", "Km from the west", "Km from the north"].map(field => tab.value(field))
     == ["Highfell", "720", "330"]
@@ -144,7 +124,7 @@ test "a second finger is ignored, a canceled touch changes nothing, and a tap op
   tab.finger_up(finger: 2)
   expect tab.has_text(css(".report"), "Without Otto") and tab.count(role(:dialog)) == 0
   tab.cancel_touch()
-  expect tab.count(css(".report")) == 0 and ottos_home(tab) == "Saltby"
+  expect tab.count(css(".report")) == 0 and home_of(tab, "Otto", 2027) == "Saltby"
   tab.finger_down(css("#map"), other.0, other.1)
   tab.finger_up()
   expect tab.value("Name") == "Saltby"
@@ -161,15 +141,11 @@ fn open_district() -> (BrowserTab, Scene) {
   (tab, Scene(setting_in(2027, family: cases.one_district())))
 }
 
-fn host_and_total(tab: BrowserTab) -> Text {
-  "{tab.texts(css(".host h2"))[0].cut_text(" should").0}: {tab.texts(css(".host p"))[0].cut_text(" in all").0}"
-}
-
 test "in one district, each house and person is painted, and a click picks that one" {
   set_time_limit(180s)
   (tab, scene) = open_district()
-  kept = tab.stored(:local, "moving-middle")
-  expect host_and_total(tab) == "Oak Street: 1,587 km"
+  kept = kept_text(tab)
+  expect host_and_total(tab) == "Oak Street should host in 2027: 1,587 km"
   expect tab.texts(css(".total b"))[1..] == ["2,179 km", "3,215 km"]
   forms = scene.houses.map(house => {
     (x, y) = above(house.door, 32.0)
@@ -191,16 +167,15 @@ test "in one district, each house and person is painted, and a click picks that 
     expect tab.texts(css(".report strong")) == ["Without {figure.name},"]
   }
 
-  expect tab.stored(:local, "moving-middle") == kept
+  expect kept_text(tab) == kept
 }
 
 test "in one district, someone who is dropped on a house moves to that very house" {
   (tab, scene) = open_district()
   for (house, home, total) in [(0, "Gran's", "1,301 km"), (1, "Oak Street", "1,287 km")] {
-    carry(tab, above(scene.figures[8].feet, 12.0), above(scene.houses[house].door, 22.0))
-    tab.pointer_up()
+    drag_and_drop(tab, above(scene.figures[8].feet, 12.0), above(scene.houses[house].door, 22.0))
     expect column(tab, 1)[8] == "Tia" and column(tab, 2)[8] == home
-    expect host_and_total(tab) == "Oak Street: {total}"
+    expect host_and_total(tab) == "Oak Street should host in 2027: {total}"
     tab.click("Undo")
   }
 }
@@ -210,10 +185,9 @@ test "a house that's drawn aside can be put back, or dropped on another that is"
   (oak_street, mill_lane) = (above(scene.houses[1].door, 22.0), above(scene.houses[3].door, 22.0))
   carry(tab, mill_lane, lark_rise)
   expect paint_at(tab, lark_rise.0, lark_rise.1 - 10) == "#b9593f"
-  point_at(tab, mill_lane.0, mill_lane.1)
+  point_at(tab, mill_lane)
   tab.pointer_up()
   expect tab.is_disabled("Undo")
-  carry(tab, mill_lane, oak_street)
-  tab.pointer_up()
+  drag_and_drop(tab, mill_lane, oak_street)
   expect tab.is_visible("Oak Street & Mill Lane should host in 2027")
 }

@@ -1,6 +1,6 @@
 import json
 import test_tabs { css }
-import ../helpers { open_page }
+import ../helpers { open_page, set_kept_text }
 import ../rules/sample { sample_family }
 
 with test_tabs
@@ -26,7 +26,7 @@ test "however the family is swapped, nobody is lifted but the person who was" {
   match way {
     :by_undo => tab.click("Undo")
     :by_redo => tab.click("Redo")
-    :by_another_tab => tab.store(:local, "moving-middle", swapped)
+    :by_another_tab => set_kept_text(tab, swapped)
     :by_a_file => tab.type(css("input[type=file]"), "swapped.json")
   }
 

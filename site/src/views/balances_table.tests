@@ -1,6 +1,6 @@
 import test_tabs { css, role }
 import ../cases { family_of, oak_elm_and_fir, with_reunions }
-import ../helpers { column, open_page, rows_of, show_family }
+import ../helpers { column, go_to, lift, open_page, rows_of, show_family }
 import ../rules/family { Reunion }
 
 with test_tabs
@@ -27,8 +27,7 @@ test "the trip is to the year's reunion, and blank for someone who stayed away" 
     "Ed | 0 km | −350 km | 0 km",
   ]
   expect rows_of(tab, "Balances") == wanted
-  tab.click(role(:tab, "People"))
-  tab.click("Lift Di away")
+  lift(tab, "Di")
   expect rows_of(tab, "Balances") == wanted
 }
 
@@ -48,6 +47,6 @@ test "with no reunion, the trip is to the recommended host, and a lifted person 
   tab.click("Lift Di away")
   expect rows_of(tab, "Balances")[..3]
     == ["Ed | 500 km | +340 km | 500 km", "Di | 300 km | +140 km | ", "Al | 0 km | −160 km | 0 km"]
-  tab.type("Year", "2023")
+  go_to(tab, 2023)
   expect column(tab, 3) == List.filled(5, "0 km")
 }

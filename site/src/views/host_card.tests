@@ -1,5 +1,5 @@
 import test_tabs { css }
-import ../helpers { open_page, show_family }
+import ../helpers { go_to, open_page, show_family }
 import ../rules/family { Family, Home }
 import ../rules/person { Person, Stay }
 import ../rules/spot { at_km }
@@ -14,7 +14,7 @@ test "the host changes with the years" {
     "Taking turns: Port Ember, for June. 4,999 km in all, 1,848 km more.",
     "By car to Millbrook: 5 cars, 2,398 km driven.",
   ]
-  tab.type("Year", "1980")
+  go_to(tab, 1980)
   expect tab.texts(css(".host h2, .host p")) == [
     "Applegarth should host in 1980",
     "474 km in all, as little as at the gold.",

@@ -1,6 +1,6 @@
 import test_tabs { css }
 import ../cases
-import ../helpers { open_page, point_at, show_family }
+import ../helpers { carry, open_page, show_family }
 import ../map/scene { Scene, setting_in }
 
 with test_tabs
@@ -63,9 +63,7 @@ test "without Mei, the report and the card both turn to Highfell" {
 test "a lift outlasts a drag that's called off, but not a change of name" {
   tab = open_page()
   tab.click("Lift Mei away")
-  point_at(tab, 100, 188)
-  tab.pointer_down()
-  point_at(tab, 250, 300)
+  carry(tab, (100, 188), (250, 300))
   expect tab.texts(css(".report strong")) == ["Without Otto,"]
   tab.press("escape")
   tab.pointer_up()

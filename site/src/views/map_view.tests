@@ -1,7 +1,7 @@
 import test_tabs { BrowserTab, css, wait }
 import ../cases
 import ../colors
-import ../helpers { blue_pennant, open_page, paint_at, pixel_of, show_family }
+import ../helpers { blue_pennant, go_to, open_page, paint_at, pixel_of, show_family }
 import ../map/scene { family_with_neighbors }
 import ../rules/family { Home }
 import ../rules/sample { sample_family }
@@ -12,7 +12,7 @@ with test_tabs
 // Four people live at (150, 430) in 1980, and one at (480, 90). A pot's belly is above its place.
 test "each pot is painted at its own place" {
   tab = open_page()
-  tab.type("Year", "1980")
+  go_to(tab, 1980)
 
   // It stands beside the house that it's at.
   expect paint_at(tab, 210, 422) == colors.of_pot(:gold)
@@ -20,15 +20,15 @@ test "each pot is painted at its own place" {
 
   // Silver steps clear of Applegarth's sign. In 2027 it's on open land, at (451, 323).
   expect paint_at(tab, 228, 355) == colors.of_pot(:silver)
-  tab.type("Year", "2027")
+  go_to(tab, 2027)
   expect paint_at(tab, 451, 316) == colors.of_pot(:silver)
 }
 
 test "a person is painted at their home of that year" {
   tab = open_page()
-  tab.type("Year", "1979")
+  go_to(tab, 1979)
   expect paint_at(tab, 480, 132) == colors.of_person(2)
-  tab.type("Year", "1978")
+  go_to(tab, 1978)
   expect paint_at(tab, 480, 132) == ""
 }
 
@@ -47,7 +47,7 @@ fn owner_of_arc(tab: BrowserTab, x: Int, y: Int) -> Int? {
 
 test "an arc has its person's color, and goes to the pot that's followed" {
   tab = open_page()
-  tab.type("Year", "1980")
+  go_to(tab, 1980)
   expect owner_of_arc(tab, 281, 153) == 2
   tab.click(css(".pot-copper"))
   expect owner_of_arc(tab, 281, 153) is none
@@ -77,7 +77,7 @@ test "the arcs of two homes at one address lie side by side, and a lifted person
 
 test "the flag flies from the host's roof alone" {
   tab = open_page()
-  tab.type("Year", "1980")
+  go_to(tab, 1980)
   expect [paint_at(tab, 126, 380), paint_at(tab, 76, 100)] == ["#2f9e63", ""]
 }
 
@@ -101,7 +101,7 @@ test "bunting is painted in its year, and on nothing but its own house" {
   show_family(tab, cases.with_reunions(row, [(2026, "Barn")]))
   bare = around.map(((x, y)) => paint_at(tab, x, y))
   expect paint_at(tab, 456, 280) != blue_pennant
-  tab.type("Year", "2026")
+  go_to(tab, 2026)
   expect [406, 456, 506].map(x => paint_at(tab, x, 280) == blue_pennant) == [false, true, false]
   expect around.map(((x, y)) => paint_at(tab, x, y)) == bare
 }

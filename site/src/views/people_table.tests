@@ -1,7 +1,7 @@
 import test_tabs { css }
 import ../cases
 import ../colors
-import ../helpers { column, open_page, paint_at, show_family }
+import ../helpers { column, go_to, open_page, paint_at, show_family }
 import ../rules/person { Stay }
 
 with test_tabs
@@ -9,7 +9,7 @@ with test_tabs
 // In 1980 four people live at Applegarth, and Rosa is 473.8 km away at Highfell.
 test "the table gives each person's home, and their sway on the followed pot" {
   tab = open_page()
-  tab.type("Year", "1980")
+  go_to(tab, 1980)
   expect column(tab, 1)[..6] == ["Nell", "Tom", "Rosa", "Felix", "June", "Amir"]
   expect column(tab, 2)[..6]
     == ["Applegarth", "Applegarth", "Highfell", "Applegarth", "Applegarth", "from 1986"]
@@ -24,7 +24,7 @@ test "the table gives each person's home, and their sway on the followed pot" {
 
 test "lifting someone shows how much they mattered, until they are put back" {
   tab = open_page()
-  tab.type("Year", "1980")
+  go_to(tab, 1980)
   tab.click("Lift Rosa away")
   expect tab.texts(css(".report p")) == [
     "Without Rosa, gold stays put, silver moves 95 km and copper moves 237 km. Applegarth still hosts.",
@@ -40,7 +40,7 @@ test "a lift can change the host, and lasts through years that the person isn't 
   tab = open_page()
   tab.click("Lift Mei away")
   expect tab.has_text(css(".report p"), "Highfell hosts instead of Millbrook.")
-  tab.type("Year", "1980")
+  go_to(tab, 1980)
   expect tab.texts(css(".report p"))
     == ["Without Mei, nothing changes in 1980, when they aren’t present anyway."]
 }

@@ -1,17 +1,7 @@
 import test_tabs { BrowserTab, css, role }
-import ../helpers { column, open_page }
+import ../helpers { answer_to, column, home_of, host_and_total, open_page }
 
 with test_tabs
-
-fn home_of(tab: BrowserTab, name: Text, year: Int) -> Text {
-  tab.type("Year", "{year}")
-  column(tab, 2)[column(tab, 1).find(name) else return "nobody"]
-}
-
-fn complaint(tab: BrowserTab) -> Text {
-  tab.click("Save")
-  tab.texts(css(".problem")).join("")
-}
 
 test "a new relative lives where the form said, in each year" {
   tab = open_page()
@@ -32,15 +22,12 @@ test "a new relative lives where the form said, in each year" {
 test "the form says what's wrong with a life, and Cancel leaves it as it was" {
   tab = open_page()
   tab.click("Edit Rosa")
-  tab.type("Year of move 2", "1979")
-  expect complaint(tab) == "There are two moves in 1979, and a person has one home in a year."
-  tab.type("Year of move 2", "1960")
-  expect complaint(tab) == "Each move has to come after 1960."
-  tab.type("Year of move 2", "")
-  expect complaint(tab) == "Give each move a year, or remove it."
+  expect answer_to(tab, "Year of move 2", "1979")
+    == "There are two moves in 1979, and a person has one home in a year."
+  expect answer_to(tab, "Year of move 2", "1960") == "Each move has to come after 1960."
+  expect answer_to(tab, "Year of move 2", "") == "Give each move a year, or remove it."
   tab.click("Remove move 2")
-  tab.type("Last year present", "2018")
-  expect complaint(tab) == "Their last year can’t be before 2019."
+  expect answer_to(tab, "Last year present", "2018") == "Their last year can’t be before 2019."
   tab.type("Last year present", "soon")
   tab.click("Save")
   expect tab.count(role(:dialog)) == 1
@@ -74,10 +61,6 @@ test "a form can't save over a person who was removed in another tab" {
   for tab in [first, second] { tab.click("Edit Wren") }
   second.click("Remove")
   expect first.is_disabled("Save") and first.is_disabled("Remove")
-}
-
-fn host_and_total(tab: BrowserTab) -> Text {
-  "{tab.texts(css(".host h2"))[0]}: {tab.texts(css(".host p"))[0].cut_text(" in all").0}"
 }
 
 test "a mistyped last year outlasts a change to the moves, and only a blank one is still here" {

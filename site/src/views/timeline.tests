@@ -1,6 +1,6 @@
 import test_tabs { BrowserTab, css, wait }
 import ../cases
-import ../helpers { open_page, show_family }
+import ../helpers { go_to, open_page, show_family }
 
 with test_tabs
 
@@ -13,7 +13,7 @@ test "the arrows go from one event to the next, and stop at the ends" {
   tab.click("Previous event")
   tab.click("Previous event")
   expect year_and_news(tab) == ["2022", "Reunion at Millbrook. Wren is born at Highfell."]
-  tab.type("Year", "1958")
+  go_to(tab, 1958)
   expect tab.is_disabled("Previous event")
   tab.click("Next event")
   expect year_and_news(tab) == ["1960", "Rosa is born at Applegarth."]
@@ -35,7 +35,7 @@ test "the timeline reaches a reunion outside every life, and the arrows stop at 
   expect tab.texts(css(".years small")) == ["1980", "2040"]
   tab.click("Next event")
   expect year_and_news(tab) == ["2040", "Reunion at Barn."]
-  tab.type("Year", "1990")
+  go_to(tab, 1990)
   tab.click("Previous event")
   expect year_and_news(tab) == ["1980", "Reunion at Oak."]
 }
@@ -43,7 +43,7 @@ test "the timeline reaches a reunion outside every life, and the arrows stop at 
 test "Play runs on to a reunion that's still to come, and starts over from next year too" {
   tab = open_page()
   tab.set_frame_rate(2)
-  tab.type("Year", "2028")
+  go_to(tab, 2028)
   tab.click("Play")
   expect tab.value("Year") == "1958"
   show_family(tab, cases.oak_elm_and_fir([(2028, "Barn")]))
@@ -63,14 +63,14 @@ test "Play starts over from the last year, and stops there again" {
 test "pausing, or taking hold of the slider, stops the years" {
   tab = open_page()
   tab.set_frame_rate(2)
-  tab.type("Year", "1970")
+  go_to(tab, 1970)
   tab.click("Play")
   wait(500ms)
   tab.click("Pause")
   wait(3s)
   expect tab.value("Year") == "1972"
   tab.click("Play")
-  tab.type("Year", "2000")
+  go_to(tab, 2000)
   wait(3s)
   expect tab.value("Year") == "2000"
 }
