@@ -1,6 +1,6 @@
 import json
 import test_tabs { BrowserTab, css, open_tab, role, wait }
-import ./cases { fullest_book, fullest_family }
+import ./families { fullest_book, fullest_family }
 import ./helpers {
   book_note, carry, column, go_to, open_page, set_kept_text, show_family, storage_key,
 }

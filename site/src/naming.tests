@@ -1,6 +1,6 @@
 // Names that are written from right to left.
 import test_tabs { BrowserTab, css, role }
-import ./cases { family_of, with_reunions }
+import ./families { family_of, with_reunions }
 import ./helpers { book_note, cars_note, edit_from, go_to, kept_family, open_page, show_family }
 import ./rules/family { Family, Reunion }
 import ./rules/person { Person, Stay }

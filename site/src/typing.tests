@@ -2,7 +2,7 @@
 // it never erases another.
 import random
 import test_tabs { BrowserTab, css, role }
-import ./cases { fullest_family }
+import ./families { fullest_family }
 import ./helpers { answer_to, column, edit_from, kept_family, open_page, show_family }
 import ./rules/family { Family }
 import ./rules/sample { sample_family }

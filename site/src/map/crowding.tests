@@ -1,6 +1,6 @@
 // Whether a scene can be read. The sizes here were measured from the drawings, and aren't shared
 // with the code that lays them out.
-import ../cases
+import ../families
 import ../rules/family { Family, Home, Reunion }
 import ../rules/gathering { gather, guests_in }
 import ../rules/person { Person, Stay }
@@ -81,15 +81,15 @@ pub fn flaws(scene: Scene) -> List<Text> {
 }
 
 test "four homes in one district are clear of each other" {
-  expect flaws(Scene(setting_in(2027, family: cases.one_district()))) == []
+  expect flaws(Scene(setting_in(2027, family: families.one_district()))) == []
 }
 
 test "a large household on the south coast is clear of its house and the pots" {
-  expect flaws(Scene(setting_in(2027, family: cases.south_coast()))) == []
+  expect flaws(Scene(setting_in(2027, family: families.south_coast()))) == []
 }
 
 test "someone who is lifted from a row floats clear of its sign and the pots" {
-  expect flaws(Scene(setting_in(2027, family: cases.shared_address(), lifted: 0))) == []
+  expect flaws(Scene(setting_in(2027, family: families.shared_address(), lifted: 0))) == []
 }
 
 // One for each of a crowded family's years, with a reunion, and someone lifted in every other.
@@ -109,12 +109,12 @@ pub fn scenes_of(family: Family) -> List<Scene> {
 test "with up to 8 homes and 12 people, nothing ever covers another or leaves the sheet" (
   seed: u32,
 ) {
-  for scene in scenes_of(cases.crowded(seed)) { expect flaws(scene) == [] }
+  for scene in scenes_of(families.crowded(seed)) { expect flaws(scene) == [] }
 }
 
 fn expect_room_for_the_broadest(seed: u32) {
   var family = Family()
-  for home in cases.crowded(seed).homes.values() {
+  for home in families.crowded(seed).homes.values() {
     _ = family.add_home(Home { ..home, name: "山".repeat(24) })
   }
 
@@ -141,21 +141,21 @@ fn km_aside(family: Family) -> List<F64> {
 
 test "a house that has room is at its address, and those in one district are near theirs" {
   expect km_aside(sample_family()) == List.filled(7, 0.0)
-  corners = cases.family_of([
+  corners = families.family_of([
     ("Nether Long Sutton Manor", 0, 0, "Al Bea Cy Di Ed Flo"),
     ("The Old Rectory", 1000, 600, "Christopher Christophe"),
     ("Ash", 500, 300, "Gus"),
     ("Elm", 575, 300, "Hal"),
   ])
   expect km_aside(corners) == List.filled(4, 0.0)
-  district = km_aside(cases.one_district())
+  district = km_aside(families.one_district())
   expect district[4..] == [0.0, 0.0] and district.all(km => km < 170.0)
 }
 
 test "on a crowded map, houses hold still, are tied to their addresses and have their people" (
   seed: u32,
 ) {
-  family = cases.crowded(seed)
+  family = families.crowded(seed)
   [first, later] = [
     setting_in(2000, family: family),
     setting_in(2007, family: family, lifted: 0),
@@ -186,7 +186,7 @@ test "on a crowded map, houses hold still, are tied to their addresses and have 
 }
 
 test "where houses are drawn changes no pot's place, flag, pull or trail" (seed: u32, pot: Pot) {
-  setting = Setting { ..setting_in(2003, family: cases.crowded(seed)), followed: pot }
+  setting = Setting { ..setting_in(2003, family: families.crowded(seed)), followed: pot }
   (apart, heaped) = (Scene(setting), Scene(Setting { ..setting, plan: Plan {} }))
   expect apart.markers.map(marker => marker.at) == heaped.markers.map(marker => marker.at)
   expect apart.houses.map(house => house.is_host) == heaped.houses.map(house => house.is_host)

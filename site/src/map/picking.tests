@@ -1,4 +1,4 @@
-import ../cases
+import ../families
 import ../rules/model { Model }
 import ./crowding
 import ./scene { Setting, setting_in }
@@ -15,7 +15,7 @@ test "in any family, a house that's put where another is drawn takes its address
 }
 
 fn expect_each_part_picked(seed: u32) {
-  scene = crowding.scenes_of(cases.crowded(seed))[seed % 8]
+  scene = crowding.scenes_of(families.crowded(seed))[seed % 8]
   for ink in crowding.ink_of(scene) {
     for (x, y) in [(ink.left + 1.0, ink.top + 1.0), (ink.right - 1.0, ink.bottom - 1.0)] {
       picked = match target_at(scene, Point { x, y }) {

@@ -1,3 +1,4 @@
+import ../families { family_with_neighbors }
 import ../rules/crowd { Crowd, Household }
 import ../rules/family { Home }
 import ../rules/gathering { gather, guests_in }
@@ -55,15 +56,6 @@ test "a lifted person has no band, and each pot that they moved leaves a ghost" 
   scene = Scene(Setting { ..whole, lifted: 2, gathering, whole_gathering: whole.gathering })
   expect scene.bands.map(band => Int(band.person)) == [0, 1, 3, 4]
   expect scene.ghosts.map(ghost => (ghost.pot, ghost.at.x)) == [(:silver, 296.0), (:copper, 395.0)]
-}
-
-// In 2027, Otto lives alone at Saltby. Iris, Mei and Wren are next door at Highfell, which hosts
-// with or without him.
-pub fn family_with_neighbors() -> Family {
-  var family = sample_family()
-  family.replace_home(1, Home { name: "Saltby", spot: at_km(480, 90) })
-  family.move_person(7, 2027, 3)
-  family
 }
 
 fn flagged(setting: Setting) -> List<Int> {

@@ -1,4 +1,4 @@
-import ../cases { family_of, oak_elm_and_fir, with_reunions }
+import ../families { family_of, oak_elm_and_fir, with_reunions }
 import ./family { Home, Reunion }
 import ./model { Model }
 import ./person { Person, Stay }

@@ -1,4 +1,4 @@
-import ../cases { family_of, with_reunions }
+import ../families { family_of, with_reunions }
 import ./gathering { gather, guests_in }
 import ./family { PersonId }
 import ./model { Model }

@@ -1,5 +1,5 @@
 import random
-import ../cases { family_of, oak_elm_and_fir }
+import ../families { family_of, oak_elm_and_fir }
 import ./family { Family }
 import ./gathering { gather, guests_in }
 import ./model { Model }

@@ -1,11 +1,11 @@
 import test_tabs { BrowserTab, css, role, wait }
-import ../cases
+import ../families
 import ../colors
 import ../helpers {
   carry, click_at, column, drag_and_drop, go_to, home_of, host_and_total, kept_text, open_page,
   open_phone, paint_at, pixel_of, point_at, show_family,
 }
-import ../map/scene { family_with_neighbors, setting_in }
+import ../map/scene { setting_in }
 
 with test_tabs
 
@@ -81,7 +81,7 @@ test "a house that's dragged near another shares its address, in one step" {
 // Saltby and Highfell are both at (480, 90), and Highfell is drawn 50 km to the east.
 test "a house that's second in its row can be dropped on, and follows the pointer" {
   tab = open_page()
-  show_family(tab, family_with_neighbors())
+  show_family(tab, families.family_with_neighbors())
   highfell = (530, 68)
   drag_and_drop(tab, (930, 98), highfell)
   expect tab.is_visible("Saltby, Highfell & Far Skerry should host in 2027")
@@ -137,8 +137,8 @@ fn above(point: Point, rise: F64) -> (Int, Int) {
 
 fn open_district() -> (BrowserTab, Scene) {
   tab = open_page()
-  show_family(tab, cases.one_district())
-  (tab, Scene(setting_in(2027, family: cases.one_district())))
+  show_family(tab, families.one_district())
+  (tab, Scene(setting_in(2027, family: families.one_district())))
 }
 
 test "in one district, each house and person is painted, and a click picks that one" {

@@ -1,5 +1,5 @@
 import test_tabs { css, role }
-import ../cases { family_of, oak_elm_and_fir, with_reunions }
+import ../families { family_of, oak_elm_and_fir, with_reunions }
 import ../helpers { column, go_to, lift, open_page, rows_of, show_family }
 import ../rules/family { Reunion }
 

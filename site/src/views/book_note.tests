@@ -1,5 +1,5 @@
 import test_tabs { css }
-import ../cases { family_of, oak_elm_and_fir, shared_address, with_reunions }
+import ../families { family_of, oak_elm_and_fir, shared_address, with_reunions }
 import ../helpers { book_note, cars_note, go_to, open_page, show_family }
 import ../rules/family { Reunion }
 

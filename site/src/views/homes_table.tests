@@ -1,5 +1,5 @@
 import test_tabs { BrowserTab, css }
-import ../cases { family_of, oak_elm_and_fir, with_reunions }
+import ../families { family_of, oak_elm_and_fir, with_reunions }
 import ../helpers { cars_listed, go_to, open_page, show_family }
 
 with test_tabs

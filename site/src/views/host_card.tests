@@ -1,8 +1,6 @@
 import test_tabs { css }
+import ../families { family_of }
 import ../helpers { go_to, open_page, show_family }
-import ../rules/family { Family, Home }
-import ../rules/person { Person, Stay }
-import ../rules/spot { at_km }
 
 with test_tabs
 
@@ -24,14 +22,9 @@ test "the host changes with the years" {
 
 // One person lives in each of four homes.
 fn card_for(places: [(Int, Int)]) -> List<Text> {
-  var family = Family()
-  for index, name in ["Ash", "Birch", "Cedar", "Dale"] {
-    home = family.add_home(Home { name, spot: at_km(places[index].0, places[index].1) })
-    _ = family.add_person(Person("Host {index}", Stay { from: 2000, home }))
-  }
-
+  homes = [(0, "Ash"), (1, "Birch"), (2, "Cedar"), (3, "Dale")]
   tab = open_page()
-  show_family(tab, family)
+  show_family(tab, family_of(homes.map(((at, name)) => (name, places[at].0, places[at].1, "Host"))))
   tab.texts(css(".host h2, .host p"))
 }
 

@@ -1,5 +1,5 @@
 import test_tabs { css }
-import ../cases
+import ../families
 import ../helpers { carry, open_page, show_family }
 import ../map/scene { Scene, setting_in }
 
@@ -7,7 +7,7 @@ with test_tabs
 
 test "three homes at one address are named as a list, and host" {
   tab = open_page()
-  show_family(tab, cases.shared_address())
+  show_family(tab, families.shared_address())
   expect tab.texts(css(".host h2")) == ["Ash, Cedar & Dell should host in 2027"]
   tab.click("Lift Christopher away")
   expect tab.texts(css(".report p"))[0].ends_with(". Ash, Cedar & Dell still host.")
@@ -25,7 +25,7 @@ test "any number of homes at one address read well, on their sign, the card and 
     ("A", 200, 300, "Al"), ("B", 200, 300, "Bo"), ("C", 200, 300, "Cy"), ("D", 200, 300, "Di"),
   ]
   far = ["Ed", "Flo", "Gus", "Hal"][..count].join(" ")
-  family = cases.family_of(homes[..count] + [("Far", 800, 300, far[..])])
+  family = families.family_of(homes[..count] + [("Far", 800, 300, far[..])])
   expect Scene(setting_in(2027, family: family)).houses[0].sign?.lines.join(" ") == row
 
   tab = open_page()
@@ -37,7 +37,7 @@ test "any number of homes at one address read well, on their sign, the card and 
   expect tab.texts(css(".report p"))[0].ends_with(". Far hosts instead of {row}.")
   tab.click("Put back")
 
-  show_family(tab, cases.family_of(homes[..count] + [("Far", 0, 300, far[..])]))
+  show_family(tab, families.family_of(homes[..count] + [("Far", 0, 300, far[..])]))
   expect tab.texts(css(".host p"))[0].ends_with(" It ties with {row}.")
   tab.click("Lift Ed away")
   expect tab.texts(css(".report p"))[0].ends_with(". {row} {verb} instead of Far.")

@@ -1,5 +1,5 @@
 import test_tabs { css }
-import ../cases
+import ../families
 import ../colors
 import ../helpers { column, go_to, open_page, paint_at, show_family }
 import ../rules/person { Stay }
@@ -47,7 +47,7 @@ test "a lift can change the host, and lasts through years that the person isn't 
 
 test "Christopher and Christophe each take one line, as Di does" {
   tab = open_page()
-  show_family(tab, cases.shared_address())
+  show_family(tab, families.shared_address())
   heights = tab.bounding_boxes(css("#people .name")).map(name => name.height)
   expect heights == List.filled(5, heights[4])
 }
@@ -58,7 +58,7 @@ test "any name of up to 12 letters has one line, inside its own cell" {
   tab = open_page()
   for name in ["Maximilianus", "Mary Frances", "Anne-Mariann", "W".repeat(12), "山".repeat(12)] {
     for home in ["Ash", "Wolverhampton Wanderers", "W".repeat(24)] {
-      var family = cases.family_of([(home[..], 100, 100, "Di Bartholomew-Maximilianus")])
+      var family = families.family_of([(home[..], 100, 100, "Di Bartholomew-Maximilianus")])
       _ = family.add_person(Person(name, Stay { from: 2000, home: 0 }))
       show_family(tab, family)
       names = tab.bounding_boxes(css("#people .name"))

@@ -1,5 +1,5 @@
 import test_tabs { css, role }
-import ../cases { family_of, oak_elm_and_fir }
+import ../families { family_of, oak_elm_and_fir }
 import ../helpers { book_note, go_to, open_page, rows_of, show_family }
 
 with test_tabs

@@ -1,5 +1,5 @@
 import test_tabs
-import ../cases { oak_elm_and_fir }
+import ../families { oak_elm_and_fir }
 import ../helpers { go_to, open_page, rows_of, show_family }
 
 with test_tabs

@@ -1,7 +1,8 @@
-// Families that are hard to draw or to put into words.
+// The families that several files of tests share.
 import random
 import ./rules/family { Family, Home, Reunion }
 import ./rules/person { Arrival, Name, Person, Stay, Year }
+import ./rules/sample { sample_family }
 import ./rules/spot { at_km }
 
 // Each home has its name, its kilometers from the west and the north, and who lives there.
@@ -45,6 +46,15 @@ pub fn shared_address() -> Family {
     ("Dell", 400, 300, "Cy"),
     ("Far", 800, 300, "Di"),
   ])
+}
+
+// In 2027, Otto lives alone at Saltby. Iris, Mei and Wren are next door at Highfell, which hosts
+// with or without him.
+pub fn family_with_neighbors() -> Family {
+  var family = sample_family()
+  family.replace_home(1, Home { name: "Saltby", spot: at_km(480, 90) })
+  family.move_person(7, 2027, 3)
+  family
 }
 
 pub fn one_district() -> Family {
