@@ -1,9 +1,7 @@
 import json
 import test_tabs { BrowserTab, css, open_tab, role, wait }
 import ./families { fullest_book, fullest_family }
-import ./helpers {
-  book_note, carry, column, go_to, open_page, set_kept_text, show_family, storage_key,
-}
+import ./page_tests/helpers { book_note, carry, column, go_to, open_page, set_kept_text, show_family, storage_key }
 import ./rules/crowd { km }
 import ./rules/model { Guest, Model }
 import ./rules/spot
@@ -36,18 +34,6 @@ test "Help explains balances, cars and dragging by finger" {
   expect tab.has_text(role(:dialog), "A balance is someone’s trips less their shares")
   expect tab.has_text(role(:dialog), "in as few five-seat cars as will hold those who come")
   expect tab.has_text(role(:dialog), "rest on a house or a person for half a second")
-}
-
-test "a stray click beside a form doesn't throw away what was typed, and Escape cancels" {
-  tab = open_page()
-  tab.click(each("Add a person", "Add a home"))
-  tab.type("Name", "Gus")
-  tab.point_at(role(:dialog), -100.0, 20.0)
-  tab.pointer_down()
-  tab.pointer_up()
-  expect tab.count(role(:dialog)) == 1 and tab.value("Name") == "Gus"
-  tab.press("escape")
-  expect tab.count(role(:dialog)) == 0 and tab.is_disabled("Undo")
 }
 
 test "undoing in the middle of a drag calls the drag off" {

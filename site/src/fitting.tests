@@ -1,7 +1,7 @@
 // The page on narrow touch screens.
 import test_tabs { BrowserTab, css, role }
 import ./families { fullest_book }
-import ./helpers { edit_from, open_phone, set_kept_text, show_family }
+import ./page_tests/helpers { edit_from, open_phone, set_kept_text, show_family }
 import ./rules/family { Family, Home }
 import ./rules/person { Person }
 

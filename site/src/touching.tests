@@ -2,7 +2,7 @@
 import random
 import test_tabs { BrowserTab, css, role, wait }
 import ./colors
-import ./helpers { drag_and_drop, kept_family, kept_text, open_phone, paint_at_pixel, pixel_of }
+import ./page_tests/helpers { drag_and_drop, kept_family, kept_text, open_phone, paint_at_pixel, pixel_of }
 import ./map/plan { Plan }
 import ./map/scene { Scene, Setting, setting_in }
 import ./map/sheet

@@ -1,6 +1,6 @@
 import json
 import test_tabs { BrowserTab, css }
-import ../helpers { go_to, open_file, open_page }
+import ../page_tests/helpers { go_to, open_file, open_page }
 import ../rules/sample { sample_family }
 
 with test_tabs

@@ -1,10 +1,7 @@
 import test_tabs { BrowserTab, css, role, wait }
 import ../families
 import ../colors
-import ../helpers {
-  carry, click_at, column, drag_and_drop, go_to, home_of, host_and_total, kept_text, open_page,
-  open_phone, paint_at, pixel_of, point_at, show_family,
-}
+import ../page_tests/helpers { carry, click_at, column, drag_and_drop, go_to, home_of, host_and_total, kept_text, open_page, open_phone, paint_at, pixel_of, point_at, show_family }
 import ../map/scene { setting_in }
 
 with test_tabs

@@ -1,6 +1,6 @@
 import json
 import test_tabs { css }
-import ../helpers { open_page, set_kept_text }
+import ../page_tests/helpers { open_page, set_kept_text }
 import ../rules/sample { sample_family }
 
 with test_tabs

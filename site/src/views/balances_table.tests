@@ -1,6 +1,6 @@
 import test_tabs { css, role }
 import ../families { family_of, oak_elm_and_fir, with_reunions }
-import ../helpers { column, go_to, lift, open_page, rows_of, show_family }
+import ../page_tests/helpers { column, go_to, lift, open_page, rows_of, show_family }
 import ../rules/family { Reunion }
 
 with test_tabs

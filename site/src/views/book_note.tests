@@ -1,6 +1,6 @@
 import test_tabs { css }
 import ../families { family_of, oak_elm_and_fir, shared_address, with_reunions }
-import ../helpers { book_note, cars_note, go_to, open_page, show_family }
+import ../page_tests/helpers { book_note, cars_note, go_to, open_page, show_family }
 import ../rules/family { Reunion }
 
 with test_tabs

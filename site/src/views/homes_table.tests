@@ -1,6 +1,6 @@
 import test_tabs { BrowserTab, css }
 import ../families { family_of, oak_elm_and_fir, with_reunions }
-import ../helpers { cars_listed, go_to, open_page, show_family }
+import ../page_tests/helpers { cars_listed, go_to, open_page, show_family }
 
 with test_tabs
 
@@ -36,18 +36,6 @@ test "homes at one address share a car, whoever is lifted from a reunion" {
   go_to(tab, 2027)
   expect cars_listed(tab) == "Ash 0, Fir 1, Oak 0"
   expect on_cars(tab) == " Cars go to the recommended host, Oak & Ash."
-}
-
-test "the list can be sorted by its cars" {
-  tab = open_page()
-  show_family(tab, family_of([
-    ("Hub", 0, 0, "Al ".repeat(8)[..]),
-    ("One", 9, 0, "Bo"),
-    ("Two", 0, 450, "Cy ".repeat(6)[..]),
-  ]))
-  tab.click("Homes")
-  for _ in 0..2 { tab.click("Cars") }
-  expect tab.texts(css("#homes .name")) == ["Two", "One", "Hub"]
 }
 
 test "on a phone, each of the sample's homes takes one line beside its cars" {

@@ -1,6 +1,6 @@
 import test_tabs { css }
 import ../families { family_of }
-import ../helpers { go_to, open_page, show_family }
+import ../page_tests/helpers { go_to, open_page, show_family }
 
 with test_tabs
 

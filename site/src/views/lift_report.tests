@@ -1,6 +1,6 @@
 import test_tabs { css }
 import ../families
-import ../helpers { carry, open_page, show_family }
+import ../page_tests/helpers { carry, open_page, show_family }
 import ../map/scene { Scene, setting_in }
 
 with test_tabs

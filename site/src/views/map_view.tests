@@ -1,7 +1,7 @@
 import test_tabs { BrowserTab, css, wait }
 import ../families
 import ../colors
-import ../helpers { blue_pennant, go_to, open_page, paint_at, pixel_of, show_family }
+import ../page_tests/helpers { blue_pennant, go_to, open_page, paint_at, pixel_of, show_family }
 import ../rules/family { Home }
 import ../rules/sample { sample_family }
 import ../rules/spot { at_km }

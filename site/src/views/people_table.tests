@@ -1,7 +1,7 @@
 import test_tabs { css }
 import ../families
 import ../colors
-import ../helpers { column, go_to, open_page, paint_at, show_family }
+import ../page_tests/helpers { column, go_to, open_page, paint_at, show_family }
 import ../rules/person { Stay }
 
 with test_tabs

@@ -1,5 +1,5 @@
 import test_tabs { css }
-import ../helpers { go_to, open_page }
+import ../page_tests/helpers { go_to, open_page }
 
 with test_tabs
 

@@ -1,6 +1,6 @@
 import test_tabs
 import ../families { oak_elm_and_fir }
-import ../helpers { go_to, open_page, rows_of, show_family }
+import ../page_tests/helpers { go_to, open_page, rows_of, show_family }
 
 with test_tabs
 

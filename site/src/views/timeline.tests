@@ -1,6 +1,6 @@
 import test_tabs { BrowserTab, css, wait }
 import ../families
-import ../helpers { go_to, open_page, show_family }
+import ../page_tests/helpers { go_to, open_page, show_family }
 
 with test_tabs
 

@@ -1,7 +1,7 @@
 // What the page tests share. A place on the map is in kilometers from the west and the north.
 import json
 import test_tabs { BrowserTab, css, open_blank_tab, open_tab, role, wait }
-import ./rules/family { Family }
+import ../rules/family { Family }
 
 // Nothing glides in this tab, so what it shows can be read back at once.
 pub fn open_page() -> BrowserTab {

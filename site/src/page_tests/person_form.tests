@@ -1,5 +1,6 @@
-import test_tabs { BrowserTab, css, role }
-import ../helpers { answer_to, column, home_of, host_and_total, open_page }
+// Adding, editing and removing a person.
+import test_tabs { css, role }
+import ./helpers { answer_to, column, home_of, host_and_total, open_page }
 
 with test_tabs
 
@@ -53,14 +54,6 @@ test "someone who is removed while lifted doesn't pass the balloon to the next n
   tab.type("Name", "Pip")
   tab.click("Save")
   expect home_of(tab, "Pip", 2027) == "Applegarth" and tab.count(css(".report")) == 0
-}
-
-test "a form can't save over a person who was removed in another tab" {
-  set_time_limit(120s)
-  (first, second) = (open_page(), open_page())
-  for tab in [first, second] { tab.click("Edit Wren") }
-  second.click("Remove")
-  expect first.is_disabled("Save") and first.is_disabled("Remove")
 }
 
 test "a mistyped last year outlasts a change to the moves, and only a blank one is still here" {

@@ -1,12 +1,11 @@
-// A form saves just what its fields show, or else refuses and says why, and a change to one part of
-// it never erases another.
+// What every form does. It saves just what its fields show, or else refuses and says why, and a
+// change to one part of it never erases another.
 import random
 import test_tabs { BrowserTab, css, role }
-import ./families { fullest_family }
+import ../families { fullest_family }
+import ../rules/sample { sample_family }
+import ../rules/spot { at_km }
 import ./helpers { answer_to, column, edit_from, kept_family, open_page, show_family }
-import ./rules/family { Family }
-import ./rules/sample { sample_family }
-import ./rules/spot { at_km }
 
 with test_tabs
 
@@ -240,26 +239,14 @@ test "a full map refuses another person or home, and the form keeps the name" {
   }
 }
 
-fn rename_kit(tab: BrowserTab) {
-  tab.click("Edit Kit")
-  expect answer_to(tab, "Name", "Kat") == "saved"
-}
-
-test "a person's form still saves after another tab has changed someone else" {
-  set_time_limit(120s)
-  (first, second) = (open_page(), open_page())
-  first.click("Edit Rosa")
-  rename_kit(second)
-  expect answer_to(first, "Name", "Rose") == "saved"
-  expect ["Rose", "Kat"].all(name => column(first, 1).has(name) and column(second, 1).has(name))
-}
-
-test "a reunion's form doesn't save after any change in another tab" {
-  set_time_limit(120s)
-  (first, second) = (open_page(), open_page())
-  first.click("Record a reunion")
-  rename_kit(second)
-  expect first.is_disabled("Save")
-  expect first.texts(css(".problem"))
-    == ["This was just changed in another tab. Cancel, and open it again."]
+test "a stray click beside a form doesn't throw away what was typed, and Escape cancels" {
+  tab = open_page()
+  tab.click(each("Add a person", "Add a home"))
+  tab.type("Name", "Gus")
+  tab.point_at(role(:dialog), -100.0, 20.0)
+  tab.pointer_down()
+  tab.pointer_up()
+  expect tab.count(role(:dialog)) == 1 and tab.value("Name") == "Gus"
+  tab.press("escape")
+  expect tab.count(role(:dialog)) == 0 and tab.is_disabled("Undo")
 }

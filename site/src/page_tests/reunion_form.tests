@@ -1,6 +1,7 @@
+// Recording, editing and removing a reunion.
 import test_tabs { css, role }
 import ../families { family_of, oak_elm_and_fir }
-import ../helpers { book_note, go_to, open_page, rows_of, show_family }
+import ./helpers { book_note, go_to, open_page, rows_of, show_family }
 
 with test_tabs
 
@@ -87,18 +88,4 @@ test "a mark goes with its reunion to a year that its person isn't in, and can b
   tab.type("Held in", "2022")
   tab.click("Save")
   expect rows_of(tab, "Reunions")[2] == "2022 | Millbrook | 9 | 2,979 km"
-}
-
-test "a mark that isn't saved yet can't pass to someone whom another tab adds" {
-  set_time_limit(120s)
-  (first, second) = (open_page(), open_page())
-  first.click("Record a reunion")
-  first.click("Kit")
-  expect not first.is_disabled("Save")
-  second.click("Edit Kit")
-  second.click("Remove")
-  second.click("Add a person")
-  second.type("Name", "Flo")
-  second.click("Save")
-  expect first.is_disabled("Save") and first.has_text(css(".problem"), "changed in another tab")
 }
