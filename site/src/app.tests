@@ -1,7 +1,7 @@
 import json
 import test_tabs { BrowserTab, css, open_tab, role, wait }
 import ./families { fullest_book, fullest_family }
-import ./page_tests/helpers { book_note, carry, column, go_to, open_page, set_kept_text, show_family, storage_key }
+import ./page_tests/helpers { column, go_to, open_page, set_kept_text, show_family, storage_key }
 import ./rules/crowd { km }
 import ./rules/model { Guest, Model }
 import ./rules/spot
@@ -34,22 +34,6 @@ test "Help explains balances, cars and dragging by finger" {
   expect tab.has_text(role(:dialog), "A balance is someone’s trips less their shares")
   expect tab.has_text(role(:dialog), "in as few five-seat cars as will hold those who come")
   expect tab.has_text(role(:dialog), "rest on a house or a person for half a second")
-}
-
-test "undoing in the middle of a drag calls the drag off" {
-  tab = open_page()
-  tab.click("Edit Wren")
-  tab.click("Remove")
-  carry(tab, (100, 128), (480, 68))
-  tab.press("ctrl+z")
-  tab.pointer_up()
-  expect tab.texts(css(".host p")) == [
-    "3,151 km in all, 221 km more than at the gold.",
-    "Taking turns: Port Ember, for June. 4,999 km in all, 1,848 km more.",
-    "By car to Millbrook: 5 cars, 2,398 km driven.",
-  ]
-  tab.press("ctrl+shift+z")
-  expect not column(tab, 1).has("Wren")
 }
 
 test "a saved family that can't be read is set aside, and the sample shows" {
@@ -146,16 +130,6 @@ test "whenever and however the kept family turns unreadable, a notice offers its
   expect tab.downloads().map(file => file.text()) == unreadable_texts()
 }
 
-test "the page fits a phone" {
-  tab = open_page()
-  tab.resize(360, 740)
-  tab.click("Lift Kit away")
-  expect not tab.overflows_horizontally(css("html"))
-  expect not tab.overflows_horizontally(css("#people"))
-  tab.click("Edit Rosa")
-  expect not tab.overflows_horizontally(role(:dialog))
-}
-
 test "random steps never break the page" {
   set_time_limit(180s)
   tab = open_page()
@@ -172,30 +146,6 @@ test "the fullest family can be shown and lifted" {
   go_to(tab, 1850)
   expect tab.texts(css(".total b")) == ["0 km", "0 km", "0 km"]
   expect not tab.overflows_horizontally(css("html"))
-}
-
-test "the fullest book fits a phone, and the keyboard reaches its last reunion" {
-  set_time_limit(300s)
-  tab = open_page()
-  tab.resize(360, 740)
-  show_family(tab, fullest_book())
-  expect book_note(tab).starts_with("Taking turns: ")
-  for (title, table) in [
-    ("Homes", "#homes"), ("Balances", "#balances"), ("Reunions", "#reunions"),
-  ] {
-    tab.click(role(:tab, title))
-    expect not tab.overflows_horizontally(css("html"))
-    expect not tab.overflows_horizontally(css(table))
-  }
-
-  // The table only draws the rows that are in view.
-  tab.focus("Edit the reunion of 1850")
-  for _ in 1..250 { tab.press("tab") }
-  expect tab.is_focused("Edit the reunion of 2100")
-  tab.click("Edit the reunion of 2100")
-  expect not tab.overflows_horizontally(role(:dialog))
-  tab.click("Remove")
-  expect tab.count(css(".timeline .reunion")) == 249
 }
 
 test "when the browser's storage is full, the person is told and the change still shows" {

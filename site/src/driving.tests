@@ -1,7 +1,10 @@
 // The cars from end to end, in the owner's own cases.
 import test_tabs { BrowserTab, css, role }
 import ./families { oak_elm_and_fir }
-import ./page_tests/helpers { add_person, book_note, cars_listed, cars_note, drag_and_drop, edit_from, go_to, lift, open_page, record, rows_of, show_family }
+import ./page_tests/helpers {
+  add_person, book_note, cars_listed, cars_note, drag_and_drop, edit_from, go_to, lift, open_page,
+  record, rows_of, show_family,
+}
 import ./rules/family { PersonId }
 import ./rules/model { Model }
 

@@ -1,7 +1,9 @@
 // Names that are written from right to left.
 import test_tabs { BrowserTab, css, role }
 import ./families { family_of, with_reunions }
-import ./page_tests/helpers { book_note, cars_note, edit_from, go_to, kept_family, open_page, show_family }
+import ./page_tests/helpers {
+  book_note, cars_note, edit_from, go_to, kept_family, open_page, show_family,
+}
 import ./rules/family { Family, Reunion }
 import ./rules/person { Person, Stay }
 

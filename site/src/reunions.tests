@@ -1,7 +1,10 @@
 // The book of reunions from end to end, in the owner's own cases.
 import test_tabs { BrowserTab, css, role }
 import ./families { family_of, oak_elm_and_fir, with_reunions }
-import ./page_tests/helpers { add_person, blue_pennant, book_note, drag_and_drop, edit_from, go_to, lift, open_file, open_page, paint_at, record, rows_of, set_kept_text, show_family }
+import ./page_tests/helpers {
+  add_person, blue_pennant, book_note, drag_and_drop, edit_from, go_to, lift, open_file, open_page,
+  paint_at, record, rows_of, set_kept_text, show_family,
+}
 import ./rules/family { PersonId }
 import ./rules/model { Model }
 import ./words

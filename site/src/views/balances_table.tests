@@ -31,16 +31,6 @@ test "the trip is to the year's reunion, and blank for someone who stayed away" 
   expect rows_of(tab, "Balances") == wanted
 }
 
-test "on a phone, Christopher takes one line beside figures in the thousands" {
-  tab = open_page()
-  tab.resize(360, 740)
-  family = family_of([("West", 0, 0, "Al Bo"), ("East", 1000, 600, "Christopher")])
-  show_family(tab, with_reunions(family, [(2025, "West"), (2026, "West")]))
-  expect rows_of(tab, "Balances")[0] == "Christopher | 2,332 km | +1,555 km | 1,166 km"
-  heights = tab.bounding_boxes(css("#balances .name")).map(name => name.height)
-  expect heights == List.filled(3, heights[2])
-}
-
 test "with no reunion, the trip is to the recommended host, and a lifted person has none" {
   tab = open_page()
   show_family(tab, oak_elm_and_fir([(2024, "Oak")]))

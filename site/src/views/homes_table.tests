@@ -37,12 +37,3 @@ test "homes at one address share a car, whoever is lifted from a reunion" {
   expect cars_listed(tab) == "Ash 0, Fir 1, Oak 0"
   expect on_cars(tab) == " Cars go to the recommended host, Oak & Ash."
 }
-
-test "on a phone, each of the sample's homes takes one line beside its cars" {
-  tab = open_page()
-  tab.resize(360, 740)
-  tab.click("Homes")
-  heights = tab.bounding_boxes(css("#homes .name")).map(name => name.height)
-  expect heights == List.filled(7, tab.bounding_box(css("#homes .name", text: "Saltby")).height)
-  expect not tab.overflows_horizontally(css("#homes"))
-}

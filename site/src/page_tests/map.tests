@@ -1,10 +1,11 @@
+// What's painted on the map.
 import test_tabs { BrowserTab, css, wait }
-import ../families
 import ../colors
-import ../page_tests/helpers { blue_pennant, go_to, open_page, paint_at, pixel_of, show_family }
+import ../families { family_of, family_with_neighbors, south_coast, with_reunions }
 import ../rules/family { Home }
 import ../rules/sample { sample_family }
 import ../rules/spot { at_km }
+import ./helpers { blue_pennant, go_to, open_page, paint_at, pixel_of, show_family }
 
 with test_tabs
 
@@ -82,7 +83,7 @@ test "the flag flies from the host's roof alone" {
 
 test "two homes at the host's address both fly a flag, until one has nobody left to host" {
   tab = open_page()
-  show_family(tab, families.family_with_neighbors())
+  show_family(tab, family_with_neighbors())
   expect tab.is_visible("Saltby & Highfell should host in 2027")
   expect [456, 506].map(x => paint_at(tab, x, 40)) == ["#2f9e63", "#2f9e63"]
   tab.click("Lift Otto away")
@@ -94,12 +95,10 @@ test "two homes at the host's address both fly a flag, until one has nobody left
 test "bunting is painted in its year, and on nothing but its own house" {
   set_time_limit(120s)
   tab = open_page()
-  row = families.family_of([
-    ("Ash", 400, 300, "Al"), ("Barn", 400, 300, ""), ("Cot", 400, 300, "Cy"),
-  ])
+  row = family_of([("Ash", 400, 300, "Al"), ("Barn", 400, 300, ""), ("Cot", 400, 300, "Cy")])
   around = [424, 476].flat_map(x => [272, 276, 284, 292].map(y => (x, y)))
     + [428, 444, 456, 472].flat_map(x => [(x, 268), (x, 296)])
-  show_family(tab, families.with_reunions(row, [(2026, "Barn")]))
+  show_family(tab, with_reunions(row, [(2026, "Barn")]))
   bare = around.map(((x, y)) => paint_at(tab, x, y))
   expect paint_at(tab, 456, 280) != blue_pennant
   go_to(tab, 2026)
@@ -117,7 +116,7 @@ test "the trail marks where the pot has been, and leaves out someone who is lift
 
 test "the house of someone who lives alone is faint while they are lifted" {
   tab = open_page()
-  show_family(tab, families.family_of([
+  show_family(tab, family_of([
     ("West", 200, 100, "Al"),
     ("East", 800, 100, "Bea"),
     ("South", 500, 550, "Cy"),
@@ -136,7 +135,7 @@ test "the house of someone who lives alone is faint while they are lifted" {
 
 test "a large household on the south coast hosts, with a dot at its address" {
   tab = open_page()
-  show_family(tab, families.south_coast())
+  show_family(tab, south_coast())
   expect tab.is_visible("Seaview should host in 2027")
   expect tab.texts(css(".host p"))[0].starts_with("583 km in all")
   expect paint_at(tab, 500, 600) == colors.ink
@@ -148,9 +147,7 @@ test "neither the hint nor a long report hides anything on the north coast" {
   name = "Nether Long Sutton Manor"
   show_family(
     tab,
-    families.family_of(
-      ["Al", "Bo", "Cy", "Di", "Ed", "Flo", "Gus"].map(who => (name, 500, 0, who))
-    ),
+    family_of(["Al", "Bo", "Cy", "Di", "Ed", "Flo", "Gus"].map(who => (name, 500, 0, who))),
   )
   for banner in [".hint", ".report"] {
     (box, map) = (tab.bounding_box(css(banner)), tab.bounding_box(css("#map")))

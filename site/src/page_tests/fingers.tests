@@ -1,14 +1,15 @@
-// A finger on the map.
+// Taps, swipes and drags on the map, by finger.
 import random
 import test_tabs { BrowserTab, css, role, wait }
-import ./colors
-import ./page_tests/helpers { drag_and_drop, kept_family, kept_text, open_phone, paint_at_pixel, pixel_of }
-import ./map/plan { Plan }
-import ./map/scene { Scene, Setting, setting_in }
-import ./map/sheet
-import ./rules/family { Family }
-import ./rules/sample { sample_family }
-import ./rules/spot { at_km }
+import ../colors
+import ../map/plan { Plan }
+import ../map/scene { Scene, Setting, setting_in }
+import ../map/sheet
+import ../rules/sample { sample_family }
+import ../rules/spot { at_km }
+import ./helpers {
+  drag_and_drop, home_of, kept_family, kept_text, open_phone, paint_at_pixel, pixel_of,
+}
 
 with test_tabs
 
@@ -176,4 +177,22 @@ test "a finger that doesn't rest first never changes the family, lifts anyone or
       expect scrolled(tab) == 0.0
     }
   }
+}
+
+test "a second finger is ignored, a canceled touch changes nothing, and a tap opens a form" {
+  tab = open_phone(1400, 900)
+  otto = pixel_of(tab, 100, 188)
+  lark_rise = pixel_of(tab, 720, 308)
+  saltby = pixel_of(tab, 100, 128)
+  tab.finger_down(css("#map"), otto.0, otto.1)
+  wait(1s)
+  tab.finger_move(css("#map"), lark_rise.0, lark_rise.1)
+  tab.finger_down(css("#map"), saltby.0, saltby.1, finger: 2)
+  tab.finger_up(finger: 2)
+  expect tab.has_text(css(".report"), "Without Otto") and tab.count(role(:dialog)) == 0
+  tab.cancel_touch()
+  expect tab.count(css(".report")) == 0 and home_of(tab, "Otto", 2027) == "Saltby"
+  tab.finger_down(css("#map"), saltby.0, saltby.1)
+  tab.finger_up()
+  expect tab.value("Name") == "Saltby"
 }

@@ -1,8 +1,13 @@
-import test_tabs { BrowserTab, css, role, wait }
-import ../families
+// Clicks and drags on the map, by mouse.
+import test_tabs { BrowserTab, css, role }
 import ../colors
-import ../page_tests/helpers { carry, click_at, column, drag_and_drop, go_to, home_of, host_and_total, kept_text, open_page, open_phone, paint_at, pixel_of, point_at, show_family }
-import ../map/scene { setting_in }
+import ../families { family_with_neighbors, one_district }
+import ../map/scene { Scene, setting_in }
+import ../map/sheet { Point }
+import ./helpers {
+  carry, click_at, column, drag_and_drop, go_to, home_of, host_and_total, kept_text, open_page,
+  paint_at, point_at, show_family,
+}
 
 with test_tabs
 
@@ -78,7 +83,7 @@ test "a house that's dragged near another shares its address, in one step" {
 // Saltby and Highfell are both at (480, 90), and Highfell is drawn 50 km to the east.
 test "a house that's second in its row can be dropped on, and follows the pointer" {
   tab = open_page()
-  show_family(tab, families.family_with_neighbors())
+  show_family(tab, family_with_neighbors())
   highfell = (530, 68)
   drag_and_drop(tab, (930, 98), highfell)
   expect tab.is_visible("Saltby, Highfell & Far Skerry should host in 2027")
@@ -107,26 +112,6 @@ test "Escape calls off a drag" {
   }
 }
 
-test "a second finger is ignored, a canceled touch changes nothing, and a tap opens a form" {
-  tab = open_phone(1400, 900)
-  (from, to, other) = (
-    pixel_of(tab, otto.0, otto.1),
-    pixel_of(tab, lark_rise.0, lark_rise.1),
-    pixel_of(tab, saltby.0, saltby.1),
-  )
-  tab.finger_down(css("#map"), from.0, from.1)
-  wait(1s)
-  tab.finger_move(css("#map"), to.0, to.1)
-  tab.finger_down(css("#map"), other.0, other.1, finger: 2)
-  tab.finger_up(finger: 2)
-  expect tab.has_text(css(".report"), "Without Otto") and tab.count(role(:dialog)) == 0
-  tab.cancel_touch()
-  expect tab.count(css(".report")) == 0 and home_of(tab, "Otto", 2027) == "Saltby"
-  tab.finger_down(css("#map"), other.0, other.1)
-  tab.finger_up()
-  expect tab.value("Name") == "Saltby"
-}
-
 // The kilometers of a place this far above a point on the sheet.
 fn above(point: Point, rise: F64) -> (Int, Int) {
   ((point.x - 80.0).round().to_int_clamped(), (point.y - 110.0 - rise).round().to_int_clamped())
@@ -134,8 +119,8 @@ fn above(point: Point, rise: F64) -> (Int, Int) {
 
 fn open_district() -> (BrowserTab, Scene) {
   tab = open_page()
-  show_family(tab, families.one_district())
-  (tab, Scene(setting_in(2027, family: families.one_district())))
+  show_family(tab, one_district())
+  (tab, Scene(setting_in(2027, family: one_district())))
 }
 
 test "in one district, each house and person is painted, and a click picks that one" {
@@ -187,4 +172,20 @@ test "a house that's drawn aside can be put back, or dropped on another that is"
   expect tab.is_disabled("Undo")
   drag_and_drop(tab, mill_lane, oak_street)
   expect tab.is_visible("Oak Street & Mill Lane should host in 2027")
+}
+
+test "undoing in the middle of a drag calls the drag off" {
+  tab = open_page()
+  tab.click("Edit Wren")
+  tab.click("Remove")
+  carry(tab, (100, 128), (480, 68))
+  tab.press("ctrl+z")
+  tab.pointer_up()
+  expect tab.texts(css(".host p")) == [
+    "3,151 km in all, 221 km more than at the gold.",
+    "Taking turns: Port Ember, for June. 4,999 km in all, 1,848 km more.",
+    "By car to Millbrook: 5 cars, 2,398 km driven.",
+  ]
+  tab.press("ctrl+shift+z")
+  expect not column(tab, 1).has("Wren")
 }

@@ -1,6 +1,7 @@
+// The timeline, its news and Play.
 import test_tabs { BrowserTab, css, wait }
-import ../families
-import ../page_tests/helpers { go_to, open_page, show_family }
+import ../families { oak_elm_and_fir }
+import ./helpers { go_to, open_page, show_family }
 
 with test_tabs
 
@@ -31,7 +32,7 @@ test "the timeline reaches next year, and marks each reunion" {
 
 test "the timeline reaches a reunion outside every life, and the arrows stop at it" {
   tab = open_page()
-  show_family(tab, families.oak_elm_and_fir([(2040, "Barn"), (1980, "Oak")]))
+  show_family(tab, oak_elm_and_fir([(2040, "Barn"), (1980, "Oak")]))
   expect tab.texts(css(".years small")) == ["1980", "2040"]
   tab.click("Next event")
   expect year_and_news(tab) == ["2040", "Reunion at Barn."]
@@ -46,7 +47,7 @@ test "Play runs on to a reunion that's still to come, and starts over from next 
   go_to(tab, 2028)
   tab.click("Play")
   expect tab.value("Year") == "1958"
-  show_family(tab, families.oak_elm_and_fir([(2028, "Barn")]))
+  show_family(tab, oak_elm_and_fir([(2028, "Barn")]))
   wait(1m)
   expect tab.value("Year") == "2028" and tab.is_visible("Play")
 }

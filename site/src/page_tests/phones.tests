@@ -1,11 +1,23 @@
-// The page on narrow touch screens.
+// Fitting the page on a narrow screen.
 import test_tabs { BrowserTab, css, role }
-import ./families { fullest_book }
-import ./page_tests/helpers { edit_from, open_phone, set_kept_text, show_family }
-import ./rules/family { Family, Home }
-import ./rules/person { Person }
+import ../families { family_of, fullest_book, with_reunions }
+import ../rules/family { Family, Home }
+import ../rules/person { Person }
+import ./helpers {
+  book_note, edit_from, open_page, open_phone, rows_of, set_kept_text, show_family,
+}
 
 with test_tabs
+
+test "the page fits a phone" {
+  tab = open_page()
+  tab.resize(360, 740)
+  tab.click("Lift Kit away")
+  expect not tab.overflows_horizontally(css("html"))
+  expect not tab.overflows_horizontally(css("#people"))
+  tab.click("Edit Rosa")
+  expect not tab.overflows_horizontally(role(:dialog))
+}
 
 fn is_within(tab: BrowserTab, target: Str, width: Int) -> Bool {
   tab.bounding_boxes(target).all(box => box.x >= 0.0 and box.x + box.width <= F64(width))
@@ -106,4 +118,47 @@ test "on a phone, a move's home has a row of its own, under the year and any not
   home = tab.bounding_box("Home of move 1")
   expect year.y + year.height <= note.y and note.y + note.height <= home.y
   expect home.x < year.x and home.x + home.width >= year.x + year.width
+}
+
+test "the fullest book fits a phone, and the keyboard reaches its last reunion" {
+  set_time_limit(300s)
+  tab = open_page()
+  tab.resize(360, 740)
+  show_family(tab, fullest_book())
+  expect book_note(tab).starts_with("Taking turns: ")
+  for (title, table) in [
+    ("Homes", "#homes"), ("Balances", "#balances"), ("Reunions", "#reunions"),
+  ] {
+    tab.click(role(:tab, title))
+    expect not tab.overflows_horizontally(css("html"))
+    expect not tab.overflows_horizontally(css(table))
+  }
+
+  // The table only draws the rows that are in view.
+  tab.focus("Edit the reunion of 1850")
+  for _ in 1..250 { tab.press("tab") }
+  expect tab.is_focused("Edit the reunion of 2100")
+  tab.click("Edit the reunion of 2100")
+  expect not tab.overflows_horizontally(role(:dialog))
+  tab.click("Remove")
+  expect tab.count(css(".timeline .reunion")) == 249
+}
+
+test "on a phone, each of the sample's homes takes one line beside its cars" {
+  tab = open_page()
+  tab.resize(360, 740)
+  tab.click("Homes")
+  heights = tab.bounding_boxes(css("#homes .name")).map(name => name.height)
+  expect heights == List.filled(7, tab.bounding_box(css("#homes .name", text: "Saltby")).height)
+  expect not tab.overflows_horizontally(css("#homes"))
+}
+
+test "on a phone, Christopher takes one line beside figures in the thousands" {
+  tab = open_page()
+  tab.resize(360, 740)
+  family = family_of([("West", 0, 0, "Al Bo"), ("East", 1000, 600, "Christopher")])
+  show_family(tab, with_reunions(family, [(2025, "West"), (2026, "West")]))
+  expect rows_of(tab, "Balances")[0] == "Christopher | 2,332 km | +1,555 km | 1,166 km"
+  heights = tab.bounding_boxes(css("#balances .name")).map(name => name.height)
+  expect heights == List.filled(3, heights[2])
 }
