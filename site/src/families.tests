@@ -39,6 +39,10 @@ pub fn oak_elm_and_fir(reunions: [(Year, Str)] = []) -> Family {
   with_reunions(family_of(homes, since: 1990), reunions)
 }
 
+pub fn three_reunions() -> Family {
+  oak_elm_and_fir([(2024, "Oak"), (2025, "Oak"), (2026, "Fir")])
+}
+
 pub fn shared_address() -> Family {
   family_of([
     ("Ash", 400, 300, "Christopher Christophe"),

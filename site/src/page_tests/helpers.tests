@@ -122,6 +122,15 @@ pub fn home_of(tab: BrowserTab, name: Text, year: Int) -> Text {
   column(tab, 2)[column(tab, 1).find(name) else return "nobody"]
 }
 
+// Turns to the balances, and gives them from the highest down, as in "Ed +340 km, Di +140 km".
+pub fn balances_listed(tab: BrowserTab) -> Text {
+  rows = rows_of(tab, "Balances").map(row => row.split_text(" | "))
+  rows.map(cells => "{cells[0]} {cells[2]}").join(", ")
+}
+
+// How that gives the three who live at Oak, in `families.oak_elm_and_fir`.
+pub fn oaks_three(balance: Str) -> Text { "Al {balance}, Bea {balance}, Cy {balance}" }
+
 // Turns to the homes, and gives their cars by name, as in "Barn -, Elm 1". A dash is for a blank.
 pub fn cars_listed(tab: BrowserTab) -> Text {
   rows = rows_of(tab, "Homes").map(row => row.split_text(" | "))

@@ -44,18 +44,6 @@ test "removing a move from the middle keeps the others" {
   expect [1990, 2019].map(year => home_of(tab, "Rosa", year)) == ["Highfell", "Applegarth"]
 }
 
-test "someone who is removed while lifted doesn't pass the balloon to the next newcomer" {
-  tab = open_page()
-  tab.click("Lift Wren away")
-  tab.click("Edit Wren")
-  tab.click("Remove")
-  expect home_of(tab, "Wren", 2027) == "nobody"
-  tab.click("Add a person")
-  tab.type("Name", "Pip")
-  tab.click("Save")
-  expect home_of(tab, "Pip", 2027) == "Applegarth" and tab.count(css(".report")) == 0
-}
-
 test "a mistyped last year outlasts a change to the moves, and only a blank one is still here" {
   tab = open_page()
   tab.click("Edit Nell")

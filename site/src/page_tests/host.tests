@@ -1,6 +1,7 @@
+// The recommended host, on its card.
 import test_tabs { css }
 import ../families { family_of }
-import ../page_tests/helpers { go_to, open_page, show_family }
+import ./helpers { go_to, open_page, show_family }
 
 with test_tabs
 

@@ -1,8 +1,8 @@
+// The list of people.
 import test_tabs { css }
-import ../families
-import ../colors
-import ../page_tests/helpers { column, go_to, open_page, paint_at, show_family }
-import ../rules/person { Stay }
+import ../families { family_of, shared_address }
+import ../rules/person { Person, Stay }
+import ./helpers { column, go_to, open_page, show_family }
 
 with test_tabs
 
@@ -22,32 +22,9 @@ test "the table gives each person's home, and their sway on the followed pot" {
   expect column(tab, 3)[..3] == ["24 km", "24 km", "95 km"]
 }
 
-test "lifting someone shows how much they mattered, until they are put back" {
-  tab = open_page()
-  go_to(tab, 1980)
-  tab.click("Lift Rosa away")
-  expect tab.texts(css(".report p")) == [
-    "Without Rosa, gold stays put, silver moves 95 km and copper moves 237 km. Applegarth still hosts.",
-  ]
-  expect tab.texts(css(".total b")) == ["0 km", "0 km", "0 km"]
-  expect paint_at(tab, 480, 132) == ""
-  tab.click("Put back")
-  expect tab.count(css(".report")) == 0
-  expect paint_at(tab, 480, 132) == colors.of_person(2)
-}
-
-test "a lift can change the host, and lasts through years that the person isn't in" {
-  tab = open_page()
-  tab.click("Lift Mei away")
-  expect tab.has_text(css(".report p"), "Highfell hosts instead of Millbrook.")
-  go_to(tab, 1980)
-  expect tab.texts(css(".report p"))
-    == ["Without Mei, nothing changes in 1980, when they aren’t present anyway."]
-}
-
 test "Christopher and Christophe each take one line, as Di does" {
   tab = open_page()
-  show_family(tab, families.shared_address())
+  show_family(tab, shared_address())
   heights = tab.bounding_boxes(css("#people .name")).map(name => name.height)
   expect heights == List.filled(5, heights[4])
 }
@@ -58,7 +35,7 @@ test "any name of up to 12 letters has one line, inside its own cell" {
   tab = open_page()
   for name in ["Maximilianus", "Mary Frances", "Anne-Mariann", "W".repeat(12), "山".repeat(12)] {
     for home in ["Ash", "Wolverhampton Wanderers", "W".repeat(24)] {
-      var family = families.family_of([(home[..], 100, 100, "Di Bartholomew-Maximilianus")])
+      var family = family_of([(home[..], 100, 100, "Di Bartholomew-Maximilianus")])
       _ = family.add_person(Person(name, Stay { from: 2000, home: 0 }))
       show_family(tab, family)
       names = tab.bounding_boxes(css("#people .name"))

@@ -1,5 +1,6 @@
+// The three pots' cards.
 import test_tabs { css }
-import ../page_tests/helpers { go_to, open_page }
+import ./helpers { go_to, open_page }
 
 with test_tabs
 

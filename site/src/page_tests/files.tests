@@ -1,7 +1,8 @@
+// Saving a family to a file, opening one, and starting a new one.
 import json
 import test_tabs { BrowserTab, css }
-import ../page_tests/helpers { go_to, open_file, open_page }
 import ../rules/sample { sample_family }
+import ./helpers { go_to, open_file, open_page }
 
 with test_tabs
 

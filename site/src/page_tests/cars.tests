@@ -1,12 +1,10 @@
-// The cars from end to end, in the owner's own cases.
-import test_tabs { BrowserTab, css, role }
-import ./families { oak_elm_and_fir }
-import ./page_tests/helpers {
+// The cars, on the host card and in the list of homes.
+import test_tabs { BrowserTab, css }
+import ../families { family_of, oak_elm_and_fir, shared_address, with_reunions }
+import ./helpers {
   add_person, book_note, cars_listed, cars_note, drag_and_drop, edit_from, go_to, lift, open_page,
-  record, rows_of, show_family,
+  record, show_family,
 }
-import ./rules/family { PersonId }
-import ./rules/model { Model }
 
 with test_tabs
 
@@ -120,33 +118,66 @@ test "no car is needed if only the reunion's own household comes" {
   expect_cars(tab, "", "Barn -, Elm -, Fir 0, Oak -")
 }
 
-fn expect_models_cars(tab: BrowserTab, plain: Model, year: Int, lifted: PersonId?) {
-  go_to(tab, year)
-  listed = rows_of(tab, "Homes").sorted().map(row => row.split_text(" | ")[3].to_int())
-  expect listed == plain.cars_by_home(year, lifted)
-
-  count = listed.sum(cars => cars else 0)
-  km = model.rounded(plain.cars(year, lifted).sum(car => car.km))
-  if count == 0 {
-    expect cars_note(tab) == ""
-  } else {
-    expect cars_note(tab)
-      .ends_with(": {count.with_noun("car", "cars")}, {km.with_commas()} km driven.")
-  }
+test "the cars go to all the hosts at an address, but to just the reunion's home" {
+  tab = open_page()
+  show_family(tab, with_reunions(shared_address(), [(2026, "Cedar")]))
+  expect cars_note(tab) == "By car to Ash, Cedar & Dell: 1 car, 400 km driven."
+  tab.click("Lift Bea away")
+  expect cars_note(tab) == "By car to Ash & Dell: 1 car, 400 km driven."
+  go_to(tab, 2026)
+  expect cars_note(tab) == "By car to Cedar: 1 car, 400 km driven."
 }
 
-// No proof reaches from the vars to the rules, or from the rules to the views.
-test "the list has a plain model's cars for made-up families, and they add up to the card's" {
-  set_time_limit(240s)
+// Each of the four drives 1.41 km.
+test "only the cars' total is rounded" {
   tab = open_page()
-  for seed in 0..8 {
-    plain = Model(u32(seed)).tripled()
-    show_family(tab, plain.family())
-    expect_models_cars(tab, plain, 2017, none)
-    lifted = (plain.guests(2018, none).first() else continue).person
-    go_to(tab, 2018)
-    lift(tab, "Person {lifted}")
-    expect_models_cars(tab, plain, 2018, PersonId.of(lifted))
-    tab.click("Put back")
-  }
+  show_family(tab, family_of([
+    ("Hub", 1, 1, "Al"), ("A", 0, 0, "Bo"), ("B", 2, 0, "Cy"), ("C", 0, 2, "Di"), ("D", 2, 2, "Ed"),
+  ]))
+  expect cars_note(tab) == "By car to Hub: 4 cars, 6 km driven."
+}
+
+test "the only person there still drives to a reunion when they're lifted" {
+  tab = open_page()
+  family = family_of([("Oak", 100, 100, "Al"), ("Barn", 100, 500, "")])
+  show_family(tab, with_reunions(family, [(2026, "Barn")]))
+  tab.click("Lift Al away")
+  expect tab.is_visible("Nobody to meet in 2027") and cars_note(tab) == ""
+  go_to(tab, 2026)
+  expect tab.is_visible("Nobody to meet in 2026")
+  expect cars_note(tab) == "By car to Barn: 1 car, 400 km driven."
+}
+
+// What the note under the list says after its words on travel.
+fn on_cars(tab: BrowserTab) -> Text {
+  tab.texts(css("aside .footnote"))[0].cut_text("An empty home can’t host.").1
+    else panic("it's cut")
+}
+
+test "the note says where the cars are going, unless there's no trip" {
+  tab = open_page()
+  show_family(tab, oak_elm_and_fir([(2026, "Fir")]))
+  expect cars_listed(tab) == "Barn -, Elm 1, Fir 1, Oak 0"
+  expect on_cars(tab) == " Cars go to the recommended host, Oak."
+  go_to(tab, 2026)
+  expect on_cars(tab) == " Cars go to the reunion at Fir."
+  show_family(tab, oak_elm_and_fir([(1980, "Oak")]))
+  go_to(tab, 1985)
+  expect cars_listed(tab) == "Barn -, Elm -, Fir -, Oak -" and on_cars(tab) == ""
+}
+
+test "homes at one address share a car, whoever is lifted from a reunion" {
+  tab = open_page()
+  family =
+    family_of([("Oak", 100, 100, "Al"), ("Ash", 100, 100, "Bea Cy"), ("Fir", 400, 500, "Ed")])
+  show_family(tab, with_reunions(family, [(2026, "Fir")]))
+  tab.click("Lift Al away")
+  go_to(tab, 2026)
+  expect cars_listed(tab) == "Ash 0, Fir 0, Oak 1"
+  expect on_cars(tab)
+    == " Cars go to the reunion at Fir. Homes at one address share their cars, which are listed under one of them."
+  tab.click("Put back")
+  go_to(tab, 2027)
+  expect cars_listed(tab) == "Ash 0, Fir 1, Oak 0"
+  expect on_cars(tab) == " Cars go to the recommended host, Oak & Ash."
 }
