@@ -2,22 +2,20 @@
 import unicode
 import ./direction { isolated }
 import ./rules/family { Family, Refusal, Resident, max_people }
+import ./rules/length { Kilometers, Length }
 import ./rules/outing { Outing }
 import ./rules/person { Name, Year, max_homes }
 import ./rules/pots { Pot }
-import ./rules/spot { Spot, distance, meters_per_km }
+import ./rules/spot { Spot, distance }
 
 const compass = [
   "east", "south-east", "south", "south-west", "west", "north-west", "north", "north-east",
 ]
 
-pub fn whole_km(meters: Int) -> Int { (meters + meters_per_km / 2) / meters_per_km }
+pub fn km<L: Length>(length: L) -> Text { "{Int(length.whole_km()).with_commas()} km" }
 
-pub fn km(meters: Int) -> Text { "{whole_km(meters).with_commas()} km" }
-
-pub fn balance(shown_km: Int) -> Text {
-  sign = if shown_km > 0 { "+" } else if shown_km < 0 { "−" } else { "" }
-  "{sign}{shown_km.abs().with_commas()} km"
+pub fn balance(shown: Kilometers) -> Text {
+  if shown > 0 { "+{km(shown)}" } else if shown < 0 { "−{km(-shown)}" } else { km(shown) }
 }
 
 pub table title(pot: Pot) -> Str {
@@ -70,7 +68,7 @@ pub fn whereabouts(family: Family, place: Spot) -> Text {
   home = family.homes.values().min_by(home => distance(home.spot, place)) else return ""
   away = distance(home.spot, place)
   name = isolated(home.name)
-  if whole_km(away) == 0 { return "at {name}" }
+  if away.whole_km() == 0 { return "at {name}" }
   degrees = F64(place.y - home.spot.y).atan2(F64(place.x - home.spot.x)).to_degrees()
   "{km(away)} {compass[(degrees / 45.0).round().to_int_clamped().floor_mod(8)]} of {name}"
 }

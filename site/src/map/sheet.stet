@@ -1,5 +1,6 @@
 // The sheet that the map is drawn on. Its unit is a kilometer, and it has a margin for the sea.
-import ../rules/spot { Spot, map_height_km, map_width_km, meters_per_km }
+import ../rules/length { meters_per_km }
+import ../rules/spot { Spot, map_height_km, map_width_km }
 
 pub const width = 1160.0
 pub const height = 800.0

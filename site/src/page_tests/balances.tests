@@ -147,3 +147,13 @@ test "two homes at one address take their turn together" {
   expect balances_listed(tab) == "{oaks_three("+120 km")}, Di +20 km, Ed −380 km"
   expect book_note(tab) == "Taking turns: Oak & Ash, for Al, Bea and Cy. 800 km in all."
 }
+
+test "the list is sorted by the size of its figures, and not by their text" {
+  tab = open_page()
+  show_family(tab, three_reunions())
+  tab.click("Balances")
+  for title in ["Traveled", "Balance", "Trip"] {
+    tab.click(title)
+    expect column(tab, 1) == ["Al", "Bea", "Cy", "Di", "Ed"]
+  }
+}

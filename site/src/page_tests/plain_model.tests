@@ -34,7 +34,8 @@ fn expect_host_and_homes(tab: BrowserTab, plain: Model, guests: [Guest], year: I
 }
 
 fn km_to(guests: [Guest], place: spot.Spot) -> Text {
-  "{((model.total_to(guests, place) + crowd.km / 2) / crowd.km).with_commas()} km"
+  (total, km) = (model.total_to(guests, place), Int(crowd.km))
+  "{((total + km / 2) / km).with_commas()} km"
 }
 
 test "the page gives a plain model's host and totals for made-up families" {

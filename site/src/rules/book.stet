@@ -1,7 +1,11 @@
 // The book of reunions: who came to each, and how their trips compare with their shares.
 import ./family { Family, PersonId, max_people }
+import ./length { Kilometers, Nanometers, meters_per_km, nanometers_per_meter }
 import ./person { Year, earliest_year, latest_year }
-import ./spot { meters_per_km, nanometers_per_meter, trip }
+import ./spot { trip }
+
+// Shares and balances are in parts of a nanometer.
+pub type Parts = i128
 
 // Every headcount up to 24 divides this, so a share is never rounded.
 const parts_per_nanometer = 5_354_228_880
@@ -11,11 +15,9 @@ const nanometers_per_km = nanometers_per_meter * meters_per_km
 // Trips are rounded down, so each reunion can put a balance out by up to a nanometer.
 const slack_nanometers = latest_year - earliest_year + 1
 
-// The trip is in nanometers.
-pub data Visit { person: PersonId, trip: Int }
+pub data Visit { person: PersonId, trip: Nanometers }
 
-// `traveled` is in nanometers, and the balance in parts of one.
-pub data Account { traveled: Int = 0, balance: i128 = 0 }
+pub data Account { traveled: Nanometers = 0, balance: Parts = 0 }
 
 pub spec fn has_come(family: Family, year: Year, id: PersonId) -> Bool {
   family.reunions.has(year)
@@ -28,7 +30,7 @@ spec fn trip_made(family: Family, year: Year, id: PersonId) -> Int {
   reunion = family.reunions.get(year) else return 0
   home = family.people.get(id)?.home_in(year) else return 0
   if reunion.stayed_away.has(id) { return 0 }
-  trip(family.homes[home].spot, family.homes[reunion.home].spot)
+  Int(trip(family.homes[home].spot, family.homes[reunion.home].spot))
 }
 
 // It's empty in a year with no reunion.
@@ -38,7 +40,7 @@ pub fn visits_in(family: Family, year: Year) -> List<Visit> {
     result.count(visit => visit.person == id) == if has_come(family, year, id) { 1 } else { 0 }
   }
 
-  claim every visit in result { visit.trip == trip_made(family, year, visit.person) }
+  claim every visit in result { Int(visit.trip) == trip_made(family, year, visit.person) }
   claim result.size <= max_people
 
   reunion = family.reunions.get(year) else return []
@@ -48,13 +50,12 @@ pub fn visits_in(family: Family, year: Year) -> List<Visit> {
     .map(resident => Visit { person: resident.person, trip: trip(resident.spot, venue) })
 }
 
-// In nanometers.
-pub fn total_of(visits: [Visit]) -> Int { visits.sum(visit => visit.trip) }
+pub fn total_of(visits: [Visit]) -> Nanometers { visits.sum(visit => visit.trip) }
 
-// An equal part of the total, in parts of a nanometer.
-fn share_of(visits: [Visit]) -> i128 {
+// An equal part of the total.
+fn share_of(visits: [Visit]) -> Parts {
   require visits.size <= max_people
-  claim result * visits.size == total_of(visits) * parts_per_nanometer
+  claim result * visits.size == Int(total_of(visits)) * parts_per_nanometer
 
   if visits.is_empty() { return 0 }
   i128(total_of(visits)) * (parts_per_nanometer / visits.size)
@@ -71,7 +72,7 @@ pub fn accounts(family: Family, through: Year) -> List<Account> {
   claim result.size == max_people
   claim result.sum(account => account.balance) == 0
   claim every id: PersonId {
-    result[id].traveled == family.reunions.keys()
+    Int(result[id].traveled) == family.reunions.keys()
       .sum(year => if year <= through { trip_made(family, year, id) } else { 0 })
   }
 
@@ -85,7 +86,7 @@ pub fn accounts(family: Family, through: Year) -> List<Account> {
   for at, year in years {
     invariant found.size == max_people and found.sum(account => account.balance) == 0
     invariant every id: PersonId {
-      found[id].traveled
+      Int(found[id].traveled)
         == years[..at].sum(year => if year <= through { trip_made(family, year, id) } else { 0 })
     }
 
@@ -109,11 +110,11 @@ pub fn accounts(family: Family, through: Year) -> List<Account> {
 spec fn times_in(visits: [Visit], id: PersonId) -> Int { visits.count(visit => visit.person == id) }
 
 spec fn trips_in(visits: [Visit], id: PersonId) -> Int {
-  visits.sum(visit => if visit.person == id { visit.trip } else { 0 })
+  visits.sum(visit => if visit.person == id { Int(visit.trip) } else { 0 })
 }
 
 proof fn trips_are_alike(visits: [Visit], id: PersonId, length: Int) {
-  require every visit in visits { visit.person != id or visit.trip == length }
+  require every visit in visits { visit.person != id or Int(visit.trip) == length }
   claim trips_in(visits, id) == times_in(visits, id) * length
 }
 
@@ -122,7 +123,7 @@ fn post(edit ledger: List<Account>, visits: [Visit]) {
   claim ledger.size == max_people
   claim ledger.sum(account => account.balance) == (old ledger).sum(account => account.balance)
   claim every id: PersonId {
-    ledger[id].traveled == (old ledger)[id].traveled + trips_in(visits, id)
+    Int(ledger[id].traveled) == Int((old ledger)[id].traveled) + trips_in(visits, id)
       and ledger[id].balance
         == (old ledger)[id].balance
           + trips_in(visits, id) * parts_per_nanometer
@@ -134,10 +135,10 @@ fn post(edit ledger: List<Account>, visits: [Visit]) {
     invariant ledger.size == max_people
     invariant ledger.sum(account => account.balance)
       == (old ledger).sum(account => account.balance)
-        + visits[..at].sum(done => done.trip) * parts_per_nanometer
+        + visits[..at].sum(done => Int(done.trip)) * parts_per_nanometer
         - at * share
     invariant every id: PersonId {
-      ledger[id].traveled == (old ledger)[id].traveled + trips_in(visits[..at], id)
+      Int(ledger[id].traveled) == Int((old ledger)[id].traveled) + trips_in(visits[..at], id)
     }
 
     invariant every id: PersonId {
@@ -154,13 +155,13 @@ fn post(edit ledger: List<Account>, visits: [Visit]) {
 
 // The balance as it's shown, with halves away from zero. The slack keeps a real half from being
 // taken for just under one.
-pub fn Account.whole_km(self) -> Int {
+pub fn Account.whole_km(self) -> Kilometers {
   spec km = nanometers_per_km * parts_per_nanometer
   spec size = @balance.abs() + slack_nanometers * parts_per_nanometer
-  claim -km <= 2 * (size - result.abs() * km) < km
+  claim -km <= 2 * (size - Int(result).abs() * km) < km
   claim (if result > 0 { @balance > 0 }) and if result < 0 { @balance < 0 }
 
   nanometers = Int(@balance.abs() / parts_per_nanometer) + slack_nanometers
   rounded = (nanometers + nanometers_per_km / 2) / nanometers_per_km
-  if @balance < 0 { -rounded } else { rounded }
+  Kilometers(if @balance < 0 { -rounded } else { rounded })
 }

@@ -5,7 +5,7 @@ import ./person { Person, Stay }
 import ./sample { sample_family }
 import ./spot { at_km }
 
-fn balances(family: Family, through: Year) -> List<Int> {
+fn balances(family: Family, through: Year) -> List<Kilometers> {
   family.people.keys().map(id => accounts(family, through)[id].whole_km())
 }
 
@@ -75,7 +75,7 @@ test "who came and the balances are a plain model's, in any family and year" (se
       (traveled, balance) = plain.account(id, year)
       expect (F64(account.traveled) / 1e12).is_near(traveled, 1e-9)
       expect (F64(account.balance) / F64(parts_per_nanometer) / 1e12).is_near(balance, 1e-9)
-      expect account.whole_km() == model.rounded(balance)
+      expect Int(account.whole_km()) == model.rounded(balance)
     }
   }
 }

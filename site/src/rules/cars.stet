@@ -1,5 +1,6 @@
 // The cars that take the family on the year's trip.
 import ./family { Family }
+import ./length { Nanometers }
 import ./outing { Outing }
 import ./person { HomeId }
 import ./spot { Spot, trip }
@@ -9,8 +10,7 @@ const seats_per_car = 5
 // The cars that set out from one home.
 pub data Departure { home: HomeId, spot: Spot, cars: Int }
 
-// What all the cars have driven is in nanometers.
-pub data Fleet { departures: List<Departure>, cars: Int, driven: Int }
+pub data Fleet { departures: List<Departure>, cars: Int, driven: Nanometers }
 
 spec fn cars_at(departures: [Departure], address: Spot) -> Int {
   departures.sum(departure => if departure.spot == address { departure.cars } else { 0 })
@@ -41,8 +41,8 @@ pub fn fleet_for(family: Family, outing: Outing) -> Fleet {
   }
 
   claim result.cars == result.departures.sum(departure => departure.cars)
-  claim result.driven
-    == result.departures.sum(departure => departure.cars * trip(departure.spot, outing.destination))
+  claim Int(result.driven)
+    == result.departures.sum(from => from.cars * Int(trip(from.spot, outing.destination)))
 
   var departures = List<Departure>()
   for id, home in family.homes {

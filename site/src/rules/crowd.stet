@@ -1,5 +1,6 @@
 // Households, merged by address. The pots and the host are worked out from a Crowd alone, so
 // they can't tell two households at one address from a single one of their combined size.
+import ./length { Nanometers }
 import ./spot { Spot, trip }
 
 pub type Headcount = Int where it >= 1
@@ -29,7 +30,7 @@ pub spec fn people_at(households: [Household], address: Spot) -> Int {
 }
 
 pub spec fn travel_to(households: [Household], place: Spot) -> Int {
-  households.sum(household => household.size * trip(household.spot, place))
+  households.sum(household => household.size * Int(trip(household.spot, place)))
 }
 
 pub spec fn people_in(households: [Household]) -> Int {
@@ -78,7 +79,7 @@ fn Crowd.add(edit self, newcomer: Household) {
 
   claim every place: Spot {
     travel_to(@households, place)
-      == travel_to(old @households, place) + newcomer.size * trip(newcomer.spot, place)
+      == travel_to(old @households, place) + newcomer.size * Int(trip(newcomer.spot, place))
   }
 
   claim people_in(@households) == people_in(old @households) + newcomer.size
@@ -98,15 +99,14 @@ pub fn Crowd.is_empty(self) -> Bool { @households.is_empty() }
 
 pub fn Crowd.headcount(self) -> Int { @households.sum(household => Int(household.size)) }
 
-// Everyone's one-way trip, added up, in nanometers.
-pub fn Crowd.total_travel(self, place: Spot) -> Int {
-  claim result == travel_to(@households, place)
+// Everyone's one-way trip, added up.
+pub fn Crowd.total_travel(self, place: Spot) -> Nanometers {
+  claim Int(result) == travel_to(@households, place)
 
   @households.sum(household => household.size * trip(household.spot, place))
 }
 
-// In nanometers.
-pub fn Crowd.longest_trip(self, place: Spot) -> Int {
+pub fn Crowd.longest_trip(self, place: Spot) -> Nanometers {
   claim every household in @households { trip(household.spot, place) <= result }
   claim @is_empty() or any household in @households { trip(household.spot, place) == result }
 

@@ -1,5 +1,4 @@
-// In nanometers.
-pub const km = 1_000_000_000_000
+pub const km: Nanometers = 1_000_000_000_000
 
 pub fn household(x: Int, y: Int, size: Headcount = 1) -> Household {
   Household { spot: spot.at_km(x, y), size }

@@ -4,6 +4,7 @@ import ./crowd {
 }
 import ./family { Family, PersonId, Resident, only_reunions_changed }
 import ./hosts { Venue, venue_at, wins_tie }
+import ./length { Meters, Nanometers }
 import ./person { HomeId, Year }
 import ./pots { Pot, is_mean }
 import ./spot { Spot, distance, trip }
@@ -58,7 +59,7 @@ spec fn guests_at(guests: [Resident], address: Spot) -> Int {
 }
 
 spec fn trips_to(guests: [Resident], place: Spot) -> Int {
-  guests.sum(guest => trip(guest.spot, place))
+  guests.sum(guest => Int(trip(guest.spot, place)))
 }
 
 // Rounding takes less than a nanometer off each trip, so this is true of every home whose exact
@@ -69,7 +70,7 @@ spec fn has_lowest_total(guests: [Resident], place: Spot) -> Bool {
   }
 }
 
-spec fn is_longest_trip(guests: [Resident], place: Spot, length: Int) -> Bool {
+spec fn is_longest_trip(guests: [Resident], place: Spot, length: Nanometers) -> Bool {
   (any guest in guests { trip(guest.spot, place) == length })
     and every guest in guests { trip(guest.spot, place) <= length }
 }
@@ -81,7 +82,7 @@ pub fn gather(guests: [Resident]) -> Gathering? {
   // The host is a guest's home, its total is the guests' real one, and no other home has a lower.
   claim if result is some(found) {
     (any guest in guests { guest.spot == found.host.spot })
-      and found.host.total_travel == trips_to(guests, found.host.spot)
+      and Int(found.host.total_travel) == trips_to(guests, found.host.spot)
       and has_lowest_total(guests, found.host.spot)
   }
 
@@ -150,8 +151,8 @@ pub fn Gathering.pull_of(self, pot: Pot, guest: Resident) -> F64 {
   pot.pull(@crowd, @place_of(pot), guest.spot)
 }
 
-// How far a pot would move without one guest, in meters. It's none if they are the only one.
-pub fn Gathering.sway_of(self, pot: Pot, person: PersonId) -> Int? {
+// How far a pot would move without one guest. It's none if they are the only one.
+pub fn Gathering.sway_of(self, pot: Pot, person: PersonId) -> Meters? {
   others = @guests.filter(guest => guest.person != person)
   distance(@place_of(pot), try pot.place(crowd_of(others)))
 }

@@ -117,7 +117,7 @@ test "a person's sway is how far a pot moves when they are lifted away" (seed: u
     rest = gather(guests_in(built, model.last_year, id))
     for pot in Pot.all {
       expect whole.sway_of(pot, id)
-        == rest.map(others => model.trip(whole.place_of(pot), others.place_of(pot)))
+        == rest.map(others => Meters(model.trip(whole.place_of(pot), others.place_of(pot))))
     }
   }
 }

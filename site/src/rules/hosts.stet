@@ -1,9 +1,9 @@
 // What it would cost the family to meet at each of its addresses.
 import ./crowd { Crowd, has_address, people_in, travel_to }
+import ./length { Nanometers }
 import ./spot { Spot }
 
-// Its lengths are in nanometers.
-pub data Venue { spot: Spot, total_travel: Int, longest_trip: Int }
+pub data Venue { spot: Spot, total_travel: Nanometers, longest_trip: Nanometers }
 
 pub fn venue_at(crowd: Crowd, spot: Spot) -> Venue {
   Venue { spot, total_travel: crowd.total_travel(spot), longest_trip: crowd.longest_trip(spot) }
@@ -11,14 +11,14 @@ pub fn venue_at(crowd: Crowd, spot: Spot) -> Venue {
 
 // The highest total that ties for the lowest. Each trip is rounded down, so totals that are really
 // equal can be up to a nanometer a person apart.
-pub fn tie_limit(crowd: Crowd) -> Int {
-  spec least = result - people_in(crowd.households)
+pub fn tie_limit(crowd: Crowd) -> Nanometers {
+  spec least = Int(result) - people_in(crowd.households)
   claim every household in crowd.households { least <= travel_to(crowd.households, household.spot) }
   claim crowd.is_empty()
     or any household in crowd.households { least == travel_to(crowd.households, household.spot) }
 
   totals = crowd.households.map(household => crowd.total_travel(household.spot))
-  (totals.min() else 0) + crowd.headcount()
+  (totals.min() else 0) + Nanometers(crowd.headcount())
 }
 
 // A tie goes to the shorter longest trip, then to the west, and then to the north.
@@ -28,7 +28,7 @@ pub spec fn wins_tie(a: Venue, b: Venue) -> Bool {
   a.spot.y < b.spot.y
 }
 
-spec fn ranks_before(a: Venue, b: Venue, limit: Int) -> Bool {
+spec fn ranks_before(a: Venue, b: Venue, limit: Nanometers) -> Bool {
   is_tie = a.total_travel == b.total_travel or (a.total_travel <= limit and b.total_travel <= limit)
   if is_tie { wins_tie(a, b) } else { a.total_travel < b.total_travel }
 }
@@ -37,7 +37,7 @@ spec fn ranks_before(a: Venue, b: Venue, limit: Int) -> Bool {
 pub fn ranking(crowd: Crowd) -> List<Venue> {
   claim is_permutation(result, crowd.households.map(household => venue_at(crowd, household.spot)))
   claim every venue in result {
-    venue.total_travel == travel_to(crowd.households, venue.spot)
+    Int(venue.total_travel) == travel_to(crowd.households, venue.spot)
   }
 
   claim every venue in result { has_address(crowd.households, venue.spot) }
@@ -82,7 +82,7 @@ spec fn has_least_travel(address: Spot, crowd: Crowd, addresses: [Spot]) -> Bool
 
 pub spec fn is_best_of(venue: Venue, crowd: Crowd, addresses: [Spot]) -> Bool {
   addresses.has(venue.spot)
-    and venue.total_travel == travel_to(crowd.households, venue.spot)
+    and Int(venue.total_travel) == travel_to(crowd.households, venue.spot)
     and venue.longest_trip == crowd.longest_trip(venue.spot)
     and has_least_travel(venue.spot, crowd, addresses)
     and every other in addresses {
@@ -101,7 +101,7 @@ pub fn best_of(crowd: Crowd, addresses: [Spot]) -> Venue {
   venues = addresses.map(address => venue_at(crowd, address))
   least = venues.map(venue => venue.total_travel).min() else panic("there's an address")
   venues
-      .filter(venue => venue.total_travel <= least + crowd.headcount())
+      .filter(venue => venue.total_travel <= least + Nanometers(crowd.headcount()))
       .min_by(venue => (venue.longest_trip, venue.spot.x, venue.spot.y))
     else panic("one has the least")
 }

@@ -1,11 +1,12 @@
 // The three ideas of a fair meeting place, and who pulls on each.
 import ./circle
 import ./crowd { Crowd, Household, people_in, total_east, total_south }
+import ./length { Meters }
 import ./median
-import ./spot { Spot, distance, in_meters }
+import ./spot { Spot, distance }
 
 // A pot's place is rounded to a meter, so trips that differ by this little are really equal.
-const rounding_meters = 3
+const rounding: Meters = 3
 
 // Gold has the least total travel, silver is the average position, and copper has the shortest
 // longest trip.
@@ -46,11 +47,11 @@ fn average(crowd: Crowd) -> Spot {
 // How hard one person at `home` pulls on this pot when it's at `place`, from 0 to 1. Everyone tugs
 // gold equally, silver is on springs, and only the farthest have any hold on copper.
 pub fn Pot.pull(self, crowd: Crowd, place: Spot, home: Spot) -> F64 {
-  (trip, longest) = (distance(home, place), in_meters(crowd.longest_trip(place)))
+  (away, longest) = (distance(home, place), crowd.longest_trip(place).in_meters())
   if longest == 0 { return 1.0 }
   match self {
     :gold => 1.0
-    :silver => F64(trip) / F64(longest)
-    :copper => if trip >= longest - rounding_meters { 1.0 } else { 0.0 }
+    :silver => F64(away) / F64(longest)
+    :copper => if away >= longest - rounding { 1.0 } else { 0.0 }
   }
 }

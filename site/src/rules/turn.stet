@@ -2,18 +2,19 @@
 import ./family { PersonId, Resident, max_people }
 import ./gathering { Gathering }
 import ./hosts { Venue, is_best_of }
+import ./length { Kilometers }
 
 // It's for everyone at the venue who has the highest balance.
 pub data Turn { venue: Venue, people: List<PersonId> }
 
-spec fn leads(guest: Resident, guests: [Resident], balances: [Int]) -> Bool {
+spec fn leads(guest: Resident, guests: [Resident], balances: [Kilometers]) -> Bool {
   balances.size == max_people
     and balances[guest.person] > 0
     and every other in guests { balances[other.person] <= balances[guest.person] }
 }
 
 // The balances are as they are shown, each at its person's id.
-pub fn whose_turn(gathering: Gathering, balances: [Int]) -> Turn? {
+pub fn whose_turn(gathering: Gathering, balances: [Kilometers]) -> Turn? {
   require balances.size == max_people
   spec guests = gathering.guests
   claim (result is none) == every guest in guests { balances[guest.person] <= 0 }

@@ -5,7 +5,7 @@ import ./gathering { gather, guests_in }
 import ./model { Model }
 
 fn turn_for(family: Family, balances: [Int], lifted: PersonId? = none) -> List<Int> {
-  all = List.filled_by(max_people, id => balances.get(id) else 0)
+  all = List.filled_by(max_people, id => Kilometers(balances.get(id) else 0))
   meeting = gather(guests_in(family, 2019, lifted)) else return []
   whose_turn(meeting, all)?.people.map(id => Int(id)) else []
 }

@@ -3,13 +3,13 @@ import fields
 import extra/data_table
 import ../colors
 import ../rules/family { PersonId }
-import ../rules/spot { in_meters, trip }
+import ../rules/length { Kilometers, Meters }
+import ../rules/spot { distance }
 import ../state/album
 import ../state/viewing
 import ../words
 
-// The balance is in whole kilometers, and the rest in meters.
-data BalanceRow { id: PersonId, name: Text, traveled: Int, balance: Int, trip: Int? }
+data BalanceRow { id: PersonId, name: Text, traveled: Meters, balance: Kilometers, trip: Meters? }
 BalanceRow is fields.Fields
 
 live rows =
@@ -20,16 +20,16 @@ fn row_of(id: PersonId) -> BalanceRow {
   BalanceRow {
     id,
     name: album.family.people[id].name,
-    traveled: in_meters(account.traveled),
+    traveled: account.traveled.in_meters(),
     balance: account.whole_km(),
-    trip: trip_this_year(id).map(nanometers => in_meters(nanometers)),
+    trip: trip_this_year(id),
   }
 }
 
-fn trip_this_year(id: PersonId) -> Int? {
+fn trip_this_year(id: PersonId) -> Meters? {
   outing = try viewing.outing
   traveler = try outing.travelers.first_where(other => other.person == id)
-  trip(traveler.spot, outing.destination)
+  distance(traveler.spot, outing.destination)
 }
 
 pub view BalancesTable() {
@@ -55,7 +55,7 @@ pub view BalancesTable() {
         </span>
         "traveled" => <span class="figure">{words.km(row.traveled)}</span>
         "balance" => <b class="figure">{words.balance(row.balance)}</b>
-        else => if row.trip is some(meters) { <span class="figure">{words.km(meters)}</span> }
+        else => if row.trip is some(trip) { <span class="figure">{words.km(trip)}</span> }
       }
     }
   </data_table.Table>

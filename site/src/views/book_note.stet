@@ -4,7 +4,6 @@ import icons { Icon }
 import ../direction { isolated }
 import ../rules/book
 import ../rules/gathering { Gathering }
-import ../rules/spot { in_meters }
 import ../rules/turn { Turn, whose_turn }
 import ../state/album
 import ../state/editing
@@ -18,7 +17,7 @@ pub view BookNote() {
     <p id="book-note">
       <b>"Reunion at {isolated(album.family.homes[reunion.home].name)}:"</b>
       " {viewing.visits.size} came, "
-      <span>"{words.km(in_meters(book.total_of(viewing.visits)))} in all."</span>
+      <span>"{words.km(book.total_of(viewing.visits))} in all."</span>
     </p>
   } else if viewing.gathering is some(gathering)
       and whose_turn(gathering, @balances) is some(turn) {
@@ -35,16 +34,14 @@ pub view BookNote() {
 view TurnNote(turn: Turn, gathering: Gathering) {
   homes = words.homes_at(album.family, gathering.guests, turn.venue.spot)
   people = words.listed(turn.people.map(id => isolated(album.family.people[id].name)))
-  total = in_meters(turn.venue.total_travel)
-
-  // The totals are rounded first, so that the figures on the page add up.
-  excess = words.whole_km(total) - words.whole_km(in_meters(gathering.host.total_travel))
+  total = turn.venue.total_travel
+  excess = total.km_more_than(gathering.host.total_travel)
 
   <p id="book-note">
     <b>"Taking turns:"</b>
     " {homes}, for {people}. "
     if excess > 0 {
-      <span>"{words.km(total)} in all,"</span>" "<span>"{excess.with_commas()} km more."</span>
+      <span>"{words.km(total)} in all,"</span>" "<span>"{words.km(excess)} more."</span>
     } else {
       <span>"{words.km(total)} in all."</span>
     }
@@ -59,7 +56,7 @@ view CarsNote() {
     <p id="cars-note">
       <b>"By car to {words.destination(album.family, viewing.year, outing)}:"</b>
       " "<span>"{fleet.cars.with_noun("car", "cars")},"</span>
-      " "<span>"{words.km(in_meters(fleet.driven))} driven."</span>
+      " "<span>"{words.km(fleet.driven)} driven."</span>
     </p>
   }
 }

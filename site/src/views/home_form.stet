@@ -13,8 +13,8 @@ import ./form { FormDialog, NameField, NumberField, Pair }
 pub view HomeForm(id: HomeId? = none, place: Spot = spot.at_km(0, 0)) {
   var original: Home? = if id is some(known) { album.family.homes.get(known) } else { none }
   var name: Text = @original?.name else ""
-  var east = typed.of_number("km-east", words.whole_km((@original?.spot else place).x))
-  var south = typed.of_number("km-south", words.whole_km((@original?.spot else place).y))
+  var east = typed.of_number("km-east", (@original?.spot else place).in_km().0)
+  var south = typed.of_number("km-south", (@original?.spot else place).in_km().1)
   live is_stale = id is some(known) and album.family.homes.get(known) != @original
 
   fn save() {

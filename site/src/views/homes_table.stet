@@ -4,15 +4,15 @@ import icons { Icon }
 import extra/data_table
 import ../rules/family { Home }
 import ../rules/hosts
+import ../rules/length { Meters }
 import ../rules/person { HomeId }
-import ../rules/spot { in_meters }
 import ../state/album
 import ../state/editing
 import ../state/viewing
 import ../words
 
-// A home that nobody lives in can't host, so it has no total. That's in meters.
-data HomeRow { id: HomeId, name: Text, people: Int, total: Int?, cars: Int? }
+// A home that nobody lives in can't host, so it has no total.
+data HomeRow { id: HomeId, name: Text, people: Int, total: Meters?, cars: Int? }
 HomeRow is fields.Fields
 
 live ranking = viewing.gathering.map(gathering => hosts.ranking(gathering.crowd)) else []
@@ -25,7 +25,7 @@ fn row_of(id: HomeId, home: Home) -> HomeRow {
     id,
     name: home.name,
     people,
-    total: venue.map(found => in_meters(found.total_travel)),
+    total: venue?.total_travel.in_meters(),
     cars: viewing.fleet?.cars_from(id),
   }
 }
@@ -56,7 +56,7 @@ pub view HomesTable() {
       match field {
         "name" => <span class="name" class.muted={row.people == 0}><bdi>{row.name}</bdi></span>
         "people" => "{row.people}"
-        "total" => if row.total is some(meters) { <span class="figure">{words.km(meters)}</span> }
+        "total" => if row.total is some(total) { <span class="figure">{words.km(total)}</span> }
         "cars" => if row.cars is some(cars) { "{cars}" }
         else => <span class="actions">
           <button

@@ -2,16 +2,14 @@
 import icons { Icon }
 import ../rules/gathering { Gathering }
 import ../rules/hosts
-import ../rules/spot { in_meters }
 import ../state/album
 import ../state/viewing
 import ../words
 import ./book_note { BookNote }
 
 pub view HostCard(gathering: Gathering) {
-  // The totals are rounded first, so that the figures on the page add up.
-  detour = words.whole_km(in_meters(gathering.host.total_travel))
-    - words.whole_km(in_meters(gathering.crowd.total_travel(gathering.gold)))
+  total = gathering.host.total_travel
+  detour = total.km_more_than(gathering.crowd.total_travel(gathering.gold))
   ties = hosts.ties(gathering.crowd)
 
   <section class="host" aria-label="Host">
@@ -21,9 +19,9 @@ pub view HostCard(gathering: Gathering) {
         "{words.homes_at(album.family, gathering.guests, gathering.host.spot)} should host in {viewing.year}"
       </h2>
       <p>
-        "{words.km(in_meters(gathering.host.total_travel))} in all, "
+        "{words.km(total)} in all, "
         if detour > 0 {
-          "{detour.with_commas()} km more than at the gold."
+          "{words.km(detour)} more than at the gold."
         } else {
           "as little as at the gold."
         }

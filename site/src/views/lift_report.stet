@@ -39,11 +39,11 @@ view Report(id: PersonId) {
 
 fn shifts(before: Gathering, after: Gathering) -> Text {
   phrases = Pot.all.map(pot => {
-    meters = distance(before.place_of(pot), after.place_of(pot))
-    if words.whole_km(meters) == 0 {
+    shift = distance(before.place_of(pot), after.place_of(pot))
+    if shift.whole_km() == 0 {
       "{pot.name} stays put"
     } else {
-      "{pot.name} moves {words.km(meters)}"
+      "{pot.name} moves {words.km(shift)}"
     }
   })
 

@@ -4,14 +4,15 @@ import icons { Icon }
 import extra/data_table
 import ../colors
 import ../rules/family { PersonId }
+import ../rules/length { Meters }
 import ../rules/person { Person }
 import ../state/album
 import ../state/editing
 import ../state/viewing
 import ../words
 
-// `home` says why there is none if the person isn't present, and `sway` is in meters.
-data PersonRow { id: PersonId, name: Text, home: Text, is_present: Bool, sway: Int? }
+// `home` says why there is none if the person isn't present.
+data PersonRow { id: PersonId, name: Text, home: Text, is_present: Bool, sway: Meters? }
 PersonRow is fields.Fields
 
 // Those who are present come first.
@@ -61,7 +62,7 @@ pub view PeopleTable() {
         "home" => <span class.muted={not row.is_present} class.whole={words.is_short(row.home)}>
           <bdi>{row.home}</bdi>
         </span>
-        "sway" => if row.sway is some(meters) { <span class="figure">{words.km(meters)}</span> }
+        "sway" => if row.sway is some(sway) { <span class="figure">{words.km(sway)}</span> }
         else => <Actions row={row}/>
       }
     }

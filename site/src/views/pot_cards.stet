@@ -3,7 +3,6 @@ import ../colors
 import ../rules/gathering { Gathering }
 import ../rules/median
 import ../rules/pots { Pot }
-import ../rules/spot { in_meters }
 import ../state/album
 import ../state/viewing
 import ../words
@@ -22,8 +21,8 @@ pub view PotCards(gathering: Gathering) {
 
 view PotCard(pot: Pot, gathering: Gathering) {
   place = gathering.place_of(pot)
-  total = in_meters(gathering.crowd.total_travel(place))
-  longest = in_meters(gathering.crowd.longest_trip(place))
+  total = gathering.crowd.total_travel(place)
+  longest = gathering.crowd.longest_trip(place)
 
   <button
     class="plain pot pot-{pot.name}"

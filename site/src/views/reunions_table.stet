@@ -3,14 +3,13 @@ import fields
 import icons { Icon }
 import extra/data_table
 import ../rules/book
+import ../rules/length { Meters }
 import ../rules/person { Year }
-import ../rules/spot { in_meters }
 import ../state/album
 import ../state/editing
 import ../words
 
-// The total is in meters.
-data ReunionRow { id: Year, year: Text, home: Text, came: Int, total: Int }
+data ReunionRow { id: Year, year: Text, home: Text, came: Int, total: Meters }
 ReunionRow is fields.Fields
 
 fn row_of(year: Year) -> ReunionRow {
@@ -21,7 +20,7 @@ fn row_of(year: Year) -> ReunionRow {
     year: "{year}",
     home,
     came: visits.size,
-    total: in_meters(book.total_of(visits)),
+    total: book.total_of(visits).in_meters(),
   }
 }
 
