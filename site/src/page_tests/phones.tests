@@ -53,7 +53,7 @@ fn broadest_family() -> Family {
   var family = fullest_book()
   for id, home in copy family.homes { family.replace_home(id, Home { ..home, name: broad(id) }) }
   for id, relative in copy family.people {
-    family.set_person(id, Person(broad(id), relative.stays[0], moves: relative.stays[1..]))
+    family.set_person(id, Person(broad(id), relative.stays[0], moves: relative.moves()))
   }
 
   family

@@ -1,5 +1,5 @@
 // The book of reunions: who came to each, and how their trips compare with their shares.
-import ./family { Family, PersonId, max_people }
+import ./family { Family, PersonId, Resident, max_people }
 import ./length { Kilometers, Nanometers, meters_per_km, nanometers_per_meter }
 import ./person { Year, earliest_year, latest_year }
 import ./spot { trip }
@@ -25,6 +25,12 @@ pub spec fn has_come(family: Family, year: Year, id: PersonId) -> Bool {
     and not family.has_mark(year, id)
 }
 
+// Each is at their home of that year. It's empty in a year with no reunion.
+pub fn who_came(family: Family, year: Year) -> List<Resident> {
+  reunion = family.reunions.get(year) else return []
+  family.residents(year).filter(resident => not reunion.stayed_away.has(resident.person))
+}
+
 // From their home in that year to the reunion's. It's 0 if they didn't come.
 spec fn trip_made(family: Family, year: Year, id: PersonId) -> Int {
   reunion = family.reunions.get(year) else return 0
@@ -45,9 +51,7 @@ pub fn visits_in(family: Family, year: Year) -> List<Visit> {
 
   reunion = family.reunions.get(year) else return []
   venue = family.homes[reunion.home].spot
-  family.residents(year)
-    .filter(resident => not reunion.stayed_away.has(resident.person))
-    .map(resident => Visit { person: resident.person, trip: trip(resident.spot, venue) })
+  who_came(family, year).map(guest => Visit { person: guest.person, trip: trip(guest.spot, venue) })
 }
 
 pub fn total_of(visits: [Visit]) -> Nanometers { visits.sum(visit => visit.trip) }

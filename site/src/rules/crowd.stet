@@ -115,13 +115,6 @@ pub fn Crowd.longest_trip(self, place: Spot) -> Nanometers {
 
 // However the people at each address are split into households, and in whatever order those
 // come, the crowd is the very same.
-pub proof fn only_headcounts_matter(a: [Household], b: [Household]) {
-  require every address: Spot { people_at(a, address) == people_at(b, address) }
-  claim Crowd(a).households == Crowd(b).households
-
-  same_headcounts_same_list(Crowd(a).households, Crowd(b).households)
-}
-
 pub proof fn same_headcounts_same_crowd(a: Crowd, b: Crowd) {
   require every address: Spot {
     people_at(a.households, address) == people_at(b.households, address)

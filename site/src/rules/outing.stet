@@ -1,5 +1,5 @@
 // The year's trip: to its reunion, or else to the recommended host.
-import ./book { has_come }
+import ./book { has_come, who_came }
 import ./family { Family, PersonId, Resident }
 import ./gathering { Gathering }
 import ./person { Year }
@@ -34,8 +34,7 @@ pub fn outing_in(family: Family, year: Year, gathering: Gathering?) -> Outing? {
   if family.reunions.get(year) is some(reunion) {
     return Outing {
       destination: family.homes[reunion.home].spot,
-      travelers: family.residents(year)
-        .filter(resident => not reunion.stayed_away.has(resident.person)),
+      travelers: who_came(family, year),
     }
   }
 

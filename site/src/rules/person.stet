@@ -102,9 +102,12 @@ pub fn Person.is_present(self, year: Year) -> Bool {
   @first_year() <= year <= (@last_year else latest_year)
 }
 
-// A stay in the home that they already have is no move. An edit to another one can leave that.
-pub fn Person.moves(self) -> List<Stay> {
-  // A move is a year in which they have another home than in the year before.
+// Every stay but the first. A move may be to the home that they already have, since an edit to
+// another one can leave that.
+pub fn Person.moves(self) -> List<Stay> { @stays[1..] }
+
+pub fn Person.changes_of_home(self) -> List<Stay> {
+  // These are the years in which they have another home than in the year before.
   claim every move: Stay {
     result.has(move)
       == (move.from > @first_year()

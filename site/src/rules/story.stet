@@ -48,16 +48,16 @@ fn events_of(person: PersonId, relative: Person) -> List<Event> {
 
   var found: List<Event> = [Event { year: relative.first_year(), happening }]
 
-  // A stay that's no move is told too, since it ends a drop in an earlier year.
-  moves = relative.moves()
-  for stay in relative.stays[1..] {
-    change: Happening = if moves.has(stay) {
-      :moved(person, stay.home)
+  // A move to the home that they already have is told too, since it ends a drop in an earlier year.
+  changes = relative.changes_of_home()
+  for move in relative.moves() {
+    change: Happening = if changes.has(move) {
+      :moved(person, move.home)
     } else {
-      :stayed(person, stay.home)
+      :stayed(person, move.home)
     }
 
-    found.push(Event { year: stay.from, happening: change })
+    found.push(Event { year: move.from, happening: change })
   }
 
   if relative.last_year is some(last) and last < latest_year {

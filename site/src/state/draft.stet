@@ -32,7 +32,7 @@ pub fn of_person(relative: Person) -> Draft {
     ..Draft(relative.stays[0], last_year: relative.last_year),
     name: relative.name,
     arrival: relative.arrival,
-    moves: relative.stays[1..].map(stay => DraftMove(stay.from, stay.from, stay.home)),
+    moves: relative.moves().map(move => DraftMove(move.from, move.from, move.home)),
   }
 }
 

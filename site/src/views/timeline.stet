@@ -79,8 +79,8 @@ view Life(id: PersonId, relative: Person) {
 
   <div class="life" style.color={colors.of_person(id)}>
     <span class="stripe" style.left="{start}%" style.right="{100.0 - end}%"></span>
-    for stay in relative.stays[1..] key stay.from {
-      <span class="move" style.left="{percent_at(stay.from)}%"></span>
+    for move in relative.moves() key move.from {
+      <span class="move" style.left="{percent_at(move.from)}%"></span>
     }
   </div>
 }
