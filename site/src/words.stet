@@ -1,12 +1,13 @@
-// How figures and places are put into words.
+// How figures, places, news and refusals are put into words.
 import unicode
 import ./direction { isolated }
-import ./rules/family { Family, Refusal, Resident, max_people }
+import ./rules/family { Family, PersonId, Refusal, Resident, max_people }
 import ./rules/length { Kilometers, Length }
 import ./rules/outing { Outing }
-import ./rules/person { Name, Year, max_homes }
+import ./rules/person { HomeId, Name, Year, max_homes }
 import ./rules/pots { Pot }
 import ./rules/spot { Spot, distance }
+import ./rules/story { Happening }
 
 const compass = [
   "east", "south-east", "south", "south-west", "west", "north-west", "north", "north-east",
@@ -41,6 +42,11 @@ pub fn listed(names: [Text], last_joint: Str = "and") -> Text {
   "{names[..names.size - 1].join(", ")} {last_joint} {names[names.size - 1]}"
 }
 
+// These two give a name that's ready to go in a sentence.
+pub fn person_name(family: Family, id: PersonId) -> Text { isolated(family.people[id].name) }
+
+pub fn home_name(family: Family, id: HomeId) -> Text { isolated(family.homes[id].name) }
+
 // Names the homes that share an address, as in "Ash, Cedar & Dell".
 pub fn together(names: [Text]) -> Text {
   listed(names.map(name => isolated(name)), last_joint: "&")
@@ -59,7 +65,7 @@ pub fn homes_at(family: Family, guests: [Resident], address: Spot) -> Text {
 
 // A reunion is at its own home, but all the lived-in homes at the host's address would host.
 pub fn destination(family: Family, year: Year, outing: Outing) -> Text {
-  if family.reunions.get(year) is some(reunion) { return isolated(family.homes[reunion.home].name) }
+  if family.reunions.get(year) is some(reunion) { return home_name(family, reunion.home) }
   homes_at(family, outing.travelers, outing.destination)
 }
 
@@ -71,6 +77,17 @@ pub fn whereabouts(family: Family, place: Spot) -> Text {
   if away.whole_km() == 0 { return "at {name}" }
   degrees = F64(place.y - home.spot.y).atan2(F64(place.x - home.spot.x)).to_degrees()
   "{km(away)} {compass[(degrees / 45.0).round().to_int_clamped().floor_mod(8)]} of {name}"
+}
+
+pub fn news(family: Family, happening: Happening) -> Text {
+  match happening {
+    :reunion(home) => "Reunion at {home_name(family, home)}."
+    :born(id, home) => "{person_name(family, id)} is born at {home_name(family, home)}."
+    :joined(id, home) => "{person_name(family, id)} joins the family at {home_name(family, home)}."
+    :moved(id, home) => "{person_name(family, id)} moves to {home_name(family, home)}."
+    :stayed(id, home) => "{person_name(family, id)} is still at {home_name(family, home)}."
+    :gone(id) => "The first year without {person_name(family, id)}."
+  }
 }
 
 pub const changed_elsewhere = "This was just changed in another tab. Cancel, and open it again."

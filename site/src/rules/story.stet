@@ -1,5 +1,4 @@
 // The family through the years: what happens when, and how the pots wander.
-import ../direction { isolated }
 import ./family { Family, PersonId }
 import ./gathering { crowd_of, guests_in }
 import ./person { HomeId, Person, Year, earliest_year, latest_year }
@@ -66,21 +65,6 @@ fn events_of(person: PersonId, relative: Person) -> List<Event> {
 
   found
 }
-
-pub fn Event.describe(self, family: Family) -> Text {
-  match @happening {
-    :reunion(home) => "Reunion at {place(family, home)}."
-    :born(id, home) => "{who(family, id)} is born at {place(family, home)}."
-    :joined(id, home) => "{who(family, id)} joins the family at {place(family, home)}."
-    :moved(id, home) => "{who(family, id)} moves to {place(family, home)}."
-    :stayed(id, home) => "{who(family, id)} is still at {place(family, home)}."
-    :gone(id) => "The first year without {who(family, id)}."
-  }
-}
-
-fn who(family: Family, id: PersonId) -> Text { isolated(family.people[id].name) }
-
-fn place(family: Family, id: HomeId) -> Text { isolated(family.homes[id].name) }
 
 // The years to show, which take in every event, the present and next year.
 pub fn span(events: [Event], this_year: Year) -> Span {

@@ -1,11 +1,13 @@
+import ../words
 import ./family { Home }
 import ./gathering { gather }
 import ./person { Stay }
 import ./sample { sample_family }
 
-fn news_of(year: Year) -> List<Text> {
-  family = sample_family()
-  events(family).filter(event => event.year == year).map(event => event.describe(family))
+fn news_of(year: Year, family: Family = sample_family()) -> List<Text> {
+  events(family)
+    .filter(event => event.year == year)
+    .map(event => words.news(family, event.happening))
 }
 
 test "each kind of event is told in its year" {
@@ -45,8 +47,7 @@ test "a move that's been taken back is no longer news" {
 test "a move to the home that someone already has is still told" {
   var family = sample_family()
   family.move_person(9, 2010, 6)  // Kit goes to Far Skerry early.
-  expect events(family).filter(event => event.year == 2024).map(event => event.describe(family))
-    == ["Kit is still at Far Skerry."]
+  expect news_of(2024, family: family) == ["Kit is still at Far Skerry."]
 }
 
 test "eras reach to the first and the last year that can be entered" {

@@ -1,7 +1,6 @@
 // Tells of the year's reunion, or else of whose turn it is, and of the cars. It offers to record
 // a reunion.
 import icons { Icon }
-import ../direction { isolated }
 import ../rules/book
 import ../rules/gathering { Gathering }
 import ../rules/turn { Turn, whose_turn }
@@ -15,7 +14,7 @@ pub view BookNote() {
 
   if viewing.reunion is some(reunion) {
     <p id="book-note">
-      <b>"Reunion at {isolated(album.family.homes[reunion.home].name)}:"</b>
+      <b>"Reunion at {words.home_name(album.family, reunion.home)}:"</b>
       " {viewing.visits.size} came, "
       <span>"{words.km(book.total_of(viewing.visits))} in all."</span>
     </p>
@@ -33,7 +32,7 @@ pub view BookNote() {
 
 view TurnNote(turn: Turn, gathering: Gathering) {
   homes = words.homes_at(album.family, gathering.guests, turn.venue.spot)
-  people = words.listed(turn.people.map(id => isolated(album.family.people[id].name)))
+  people = words.listed(turn.people.map(id => words.person_name(album.family, id)))
   total = turn.venue.total_travel
   excess = total.km_more_than(gathering.host.total_travel)
 

@@ -1,6 +1,5 @@
 // Says what difference it makes that someone has been lifted away.
 import ../colors
-import ../direction { isolated }
 import ../rules/family { PersonId }
 import ../rules/gathering { Gathering }
 import ../rules/pots { Pot }
@@ -24,7 +23,7 @@ view Report(id: PersonId) {
 
   <div class="report" style.border-color={colors.of_person(id)}>
     <p role="status">
-      <strong>"Without {isolated(relative.name)}, "</strong>
+      <strong>"Without {words.person_name(album.family, id)}, "</strong>
       if not relative.is_present(viewing.year) {
         "nothing changes in {viewing.year}, when they aren’t present anyway."
       } else if viewing.whole_gathering is some(before) and viewing.gathering is some(after) {

@@ -6,6 +6,7 @@ import ../rules/family { PersonId }
 import ../rules/person { Person }
 import ../state/album
 import ../state/viewing
+import ../words
 
 pub view Timeline() {
   <section class="timeline" aria-label="Timeline">
@@ -65,7 +66,7 @@ pub view Timeline() {
 view News() {
   latest = viewing.events.last_where(event => event.year <= viewing.year)?.year
   news =
-    viewing.events.filter(event => latest == event.year).map(event => event.describe(album.family))
+    viewing.events.filter(event => latest == event.year).map(event => words.news(album.family, event.happening))
 
   <p id="news" class.muted={latest != viewing.year}>
     if latest is some(year) and year != viewing.year { "{year}: " }
