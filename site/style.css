@@ -45,51 +45,6 @@ aside { display: grid; grid-template-columns: minmax(0, 1fr); gap: 10px }
 
 .sea { display: grid; grid-template: minmax(50px, auto) auto / minmax(0, 1fr); overflow: hidden; border-radius: 14px; background: var(--sea) }
 
-/* The tables are dense, so that a whole family fits beside the map. */
-#people, #homes, #reunions, #balances { margin-inline: 0 }
-
-aside table { width: 100%; min-width: 0; font-size: 0.93rem }
-
-aside :is(td, th) { height: 29px; padding-block: 0 }
-
-aside td { line-height: 1.15; white-space: normal; overflow-wrap: anywhere }
-
-aside .actions [aria-pressed="true"] { background: #ffe9a8 }
-
-aside .name { display: flex; align-items: center; gap: 7px; font-weight: 600 }
-
-/* The columns give way to a short name, except on a phone, which may have no room to give. */
-@media (width >= 30rem) {
-  #people th:first-child { width: 7rem }
-  #people .whole { white-space: nowrap }
-}
-
-/* A figure is never broken. Its column is as wide as it needs, and the name has the rest. */
-:is(#people, #homes, #reunions, #balances) table { table-layout: auto }
-
-:is(#people, #homes, #reunions, #balances) :is(td, th) { max-width: none; padding-inline: 0 8px }
-
-aside .figure { white-space: nowrap }
-
-#reunions { max-height: 70dvh }
-
-@media (width >= 30rem) {
-  :is(#homes, #reunions, #balances) :is(td, th):nth-child(n + 3) { padding-left: 8px }
-}
-
-@media (width < 30rem) {
-  #people, #homes, #reunions, #balances { padding-inline: 0 }
-  :is(#people, #homes, #reunions) :is(td, th):last-child { width: 2rem; padding-inline: 0 }
-}
-
-@media (width < 22.5rem) {
-  :is(#people, #homes, #reunions, #balances) :is(td, th):not(:last-child) { padding-right: 4px }
-}
-
-aside .name i { flex: none; width: 11px; height: 11px; border-radius: 50% }
-
-aside .actions { display: flex; justify-content: end }
-
 .toolbar, .roster-bar, .adders { display: flex; align-items: center; gap: 6px }
 
 /* A finger's buttons keep their size, so they close up, and then take a second row. */
@@ -107,6 +62,45 @@ aside .actions { display: flex; justify-content: end }
 .adders button { gap: 3px; padding-inline: 7px 9px }
 
 [role="tabpanel"] { margin: 0; padding: 0 }
+
+/* The four tables are dense, so that a whole family fits beside the map. */
+.roster-table { margin-inline: 0 }
+
+/* A figure is never broken. Its column is as wide as it needs, and the name has the rest. */
+.roster-table table { width: 100%; min-width: 0; table-layout: auto; font-size: 0.93rem }
+
+.roster-table :is(td, th) { max-width: none; height: 29px; padding-inline: 0 8px }
+
+.roster-table td { line-height: 1.15; white-space: normal; overflow-wrap: anywhere }
+
+.roster-table .figure { white-space: nowrap }
+
+.roster-table .name { display: flex; align-items: center; gap: 7px; font-weight: 600 }
+
+.roster-table .name i { flex: none; width: 11px; height: 11px; border-radius: 50% }
+
+.roster-table .actions { display: flex; justify-content: end }
+
+.roster-table .actions [aria-pressed="true"] { background: #ffe9a8 }
+
+#reunions { max-height: 70dvh }
+
+/* Where there's room, People keeps a short name on one line, and the others space their figures. */
+@media (width >= 30rem) {
+  #people th:first-child { width: 7rem }
+  #people .whole { white-space: nowrap }
+  .roster-table:not(#people) :is(td, th):nth-child(n + 3) { padding-left: 8px }
+}
+
+/* On a phone the buttons' column closes up. Balances has no such column. */
+@media (width < 30rem) {
+  .roster-table { padding-inline: 0 }
+  .roster-table:not(#balances) :is(td, th):last-child { width: 2rem; padding-inline: 0 }
+}
+
+@media (width < 22.5rem) {
+  .roster-table :is(td, th):not(:last-child) { padding-right: 4px }
+}
 
 aside .empty { border: 1px dashed #cdbf9d; border-radius: var(--radius) }
 

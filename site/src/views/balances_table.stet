@@ -47,6 +47,7 @@ pub view BalancesTable() {
     empty="Nobody is here yet."
     cards={false}
     id="balances"
+    class="roster-table"
   >
     view cell(row, field) {
       match field {

@@ -51,6 +51,7 @@ pub view HomesTable() {
     empty="There are no homes yet."
     cards={false}
     id="homes"
+    class="roster-table"
   >
     view cell(row, field) {
       match field {

@@ -53,6 +53,7 @@ pub view PeopleTable() {
     empty="Nobody is here yet."
     cards={false}
     id="people"
+    class="roster-table"
   >
     view cell(row, field) {
       match field {

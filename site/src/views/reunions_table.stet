@@ -41,6 +41,7 @@ pub view ReunionsTable() {
     empty="No reunion has been recorded yet."
     cards={false}
     id="reunions"
+    class="roster-table"
   >
     view cell(row, field) {
       match field {

@@ -65,8 +65,9 @@ pub view Timeline() {
 // In a quiet year, the latest news stays up with its date.
 view News() {
   latest = viewing.events.last_where(event => event.year <= viewing.year)?.year
-  news =
-    viewing.events.filter(event => latest == event.year).map(event => words.news(album.family, event.happening))
+  news = viewing.events
+    .filter(event => latest == event.year)
+    .map(event => words.news(album.family, event.happening))
 
   <p id="news" class.muted={latest != viewing.year}>
     if latest is some(year) and year != viewing.year { "{year}: " }
